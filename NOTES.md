@@ -1,0 +1,23 @@
+# Notes
+
+## Open questions about the spec
+- **Does a refused clue come back when the clue that it conflicted with is withdrawn?** "Had it never
+  been entered" could be read that way. Here a refused clue is never stored, so it has to be entered
+  again.
+- **Which of two pictures from the same year came first?** A dating gives each picture a whole year,
+  so "before" means "in an earlier year". Two pictures that must share a year are reported as
+  certainly from the same year, and neither is listed as before the other.
+
+## Rules that must always hold
+1. A match is certain only if it holds under every dating that the clues allow, and no picture that
+   could match is left out.
+2. A picture's range is exactly the years that the clues allow it: no wider, and no narrower.
+3. A clue is refused as contradictory only if no dating could satisfy it, and then always. The
+   refusal names a chain of clues that it really conflicts with, and changes nothing.
+4. Withdrawing a clue gives exactly the ranges that would exist had it never been entered.
+5. The clues given with an answer are enough, by themselves, to give that answer.
+6. A date search reads the index that rules out more, and finds the same pictures as reading
+   every one would.
+7. A change that was acknowledged is never lost, and one that was cut short is saved whole or not at
+   all, whatever crashes and whoever else is using the album. Damage is reported, and never answered
+   from.
