@@ -21,6 +21,10 @@ pub fn End.toward(self, years: Int) -> Int {
   if self is :latest { years } else { -years }
 }
 
+pub spec fn End.is_within(self, years: Int, reach: Int) -> Bool {
+  if self is :latest { years <= reach } else { -years <= reach }
+}
+
 pub fn Span.exactly(years: Years) -> Span { Span { low: years, high: years } }
 
 pub fn Span.at(self, end: End) -> Years? {
@@ -66,7 +70,7 @@ fn is_below(lower: Span, upper: Span) -> Bool {
   lower.high is some(top) and upper.low is some(bottom) and top < bottom
 }
 
-pub fn stays_within(known: Span, wanted: Span, end: End) -> Bool {
+fn stays_within(known: Span, wanted: Span, end: End) -> Bool {
   limit = wanted.reach(end) else return true
   known.reach(end) is some(reach) and reach <= limit
 }
