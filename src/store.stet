@@ -1,0 +1,84 @@
+// A folder that keeps one tree durable.
+//
+// The nodes are in tree.N, which only grows. The file `head` names the root, and replacing it is
+// what commits a change. Whatever is past the head's end was left by a change that didn't commit.
+import bytes { Bytes }
+import crc
+import file_trees
+import io
+import ./tree { Change, Damaged, Pointer, Tree }
+
+// A commit starts on a new disk block, so that a torn write can't harm the one before.
+const block_bytes = 4096
+
+data Head { generation: Size, end: Size, root: Pointer? }
+
+Head is Bytes { is_saved = true }
+
+const empty_head = Head { generation: 1, end: 0, root: none }
+
+pub type FolderError = no_store | not_empty
+
+pub fn create(folder: Path) {
+  io.make_folders(folder)
+  _lock = io.lock("{folder}/")
+  for entry in io.list(folder) {
+    // An earlier try may have left these.
+    is_empty_tree = entry.name == tree_name(empty_head.generation) and entry.stat.size == 0
+    if not (is_empty_tree or file_trees.is_unfinished(entry.name)) { fail FolderError.not_empty }
+  }
+
+  _ = io.open_to_write(tree_path(folder, empty_head.generation))
+  save_head(folder, empty_head)
+}
+
+// Returns the tree as it is now. It doesn't see later changes, and doesn't hold them up.
+pub fn snapshot(folder: Path) -> Tree {
+  _lock = lock(folder, shared: true)
+  open_tree(folder, read_head(folder))
+}
+
+// Commits the changes that `decide` returns, all or none, while other runs wait.
+pub fn transact<E>(folder: Path, decide: fn(Tree) -> List<Change> fails E) {
+  _lock = lock(folder, shared: false)
+  head = read_head(folder)
+  changes = decide(open_tree(folder, head))
+
+  file = io.open_to_write(tree_path(folder, head.generation), create: false)
+  var out = tree.Writer.new(file, head.end.round_up(block_bytes))
+  root = open_tree(folder, head).write_changed(changes, edit out)
+  save_head(folder, Head { ..head, end: out.written_to, root })
+}
+
+fn lock(folder: Path, shared: Bool) -> io.Lock {
+  io.lock("{folder}/", shared: shared) catch io.Error { reason: :missing, .. } {
+    fail FolderError.no_store
+  }
+}
+
+fn tree_name(generation: Int) -> Text { "tree.{generation}" }
+
+fn tree_path(folder: Path, generation: Int) -> Path { "{folder}/{tree_name(generation)}" }
+
+fn open_tree(folder: Path, head: Head) -> Tree {
+  Tree.new(io.open(tree_path(folder, head.generation)), head.root)
+}
+
+fn save_head(folder: Path, head: Head) {
+  encoded = bytes.encode(head)
+  io.save("{folder}/head", concat([crc.crc32c(0, encoded).be_bytes(), encoded]))
+}
+
+fn read_head(folder: Path) -> Head {
+  saved = io.read("{folder}/head") catch io.Error { reason: :missing, .. } {
+    fail FolderError.no_store
+  }
+
+  if saved.be32(0) is some(checksum)
+      and checksum == crc.crc32c(0, saved[4..])
+      and bytes.try_decode<Head>(saved[4..]) is some(head) {
+    return head
+  }
+
+  fail Damaged { detail: "its head can't be read" }
+}

@@ -1,0 +1,60 @@
+import system { FakeDisk }
+
+with Fs, Disk, FileInfo, FileControl = FakeDisk.new()
+
+fn put(key: Str, value: Str) {
+  transact("db", _ => [Change { key: copy key.bytes, value: copy value.bytes }])
+}
+
+fn get(key: Str) -> Text? {
+  var now = snapshot("db")
+  now.get(key).map(value => value.utf8_lossy())
+}
+
+test "a snapshot has the commits before it, and none after it" {
+  create("db")
+  put("a", "1")
+  var earlier = snapshot("db")
+  put("a", "2")
+  expect earlier.get("a") == copy "1".bytes
+  expect get("a") == "2"
+}
+
+test "a store is only made in an empty folder, and only used once it's made" {
+  expect get("a") fails FolderError.no_store
+  io.make_folders("db")
+  expect put("a", "1") fails FolderError.no_store
+  create("db")
+  put("a", "1")
+  expect create("db") fails FolderError.not_empty
+
+  // A tree whose head was lost is still worth keeping.
+  io.remove("db/head")
+  expect create("db") fails FolderError.not_empty
+}
+
+test "a power cut leaves the old value or the new, and the new once it's acknowledged" {
+  create("db")
+  put("a", "old")
+  Disk.power_loss_after = each(0..12)
+  is_acknowledged = {
+    put("a", "new")
+    true
+  } catch _ {
+    false
+  }
+
+  Disk.restart(each(0..10))
+  expect get("a") == "new" or (get("a") == "old" and not is_acknowledged)
+  put("b", "later")
+  expect get("b") == "later"
+}
+
+test "a changed byte in the head is reported" (position: u8) {
+  create("db")
+  put("a", "1")
+  var head = io.read("db/head")
+  head[Int(position) % head.size] ^= 1
+  io.save("db/head", head)
+  expect get("a") fails Damaged { .. }
+}
