@@ -11,6 +11,9 @@ import ./tree { Change, Damaged, Pointer, Tree }
 // A commit starts on a new disk block, so that a torn write can't harm the one before.
 const block_bytes = 4096
 
+// A small album isn't worth copying until it has this much to gain.
+const tolerated_waste_bytes = 1 << 20
+
 data Head { generation: Size, end: Size, root: Pointer? }
 
 Head is Bytes { is_saved = true }
@@ -48,6 +51,42 @@ pub fn transact<E>(folder: Path, decide: fn(Tree) -> List<Change> fails E) {
   var out = tree.Writer.new(file, head.end.round_up(block_bytes))
   root = open_tree(folder, head).write_changed(changes, edit out)
   save_head(folder, Head { ..head, end: out.written_to, root })
+}
+
+// Copies the tree to the next generation's file once most of its own is waste, and removes the
+// files of earlier generations.
+pub fn reclaim_space(folder: Path, tolerated_waste: Size = tolerated_waste_bytes) {
+  _lock = lock(folder, shared: false)
+  var head = read_head(folder)
+  live_bytes = head.root?.subtree_bytes else 0
+  if head.end - live_bytes > max(live_bytes, tolerated_waste) { head = copy_tree(folder, head) }
+
+  superseded = io.list_names(folder).filter(name => {
+    name.strip_prefix("tree.") is some(suffix)
+      and suffix.parse_digits(10) is some(generation)
+      and generation < head.generation
+  })
+
+  if superseded.is_empty() { return }
+
+  // This commits the copy. If there wasn't one, the run that made the last was cut short, and the
+  // head that it saved may not be durable yet.
+  save_head(folder, head)
+  for name in superseded { io.remove("{folder}/{name}") }
+}
+
+fn copy_tree(folder: Path, head: Head) -> Head {
+  generation = head.generation + 1
+  path = tree_path(folder, generation)
+  io.remove(path)  // An earlier try may have left it.
+  var out = tree.Writer.new(io.create_new(path, replacing: tree_path(folder, head.generation)), 0)
+  root = open_tree(folder, head).write_copy(edit out) catch e {
+    io.remove(path)  // The disk may be full, and then the album needs the room.
+    fail e
+  }
+
+  io.sync_parent(path)
+  Head { generation, end: out.written_to, root }
 }
 
 fn lock(folder: Path, shared: Bool) -> io.Lock {

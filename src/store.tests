@@ -58,3 +58,41 @@ test "a changed byte in the head is reported" (position: u8) {
   io.save("db/head", head)
   expect get("a") fails Damaged { .. }
 }
+
+test "the folder stays small, and a snapshot outlives its file" {
+  create("db")
+  put("kept", "yes")
+  var earlier = snapshot("db")
+  for n in 0..30 {
+    put("a", "{n}")
+    reclaim_space("db", tolerated_waste: 20_000)
+    expect io.list_names("db").size == 2
+    expect io.list("db").sum(entry => Int(entry.stat.size)) < 21_000
+  }
+
+  expect get("a") == "29" and get("kept") == "yes"
+  expect earlier.get("kept") == copy "yes".bytes and earlier.get("a") is none
+}
+
+test "a power cut while space is reclaimed loses nothing, and the next try finishes" {
+  create("db")
+  put("a", "old")
+  put("a", "new")
+  Disk.power_loss_after = each(0..20)
+  reclaim_space("db", tolerated_waste: 0) catch _ {}
+  Disk.restart(each(0..10))
+  expect get("a") == "new"
+  reclaim_space("db", tolerated_waste: 0)
+  expect get("a") == "new"
+  expect io.list_names("db").filter(name => name.starts_with("tree")) == ["tree.2"]
+}
+
+test "a copy that doesn't fit on the disk is removed" {
+  create("db")
+  put("a", "old")
+  put("a", "new")
+  Fs.free_bytes = 5
+  expect reclaim_space("db", tolerated_waste: 0) fails io.Error { reason: :full, .. }
+  expect io.list_names("db") == ["head", "tree.1"]
+  expect get("a") == "new"
+}

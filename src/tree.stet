@@ -59,19 +59,39 @@ fn Tree.count_below(edit self, key: [u8]) -> Int {
 }
 
 // Visits each key from `from` up to but not including `to`, in order, with its value.
-pub fn Tree.scan<E>(self, from: [u8], to: [u8], visit: fn([u8], [u8]) fails E) {
+// With no `to`, it goes on to the end.
+pub fn Tree.scan<E>(self, from: [u8], to: [u8]?, visit: fn([u8], [u8]) fails E) {
   root = @root else return
   var pending: List<Pointer> = [root]
   while pending.pop() is some(pointer) {
     match @read_node(pointer) {
       :leaf(entries) => for entry in entries {
-        if from <= entry.key < to { visit(entry.key, entry.value) }
+        if from <= entry.key and is_before(entry.key, to) { visit(entry.key, entry.value) }
       }
       :branch(children) => for child in reverse children[child_for(children, from)..] {
-        if child.first_key < to { pending.push(child.pointer) }
+        if is_before(child.first_key, to) { pending.push(child.pointer) }
       }
     }
   }
+}
+
+fn is_before(key: [u8], limit: [u8]?) -> Bool { if limit is some(to) { key < to } else { true } }
+
+// Writes every entry afresh, in full nodes, and returns the new root. This is also what mends the
+// nodes that removals have left nearly empty.
+pub fn Tree.write_copy(self, edit out: Writer) -> Pointer? {
+  var leaves = List<Child>(), batch = List<Entry>(), batch_bytes = 0
+  @scan([], none, (key, value) => {
+    batch.push(Entry { key, value })
+    batch_bytes += key.size + value.size
+    if batch_bytes >= flush_bytes {
+      leaves.append(out.add_leaves(batch))
+      (batch, batch_bytes) = ([], 0)
+    }
+  })
+
+  leaves.append(out.add_leaves(batch))
+  out.finish(leaves)
 }
 
 // Writes the nodes that these changes touch, and returns the new root.
