@@ -21,3 +21,7 @@
 7. A change that was acknowledged is never lost, and one that was cut short is saved whole or not at
    all, whatever crashes and whoever else is using the album. Damage is reported, and never answered
    from.
+
+## Other rules
+- Two names are the same if they differ only in case, in spaces at either end, or in how an accent
+  was typed. A name can't be blank, and neither a name nor a note can have control characters.

@@ -42,7 +42,7 @@ pub fn snapshot(folder: Path) -> Tree {
 }
 
 // Commits the changes that `decide` returns, all or none, while other runs wait.
-pub fn transact<E>(folder: Path, decide: fn(Tree) -> List<Change> fails E) {
+pub fn transact<E>(folder: Path, decide: fn(take Tree) -> List<Change> fails E) {
   _lock = lock(folder, shared: false)
   head = read_head(folder)
   changes = decide(open_tree(folder, head))

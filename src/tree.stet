@@ -75,7 +75,9 @@ pub fn Tree.scan<E>(self, from: [u8], to: [u8]?, visit: fn([u8], [u8]) fails E) 
   }
 }
 
-fn is_before(key: [u8], limit: [u8]?) -> Bool { if limit is some(to) { key < to } else { true } }
+fn is_before(key: [u8], limit: [u8]?) -> Bool {
+  if limit is some(to) { key < to } else { true }
+}
 
 // Writes every entry afresh, in full nodes, and returns the new root. This is also what mends the
 // nodes that removals have left nearly empty.

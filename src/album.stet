@@ -1,0 +1,125 @@
+// The album's records, as they're laid out in the tree. Each is read when it's first needed, and
+// edits stay in memory until they're asked for as one batch of changes.
+import bytes { Bytes }
+import io
+import unicode
+import ./clues { PhotoId }
+import ./tree { Change, Damaged, Tree }
+
+// Each key begins with the prefix of its section.
+table Section | prefix: u8 {
+  counters    | 0
+  photos      | 1
+  names       | 2
+}
+
+// Ids aren't used again, so a number that a cousin wrote down never comes to mean something else.
+data Counters { last_photo: PhotoId = 0 }
+
+// Only this module writes the fields, since it has to note each edit.
+pub type Photo { pub readonly name: Text }
+
+Counters is Bytes { is_saved = true }
+Photo is Bytes { is_saved = true }
+
+pub type NameError = no_such_photo(Text) | name_taken(Text)
+
+// A record that's listed as edited, and isn't in memory, has been removed.
+pub type Album {
+  tree: Tree,
+  counters: Counters,
+  photos: Map<PhotoId, Photo> = Map(),
+  edited_photos: Set<PhotoId> = Set(),
+  edited_names: Map<List<u8>, PhotoId?> = Map(),
+}
+
+pub fn Album.open(take stored: Tree) -> Album {
+  var tree = stored
+  counters = if tree.get([Section.counters.prefix]) is some(saved) {
+    decode<Counters>(saved)
+  } else {
+    Counters {}
+  }
+
+  Album { tree, counters }
+}
+
+pub fn Album.find(edit self, name: Str) -> PhotoId {
+  @id_of(name) else fail NameError.no_such_photo(name)
+}
+
+fn Album.id_of(edit self, name: Str) -> PhotoId? {
+  if @edited_names.get(name_key(name)) is some(edited) { return edited }
+  PhotoId(decode_number(try @tree.get(name_key(name))))
+}
+
+pub fn Album.photo(edit self, id: PhotoId) -> edit Photo fails Damaged | io.Error {
+  if not @photos.has(id) {
+    saved = @tree.get(key(:photos, Int(id))) else fail Damaged { detail: "a photo is missing" }
+    @photos[id] = decode<Photo>(saved)
+  }
+
+  @photos.get(id) else panic("it was just read")
+}
+
+pub fn Album.add_photo(edit self, name: Str) -> PhotoId {
+  if @id_of(name) is not none { fail NameError.name_taken(name) }
+  @counters.last_photo += 1
+  id = @counters.last_photo
+  @photos[id] = Photo { name }
+  @edited_names[name_key(name)] = id
+  _ = @edited_photos.add(id)
+  id
+}
+
+pub fn Album.remove_photo(edit self, id: PhotoId) {
+  name = copy @photo(id).name
+  @edited_names[name_key(name)] = none
+  _ = @edited_photos.add(id)
+  _ = @photos.swap_remove(id)
+}
+
+// Visits the photos as they were when the album was opened, in the order that they were added.
+pub fn Album.each_saved_photo<E>(self, visit: fn(PhotoId, Photo) fails E) {
+  @scan(:photos, (id, saved) => visit(PhotoId(decode_number(id)), decode<Photo>(saved)))
+}
+
+// Visits a section's entries, with the prefix taken off each key.
+fn Album.scan<E>(self, section: Section, visit: fn([u8], [u8]) fails E) {
+  @tree.scan([section.prefix], [section.prefix + 1], (found, value) => visit(found[1..], value))
+}
+
+pub fn Album.changes(self) -> List<Change> {
+  var changes: List<Change> = [
+    Change { key: [Section.counters.prefix], value: bytes.encode(@counters) },
+  ]
+
+  for id in @edited_photos {
+    value = @photos.get(id).map(photo => bytes.encode(photo))
+    changes.push(Change { key: key(:photos, Int(id)), value })
+  }
+
+  for name, id in @edited_names {
+    changes.push(Change { key: name, value: id.map(it => copy encode_number(Int(it))[..]) })
+  }
+
+  changes.sort_by(change => change.key[..])
+  changes
+}
+
+fn key(section: Section, number: Int) -> List<u8> {
+  concat([[section.prefix], encode_number(number)])
+}
+
+fn name_key(name: Str) -> List<u8> { concat([[Section.names.prefix], unicode.name_key(name)]) }
+
+// With its sign bit flipped, a number's bytes sort as the number does.
+fn encode_number(number: Int) -> [u8; 8] { (u64.wrap(number) ^ (1 << 63)).be_bytes() }
+
+fn decode_number(encoded: [u8]) -> Int {
+  Int.wrap((encoded.be64(0) else fail Damaged { detail: "a number is cut short" }) ^ (1 << 63))
+}
+
+fn decode<T: Bytes<bytes.Anywhere> + Owned>(saved: [u8]) -> T {
+  bytes.try_decode<T>(saved) else fail Damaged { detail: "a record can't be read" }
+}
