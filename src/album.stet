@@ -3,7 +3,8 @@
 import bytes { Bytes }
 import io
 import unicode
-import ./clues { PhotoId }
+import ./clues { Clue, ClueId, PhotoId, calendar }
+import ./spans { End, Span, Years }
 import ./tree { Change, Damaged, Tree }
 
 // Each key begins with the prefix of its section.
@@ -11,25 +12,50 @@ table Section | prefix: u8 {
   counters    | 0
   photos      | 1
   names       | 2
+  clues       | 3
 }
 
 // Ids aren't used again, so a number that a cousin wrote down never comes to mean something else.
-data Counters { last_photo: PhotoId = 0 }
+data Counters { last_photo: PhotoId = 0, last_clue: ClueId = 0 }
 
 // Only this module writes the fields, since it has to note each edit.
-pub type Photo { pub readonly name: Text }
+pub type Photo {
+  pub readonly name: Text,
+  pub readonly clues: List<ClueId> = [],
+  earliest: Bound? = none,
+  latest: Bound? = none,
+
+  // Together, the photos' trial years satisfy every link between two photos, though they ignore the
+  // calendar. They show that the links agree even where no photo has a date.
+  pub readonly trial_year: Years = 0,
+}
+
+// One end of a photo's range, and the clue that sets it. That clue's other photo has a bound in its
+// turn, and so on back to the calendar.
+pub data Bound { year: Years, clue: ClueId }
+
+pub fn Photo.bound(self, end: End) -> Bound? {
+  if end is :latest { @latest } else { @earliest }
+}
+
+pub fn Photo.range(self) -> Span { Span { low: @earliest?.year, high: @latest?.year } }
 
 Counters is Bytes { is_saved = true }
 Photo is Bytes { is_saved = true }
 
-pub type NameError = no_such_photo(Text) | name_taken(Text)
+pub type Refusal =
+  | no_such_photo(Text)
+  | name_taken(Text)
+  | still_has_clues(name: Text, clues: List<ClueId>)
 
 // A record that's listed as edited, and isn't in memory, has been removed.
 pub type Album {
   tree: Tree,
   counters: Counters,
   photos: Map<PhotoId, Photo> = Map(),
+  clues: Map<ClueId, Clue> = Map(),
   edited_photos: Set<PhotoId> = Set(),
+  edited_clues: Set<ClueId> = Set(),
   edited_names: Map<List<u8>, PhotoId?> = Map(),
 }
 
@@ -45,7 +71,7 @@ pub fn Album.open(take stored: Tree) -> Album {
 }
 
 pub fn Album.find(edit self, name: Str) -> PhotoId {
-  @id_of(name) else fail NameError.no_such_photo(name)
+  @id_of(name) else fail Refusal.no_such_photo(name)
 }
 
 fn Album.id_of(edit self, name: Str) -> PhotoId? {
@@ -63,7 +89,7 @@ pub fn Album.photo(edit self, id: PhotoId) -> edit Photo fails Damaged | io.Erro
 }
 
 pub fn Album.add_photo(edit self, name: Str) -> PhotoId {
-  if @id_of(name) is not none { fail NameError.name_taken(name) }
+  if @id_of(name) is not none { fail Refusal.name_taken(name) }
   @counters.last_photo += 1
   id = @counters.last_photo
   @photos[id] = Photo { name }
@@ -73,10 +99,59 @@ pub fn Album.add_photo(edit self, name: Str) -> PhotoId {
 }
 
 pub fn Album.remove_photo(edit self, id: PhotoId) {
-  name = copy @photo(id).name
+  Photo { name, clues, .. } = copy @photo(id)
+  if not clues.is_empty() { fail Refusal.still_has_clues(name, clues) }
   @edited_names[name_key(name)] = none
   _ = @edited_photos.add(id)
   _ = @photos.swap_remove(id)
+}
+
+fn Album.edit_photo(edit self, id: PhotoId) -> edit Photo fails Damaged | io.Error {
+  _ = @edited_photos.add(id)
+  @photo(id)
+}
+
+pub fn Album.range(edit self, id: PhotoId) -> Span {
+  if id == calendar { Span.exactly(0) } else { @photo(id).range() }
+}
+
+// How far a photo's range extends toward an end. This can be asked while the other end is changing.
+pub fn Album.reach(edit self, id: PhotoId, end: End) -> Int? {
+  if id == calendar { 0 } else { end.toward((try @photo(id).bound(end)).year) }
+}
+
+pub fn Album.set_bound(edit self, id: PhotoId, end: End, bound: Bound?) {
+  edit photo = @edit_photo(id)
+  if end is :latest { photo.latest = bound } else { photo.earliest = bound }
+}
+
+pub fn Album.set_trial_year(edit self, id: PhotoId, year: Years) {
+  @edit_photo(id).trial_year = year
+}
+
+pub fn Album.clue(edit self, id: ClueId) -> Clue {
+  if @clues.get(id) is some(clue) { return clue }
+  saved = @tree.get(key(:clues, Int(id))) else fail Damaged { detail: "a clue is missing" }
+  clue = decode<Clue>(saved)
+  @clues[id] = clue
+  clue
+}
+
+pub fn Album.clues_about(edit self, id: PhotoId) -> List<Clue> {
+  ids = copy @photo(id).clues
+  ids.map(clue => @clue(clue))
+}
+
+pub fn Album.next_clue_id(self) -> ClueId { @counters.last_clue + 1 }
+
+// Only stores the clue. The module `narrowing` checks it first, and follows it up.
+pub fn Album.store_clue(edit self, clue: Clue) {
+  require clue.id == @next_clue_id(), clue.photo != clue.anchor
+
+  @counters.last_clue = clue.id
+  @clues[clue.id] = clue
+  _ = @edited_clues.add(clue.id)
+  for id in clue.photos() { @edit_photo(id).clues.push(clue.id) }
 }
 
 // Visits the photos as they were when the album was opened, in the order that they were added.
@@ -97,6 +172,11 @@ pub fn Album.changes(self) -> List<Change> {
   for id in @edited_photos {
     value = @photos.get(id).map(photo => bytes.encode(photo))
     changes.push(Change { key: key(:photos, Int(id)), value })
+  }
+
+  for id in @edited_clues {
+    value = @clues.get(id).map(clue => bytes.encode(clue))
+    changes.push(Change { key: key(:clues, Int(id)), value })
   }
 
   for name, id in @edited_names {

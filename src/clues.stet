@@ -1,4 +1,5 @@
 // Clues, and what a chain of them implies.
+import bytes { Bytes }
 import ./spans { End, Span, Years }
 
 pub type PhotoId = distinct Int
@@ -10,6 +11,8 @@ pub const calendar: PhotoId = 0
 
 // The year of `photo`, less the year of `anchor`, is in `span`.
 pub data Clue { id: ClueId, photo: PhotoId, anchor: PhotoId, span: Span, note: Text = "" }
+
+pub Clue is Bytes { is_saved = true }
 
 // A dating gives each photo a year, in the order of their ids.
 pub spec fn year(dating: [Int], photo: PhotoId) -> Int {
@@ -26,6 +29,10 @@ pub spec fn obeys(dating: [Int], clue: Clue) -> Bool {
 
 pub spec fn obeys_all(dating: [Int], clues: [Clue]) -> Bool {
   every clue in clues { obeys(dating, clue) }
+}
+
+pub fn Clue.photos(self) -> List<PhotoId> {
+  if @anchor == calendar { [@photo] } else { [@photo, @anchor] }
 }
 
 pub fn Clue.other(self, one: PhotoId) -> PhotoId {

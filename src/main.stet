@@ -2,7 +2,7 @@
 import cli
 import io
 import system
-import ./album { Album, NameError }
+import ./album { Album, Refusal }
 import ./commands { Command }
 import ./store { FolderError }
 import ./tree { Damaged }
@@ -62,8 +62,9 @@ fn main() -> u8 {
   folder = options.album.text()
   run(options.album.path(), options.command) catch e {
     return match e {
-      NameError(:no_such_photo(name)) => report(refused, "there's no photo named {name}")
-      NameError(:name_taken(name)) => report(refused, "there's already a photo named {name}")
+      Refusal(:no_such_photo(name)) => report(refused, "there's no photo named {name}")
+      Refusal(:name_taken(name)) => report(refused, "there's already a photo named {name}")
+      Refusal(:still_has_clues(name, _)) => report(refused, "{name} still has clues")
       FolderError(:no_store) => report(refused, "there's no album in {folder}; init starts one")
       FolderError(:not_empty) => report(refused, "{folder} isn't empty")
       Damaged(damage) => report(storage_failed, "the album is damaged: {damage.detail}")

@@ -41,6 +41,13 @@ pub spec fn Span.has(self, years: Int) -> Bool {
   (if @low is some(low) { low <= years }) and (if @high is some(high) { years <= high })
 }
 
+// The years from a photo in `from` to one in `to`, if nothing else relates them.
+pub fn difference(from: Span, to: Span) -> Span {
+  Span { low: subtract(to.low, from.high), high: subtract(to.high, from.low) }
+}
+
+fn subtract(years: Years?, other: Years?) -> Years? { (try years) - (try other) }
+
 pub type Verdict = certain | possible | ruled_out
 
 // Says whether a value that may be anywhere in `known` is in `wanted`.

@@ -1,0 +1,63 @@
+// Generated histories of an album, for tests to compare with the model.
+import ./album { Album }
+import ./clues { Clue, PhotoId }
+import ./model { Point, photo_count }
+import ./narrowing { Conflict }
+import ./spans { Span }
+import ./store
+
+// Numbers this small often tie, touch and conflict.
+type Gap = Int where -4 <= it <= 4
+type Width = Int where 0 <= it <= 6
+type Shape = closed | wide | open_below | open_above
+
+pub data Guess { photo: Point, anchor: Point, low: Gap, width: Width, shape: Shape }
+
+pub fn Guess.span(self) -> Span {
+  match @shape {
+    :closed => Span { low: @low, high: @low + @width }
+    :wide => Span { low: @low - @width, high: @low + @width }
+    :open_below => Span { high: @low + @width }
+    :open_above => Span { low: @low }
+  }
+}
+
+pub type Event = enter(Guess) | save
+
+// `standing` is the clues that the album should have.
+pub type Story { pub album: Album, pub standing: List<Clue> = [] }
+
+pub fn Story.new() -> Story {
+  store.create("album")
+  var album = Album.open(store.snapshot("album"))
+  for n in 1..=photo_count { _ = album.add_photo("p{n}") }
+  Story { album }
+}
+
+// Returns the conflict, if the event is a clue that's refused.
+pub fn Story.apply(edit self, event: Event) -> Conflict? {
+  match event {
+    :enter(guess) => {
+      (photo, anchor) = (PhotoId(guess.photo), PhotoId(guess.anchor))
+      if guess.photo == 0 or photo == anchor { return none }
+      clue = narrowing.add_clue(
+        edit @album,
+        photo,
+        guess.span(),
+        anchor,
+        "",
+      ) catch Conflict(conflict) {
+        return conflict
+      }
+
+      @standing.push(clue)
+    }
+    :save => {
+      changes = @album.changes()
+      store.transact("album", _ => copy changes)
+      @album = Album.open(store.snapshot("album"))
+    }
+  }
+
+  none
+}
