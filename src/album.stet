@@ -54,7 +54,7 @@ pub type Album {
   counters: Counters,
   photos: Map<PhotoId, Photo> = Map(),
   clues: Map<ClueId, Clue> = Map(),
-  edited_photos: Set<PhotoId> = Set(),
+  edited_photos: Map<PhotoId, Span?> = Map(),  // Each one's saved range, or none if it's new.
   edited_clues: Set<ClueId> = Set(),
   edited_names: Map<List<u8>, PhotoId?> = Map(),
 }
@@ -94,20 +94,23 @@ pub fn Album.add_photo(edit self, name: Str) -> PhotoId {
   id = @counters.last_photo
   @photos[id] = Photo { name }
   @edited_names[name_key(name)] = id
-  _ = @edited_photos.add(id)
+  @edited_photos[id] = none
   id
 }
 
 pub fn Album.remove_photo(edit self, id: PhotoId) {
-  Photo { name, clues, .. } = copy @photo(id)
+  Photo { name, clues, .. } = copy @edit_photo(id)
   if not clues.is_empty() { fail Refusal.still_has_clues(name, clues) }
   @edited_names[name_key(name)] = none
-  _ = @edited_photos.add(id)
   _ = @photos.swap_remove(id)
 }
 
 fn Album.edit_photo(edit self, id: PhotoId) -> edit Photo fails Damaged | io.Error {
-  _ = @edited_photos.add(id)
+  if not @edited_photos.has(id) {
+    saved_range = @photo(id).range()
+    @edited_photos[id] = saved_range
+  }
+
   @photo(id)
 }
 
@@ -159,6 +162,24 @@ pub fn Album.each_saved_photo<E>(self, visit: fn(PhotoId, Photo) fails E) {
   @scan(:photos, (id, saved) => visit(PhotoId(decode_number(id)), decode<Photo>(saved)))
 }
 
+pub fn Album.saved_clues(self) -> List<Clue> {
+  var all = List<Clue>()
+  @scan(:clues, (_, saved) => all.push(decode<Clue>(saved)))
+  all
+}
+
+// The saved photos whose ranges have changed since, with the ranges that they had.
+pub fn Album.moved_photos(self) -> List<(PhotoId, Span)> {
+  var moved = List<(PhotoId, Span)>()
+  for id, saved_range in @edited_photos {
+    if saved_range is some(was) and @photos.get(id) is some(photo) and photo.range() != was {
+      moved.push((id, was))
+    }
+  }
+
+  moved.sorted_by(((id, _)) => id)
+}
+
 // Visits a section's entries, with the prefix taken off each key.
 fn Album.scan<E>(self, section: Section, visit: fn([u8], [u8]) fails E) {
   @tree.scan([section.prefix], [section.prefix + 1], (found, value) => visit(found[1..], value))
@@ -169,7 +190,7 @@ pub fn Album.changes(self) -> List<Change> {
     Change { key: [Section.counters.prefix], value: bytes.encode(@counters) },
   ]
 
-  for id in @edited_photos {
+  for id, _ in @edited_photos {
     value = @photos.get(id).map(photo => bytes.encode(photo))
     changes.push(Change { key: key(:photos, Int(id)), value })
   }

@@ -1,53 +1,51 @@
-// What can be asked of an album, and the replies.
+// What can be asked of an album, as it's typed.
 import cli
-import io
-import ./album { Album }
+import ./spans { Span }
 
 pub type Command =
-  | init                // start an album in a new or empty folder
-  | add(name: Name)     // add a photo
-  | remove(name: Name)  // remove a photo
-  | list                // print every photo
+  | init                                  // start an album in a new or empty folder
+  | add(name: Name, years: Typed?, Note)  // add a photo, and a clue to its years
+  | date(name: Name, years: Typed, Note)  // add a clue to a photo's years
+  // add a clue such as: picnic 2..5 after wedding
+  | link(name: Name, years: Typed, side: Side, other: Name, Note)
+  | remove(name: Name)  // remove a photo that has no clues
+  | list                // print every photo's range
+  | clues               // print every clue
 
 pub Command is cli.Cli
 
-type Name = Text
-  where not it.is_blank(), "can't be blank", is_printable(it), "can't have control characters"
+pub type Side = before | after
+
+pub data Note {
+  note: Line?,  // where the clue comes from
+}
+
+Note is cli.Cli { note as "--note TEXT" }
+
+type Line = Text where is_printable(it), "can't have control characters"
+type Name = Line where not it.is_blank(), "can't be blank"
 
 fn is_printable(text: Str) -> Bool { not text.char_list().any(c => c.is_unsafe_to_print()) }
+
+// A span that's read from the command line.
+pub data Typed { span: Span }
+
+pub Typed is Shown, FromText {
+  misfit = "must be like 1950, 1950..1955, 1950.. or ..1955, with the lower number first"
+
+  fn text(self) -> Text {
+    "{@span.low.map(low => "{low}") else ""}..{@span.high.map(high => "{high}") else ""}"
+  }
+
+  fn read(text: Str) -> Typed? { Typed { span: try spans.parse(text) } }
+}
 
 pub type Kind = creation | change | question
 
 pub fn Command.kind(self) -> Kind {
   match self {
     :init => :creation
-    :add(..) | :remove(..) => :change
-    :list => :question
-  }
-}
-
-// Makes a change in memory, and returns what to say once it's saved.
-pub fn change(edit album: Album, command: Command) -> Text {
-  require command.kind() == :change
-
-  match command {
-    :add(name) => {
-      _ = album.add_photo(name)
-      "added {name}\n"
-    }
-    :remove(name) => {
-      album.remove_photo(album.find(name))
-      "removed {name}\n"
-    }
-    else => panic("it isn't a change")
-  }
-}
-
-pub fn answer(edit album: Album, command: Command, print: fn([u8]) fails io.Error) {
-  require command.kind() == :question
-
-  match command {
-    :list => album.each_saved_photo((_, photo) => print("{photo.name}\n"))
-    else => panic("it isn't a question")
+    :add(..) | :date(..) | :link(..) | :remove(..) => :change
+    :list | :clues => :question
   }
 }

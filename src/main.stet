@@ -3,9 +3,12 @@ import cli
 import io
 import system
 import ./album { Album, Refusal }
+import ./changes { Refused }
 import ./commands { Command }
+import ./questions
 import ./store { FolderError }
 import ./tree { Damaged }
+import ./wording
 
 // Dates photographs from clues, and tells certain matches from possible ones.
 data Options {
@@ -22,10 +25,13 @@ const storage_failed: u8 = 3
 fn run(folder: Path, command: Command) {
   match command.kind() {
     :creation => store.create(folder)
-    :change => change_album(folder, (edit album) => commands.change(edit album, command))
+    :change => change_album(folder, (edit album) => {
+      done = changes.apply(edit album, command)
+      done + changes.moved_ranges(edit album)
+    })
     :question => {
       var album = Album.open(store.snapshot(folder))
-      io.with_stdout(print => commands.answer(edit album, command, print))
+      io.with_stdout(print => questions.answer(edit album, command, print))
     }
   }
 }
@@ -64,7 +70,9 @@ fn main() -> u8 {
     return match e {
       Refusal(:no_such_photo(name)) => report(refused, "there's no photo named {name}")
       Refusal(:name_taken(name)) => report(refused, "there's already a photo named {name}")
-      Refusal(:still_has_clues(name, _)) => report(refused, "{name} still has clues")
+      Refusal(:still_has_clues(name, ids)) =>
+        report(refused, "{name} is still named in {wording.clue_numbers(ids)}")
+      Refused(refusal) => report(refused, refusal.message)
       FolderError(:no_store) => report(refused, "there's no album in {folder}; init starts one")
       FolderError(:not_empty) => report(refused, "{folder} isn't empty")
       Damaged(damage) => report(storage_failed, "the album is damaged: {damage.detail}")

@@ -27,6 +27,10 @@ pub spec fn End.is_within(self, years: Int, reach: Int) -> Bool {
 
 pub fn Span.exactly(years: Years) -> Span { Span { low: years, high: years } }
 
+pub fn Span.negated(self) -> Span {
+  Span { low: @high.map(high => -high), high: @low.map(low => -low) }
+}
+
 pub fn Span.at(self, end: End) -> Years? {
   if end is :latest { @high } else { @low }
 }

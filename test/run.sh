@@ -4,4 +4,4 @@ set -eu
 
 "$PROGRAM" album init
 "$PROGRAM" album add wedding
-test "$("$PROGRAM" album list)" = wedding
+test "$("$PROGRAM" album list)" = "wedding: any year"

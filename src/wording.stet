@@ -1,0 +1,79 @@
+// How ranges, clues and refusals are put into words.
+import ./album { Album }
+import ./clues { Clue, ClueId, PhotoId, calendar }
+import ./narrowing { Conflict }
+import ./spans { Span }
+
+pub fn range(span: Span) -> Text {
+  match (span.low, span.high) {
+    (some(low), some(high)) => if low == high { "{low}" } else { "{low} to {high}" }
+    (some(low), none) => "{low} or later"
+    (none, some(high)) => "{high} or earlier"
+    (none, none) => "any year"
+  }
+}
+
+// The words that go between two photos' names, where the first is `span` years after the second.
+pub fn gap(span: Span) -> Text {
+  match (span.low, span.high) {
+    (some(low), some(high)) if low == high => offset(low)
+    (some(low), some(high)) if low >= 0 => "{low} to {high} years after"
+    (some(low), some(high)) if high <= 0 => "{-high} to {-low} years before"
+    (some(low), some(high)) => "from {offset(low)} to {offset(high)}"
+    (some(0), none) => "no earlier than"
+    (some(low), none) => if low > 0 {
+      "at least {offset(low)}"
+    } else {
+      "no earlier than {offset(low)}"
+    }
+    (none, some(0)) => "no later than"
+    (none, some(high)) => if high < 0 {
+      "at least {offset(high)}"
+    } else {
+      "no later than {offset(high)}"
+    }
+    (none, none) => "any time before or after"
+  }
+}
+
+fn offset(years: Int) -> Text {
+  if years == 0 { return "in the same year as" }
+  "{years.abs().with_noun("year", "years")} {if years > 0 { "after" } else { "before" }}"
+}
+
+pub fn statement(edit album: Album, photo: PhotoId, span: Span, anchor: PhotoId) -> Text {
+  name = copy album.photo(photo).name
+  if anchor == calendar { return "{name} is dated {range(span)}" }
+  "{name} is {gap(span)} {album.photo(anchor).name}"
+}
+
+pub fn clue(edit album: Album, given: Clue) -> Text {
+  note = if given.note.is_empty() { "" } else { " ({given.note})" }
+  "clue {given.id}: {statement(edit album, given.photo, given.span, given.anchor)}{note}"
+}
+
+pub fn clue_numbers(ids: [ClueId]) -> Text {
+  "{if ids.size == 1 { "clue" } else { "clues" }} {ids.map(id => "{id}").join(", ")}"
+}
+
+pub fn conflict(edit album: Album, found: Conflict) -> Text {
+  Clue { photo, anchor, span, .. } = found.clue
+  reach = clues.chain_reach(found.chain, anchor, photo, found.end) else panic("it sets a limit")
+  var text =
+    "refused: {statement(edit album, photo, span, anchor)}\nIt conflicts with this chain:\n"
+  for link in found.chain { text.add("  {clue(edit album, link)}\n") }
+  limit = if found.end is :latest { Span { high: reach } } else { Span { low: -reach } }
+  text + "by which {statement(edit album, photo, limit, anchor)}"
+}
+
+expect gap(Span { low: 2, high: 5 }) == "2 to 5 years after"
+expect gap(Span { low: -5, high: 0 }) == "0 to 5 years before"
+expect gap(Span { low: -1, high: 2 }) == "from 1 year before to 2 years after"
+expect gap(Span.exactly(0)) == "in the same year as"
+expect gap(Span.exactly(-1)) == "1 year before"
+expect gap(Span { low: 1 }) == "at least 1 year after"
+expect gap(Span { low: 0 }) == "no earlier than"
+expect gap(Span { low: -3 }) == "no earlier than 3 years before"
+expect gap(Span { high: -3 }) == "at least 3 years before"
+expect gap(Span { high: 0 }) == "no later than"
+expect gap(Span { high: 3 }) == "no later than 3 years after"
