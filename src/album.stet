@@ -46,6 +46,7 @@ Photo is Bytes { is_saved = true }
 pub type Refusal =
   | no_such_photo(Text)
   | name_taken(Text)
+  | no_such_clue(ClueId)
   | still_has_clues(name: Text, clues: List<ClueId>)
 
 // A record that's listed as edited, and isn't in memory, has been removed.
@@ -133,9 +134,13 @@ pub fn Album.set_trial_year(edit self, id: PhotoId, year: Years) {
 }
 
 pub fn Album.clue(edit self, id: ClueId) -> Clue {
+  @find_clue(id) else fail Damaged { detail: "clue {id} is missing" }
+}
+
+fn Album.find_clue(edit self, id: ClueId) -> Clue? {
   if @clues.get(id) is some(clue) { return clue }
-  saved = @tree.get(key(:clues, Int(id))) else fail Damaged { detail: "a clue is missing" }
-  clue = decode<Clue>(saved)
+  if @edited_clues.has(id) { return none }
+  clue = decode<Clue>(try @tree.get(key(:clues, Int(id))))
   @clues[id] = clue
   clue
 }
@@ -155,6 +160,15 @@ pub fn Album.store_clue(edit self, clue: Clue) {
   @clues[clue.id] = clue
   _ = @edited_clues.add(clue.id)
   for id in clue.photos() { @edit_photo(id).clues.push(clue.id) }
+}
+
+// Only removes the clue. The module `narrowing` then replaces the bounds that rested on it.
+pub fn Album.take_clue(edit self, id: ClueId) -> Clue {
+  clue = @find_clue(id) else fail Refusal.no_such_clue(id)
+  _ = @clues.swap_remove(id)
+  _ = @edited_clues.add(id)
+  for photo in clue.photos() { @edit_photo(photo).clues.retain(other => other != id) }
+  clue
 }
 
 // Visits the photos as they were when the album was opened, in the order that they were added.

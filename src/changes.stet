@@ -1,6 +1,6 @@
 // The commands that change an album.
 import ./album { Album }
-import ./clues { PhotoId, calendar }
+import ./clues { ClueId, PhotoId, calendar }
 import ./commands { Command, Note }
 import ./narrowing { Conflict }
 import ./spans { Span }
@@ -34,6 +34,10 @@ pub fn apply(edit album: Album, command: Command) -> Text {
 
       span = if side is :after { years.span } else { years.span.negated() }
       add_clue(edit album, first, span, second, note)
+    }
+    :withdraw(number) => {
+      clue = narrowing.withdraw_clue(edit album, ClueId(number))
+      "withdrew {wording.clue(edit album, clue)}\n"
     }
     :remove(name) => {
       album.remove_photo(album.find(name))

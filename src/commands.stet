@@ -8,9 +8,10 @@ pub type Command =
   | date(name: Name, years: Typed, Note)  // add a clue to a photo's years
   // add a clue such as: picnic 2..5 after wedding
   | link(name: Name, years: Typed, side: Side, other: Name, Note)
-  | remove(name: Name)  // remove a photo that has no clues
-  | list                // print every photo's range
-  | clues               // print every clue
+  | withdraw(clue: Int)  // take back a clue, by its number
+  | remove(name: Name)   // remove a photo that has no clues
+  | list                 // print every photo's range
+  | clues                // print every clue
 
 pub Command is cli.Cli
 
@@ -45,7 +46,7 @@ pub type Kind = creation | change | question
 pub fn Command.kind(self) -> Kind {
   match self {
     :init => :creation
-    :add(..) | :date(..) | :link(..) | :remove(..) => :change
+    :add(..) | :date(..) | :link(..) | :withdraw(..) | :remove(..) => :change
     :list | :clues => :question
   }
 }

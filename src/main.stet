@@ -70,6 +70,7 @@ fn main() -> u8 {
     return match e {
       Refusal(:no_such_photo(name)) => report(refused, "there's no photo named {name}")
       Refusal(:name_taken(name)) => report(refused, "there's already a photo named {name}")
+      Refusal(:no_such_clue(id)) => report(refused, "there's no clue {id}")
       Refusal(:still_has_clues(name, ids)) =>
         report(refused, "{name} is still named in {wording.clue_numbers(ids)}")
       Refused(refusal) => report(refused, refusal.message)

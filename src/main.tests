@@ -108,3 +108,17 @@ test "a clue that makes no sense is refused" with scenarios {
     expect run_command("album date beach 1959..1950").exit_code == 2
   })
 }
+
+test "withdrawing a clue undoes its narrowing, and lets in what it ruled out" with scenarios {
+  with_album(family, () => {
+    expect output("withdraw 3") == """
+      withdrew clue 3: picnic is 2 to 5 years after wedding
+        wedding: 1950 to 1955 (was 1950 to 1954)
+        picnic: 1956 or earlier (was 1952 to 1956)
+        beach: 1959 or earlier (was 1955 to 1959)
+
+      """
+    expect_refusal("withdraw 3", "there's no clue 3")
+    expect output("date beach 1954").starts_with("clue 5: ")
+  })
+}

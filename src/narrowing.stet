@@ -1,6 +1,6 @@
 // Keeps every photo's range exact as clues come and go.
 import ./album { Album, Bound }
-import ./clues { Clue, PhotoId, calendar, contradicts }
+import ./clues { Clue, ClueId, PhotoId, calendar, contradicts }
 import ./search { Label, Search, chain_by_ranges }
 import ./spans { End, Span }
 
@@ -87,6 +87,37 @@ fn give_way(edit album: Album, clue: Clue, photo: PhotoId, end: End) -> Search {
   var search = Search.new(end, :trial_year)
   search.offer(edit album, photo, Label { reach, clue: none })
   search
+}
+
+// Removes a clue. The trial years still satisfy the links that are left, and a bound that didn't
+// rest on the clue is still the tightest, so only those that did are worked out again.
+pub fn withdraw_clue(edit album: Album, id: ClueId) -> Clue {
+  withdrawn = album.take_clue(id)
+  for end in End.all {
+    var search = Search.new(end, :range)
+    for photo in clear_bounds_resting_on(edit album, withdrawn, end) {
+      for clue in album.clues_about(photo) {
+        offer_from_range(edit search, edit album, clue, photo)
+      }
+    }
+
+    tighten(search, edit album)
+  }
+
+  withdrawn
+}
+
+// Returns the photos whose bounds it cleared.
+fn clear_bounds_resting_on(edit album: Album, withdrawn: Clue, end: End) -> List<PhotoId> {
+  var cleared = List<PhotoId>(), suspects = withdrawn.photos().map(photo => (photo, withdrawn.id))
+  while suspects.pop() is some((photo, source)) {
+    if photo == calendar or album.photo(photo).bound(end)?.clue != source { continue }
+    album.set_bound(photo, end, none)
+    cleared.push(photo)
+    for clue in album.clues_about(photo) { suspects.push((clue.other(photo), clue.id)) }
+  }
+
+  cleared
 }
 
 // Offers what a clue says about a photo, given the range of the clue's other photo.

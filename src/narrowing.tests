@@ -38,3 +38,17 @@ test "links can contradict each other with no date among them" {
   expect add_clue(edit album, 1, later, 3, "") fails Conflict { chain: [a, b], .. }
     and [a, b] == [second, first]
 }
+
+test "photos in a ring don't hold each other's bounds up once their date is withdrawn" {
+  var album = Story.new().album
+  for (photo, anchor) in [(2, 1), (3, 2), (1, 3)] {
+    _ = add_clue(edit album, PhotoId(photo), Span.exactly(0), PhotoId(anchor), "")
+  }
+
+  exact = add_clue(edit album, 1, Span.exactly(1950), calendar, "")
+  loose = add_clue(edit album, 3, Span { low: 1940 }, calendar, "")
+  _ = withdraw_clue(edit album, exact.id)
+  expect album.range(2) == Span { low: 1940 }
+  _ = withdraw_clue(edit album, loose.id)
+  expect album.range(2) == Span {}
+}

@@ -22,7 +22,7 @@ pub fn Guess.span(self) -> Span {
   }
 }
 
-pub type Event = enter(Guess) | save
+pub type Event = enter(Guess) | withdraw(choice: u8) | save
 
 // `standing` is the clues that the album should have.
 pub type Story { pub album: Album, pub standing: List<Clue> = [] }
@@ -51,6 +51,10 @@ pub fn Story.apply(edit self, event: Event) -> Conflict? {
       }
 
       @standing.push(clue)
+    }
+    :withdraw(choice) => if not @standing.is_empty() {
+      clue = @standing.remove(Int(choice) % @standing.size)
+      expect narrowing.withdraw_clue(edit @album, clue.id) == clue
     }
     :save => {
       changes = @album.changes()
