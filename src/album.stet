@@ -13,6 +13,8 @@ table Section | prefix: u8 {
   photos      | 1
   names       | 2
   clues       | 3
+  by_earliest | 4
+  by_latest   | 5
 }
 
 // Ids aren't used again, so a number that a cousin wrote down never comes to mean something else.
@@ -194,6 +196,28 @@ pub fn Album.moved_photos(self) -> List<(PhotoId, Span)> {
   moved.sorted_by(((id, _)) => id)
 }
 
+// The entries of one end's index whose positions are from `first` to `last`.
+pub data Window { end: End, first: Int, last: Int }
+
+fn Window.keys(self) -> (List<u8>, List<u8>) {
+  (key(index_of(@end), @first), key(index_of(@end), @last + 1))
+}
+
+pub fn Album.count_indexed(edit self, window: Window) -> Int {
+  (from, to) = window.keys()
+  @tree.count(from, to)
+}
+
+// Visits saved photos with their ranges. An entry holds both ends, so no photo has to be read.
+pub fn Album.each_indexed<E>(self, window: Window, visit: fn(PhotoId, Span) fails E) {
+  (from, to) = window.keys()
+  @tree.scan(
+    from,
+    to,
+    (found, range) => visit(PhotoId(decode_number(found[from.size..])), decode<Span>(range)),
+  )
+}
+
 // Visits a section's entries, with the prefix taken off each key.
 fn Album.scan<E>(self, section: Section, visit: fn([u8], [u8]) fails E) {
   @tree.scan([section.prefix], [section.prefix + 1], (found, value) => visit(found[1..], value))
@@ -204,9 +228,13 @@ pub fn Album.changes(self) -> List<Change> {
     Change { key: [Section.counters.prefix], value: bytes.encode(@counters) },
   ]
 
-  for id, _ in @edited_photos {
+  for id, saved_range in @edited_photos {
     value = @photos.get(id).map(photo => bytes.encode(photo))
     changes.push(Change { key: key(:photos, Int(id)), value })
+    range = @photos.get(id).map(photo => photo.range())
+    if range != saved_range {
+      for end in End.all { reindex(edit changes, end, id, saved_range, range) }
+    }
   }
 
   for id in @edited_clues {
@@ -220,6 +248,26 @@ pub fn Album.changes(self) -> List<Change> {
 
   changes.sort_by(change => change.key[..])
   changes
+}
+
+// A range is none if the photo doesn't exist at that time.
+fn reindex(edit changes: List<Change>, end: End, id: PhotoId, was: Span?, now: Span?) {
+  if was is some(range) and now?.position(end) != range.position(end) {
+    changes.push(Change { key: index_key(end, range, id), value: none })
+  }
+
+  if now is some(range) {
+    changes.push(Change { key: index_key(end, range, id), value: bytes.encode(range) })
+  }
+}
+
+table index_of(end: End) -> Section {
+  :earliest => :by_earliest
+  :latest   => :by_latest
+}
+
+fn index_key(end: End, range: Span, id: PhotoId) -> List<u8> {
+  concat([[index_of(end).prefix], encode_number(range.position(end)), encode_number(Int(id))])
 }
 
 fn key(section: Section, number: Int) -> List<u8> {

@@ -1,4 +1,5 @@
 // A span is a run of whole years, or of differences between years. Either end may be open.
+import bytes { Bytes }
 
 // With nine digits at most, the sum along a chain of a billion clues still fits in Years.
 const max_typed_years = 999_999_999
@@ -7,6 +8,8 @@ pub type Years = Int where -(1 << 60) <= it <= 1 << 60
 
 pub data Span { low: Years? = none, high: Years? = none }
   where not (low is some(first) and high is some(last) and first > last)
+
+pub Span is Bytes { is_saved = true }
 
 pub type End = earliest | latest
 

@@ -1,0 +1,76 @@
+// Searches for a period, by way of whichever index rules out more photos.
+import ./album { Album, Window }
+import ./clues { PhotoId }
+import ./spans { End, Span, Verdict, verdict }
+
+pub type Sought = certain_only | certain_or_possible
+
+pub table Sought.includes(self, found: Verdict) -> Bool {
+  _                    | :certain  => true
+  :certain_or_possible | :possible => true
+  _                    | _         => false
+}
+
+// The part of one end's index that can hold a match.
+fn window(period: Span, sought: Sought, end: End) -> Window {
+  // No match is outside it.
+  claim every range: Span {
+    if sought.includes(verdict(range, period)) {
+      result.first <= range.position(end) <= result.last
+    }
+  }
+
+  claim result.end == end
+
+  // A range that may be in the period only has to start by its end, and end after its start.
+  years = match (sought, end) {
+    (:certain_only, _) => period
+    (:certain_or_possible, :earliest) => Span { high: period.high }
+    (:certain_or_possible, :latest) => Span { low: period.low }
+  }
+
+  Window { end, first: years.position(:earliest), last: years.position(:latest) }
+}
+
+// `candidates` is how many entries the window has, and `alternative` how many the other index's
+// has.
+pub data Plan { window: Window, candidates: Int, alternative: Int }
+
+pub fn plan(edit album: Album, period: Span, sought: Sought) -> Plan {
+  by_earliest = window(period, sought, :earliest)
+  by_latest = window(period, sought, :latest)
+  (earliest_count, latest_count) =
+    (album.count_indexed(by_earliest), album.count_indexed(by_latest))
+  if earliest_count <= latest_count {
+    Plan { window: by_earliest, candidates: earliest_count, alternative: latest_count }
+  } else {
+    Plan { window: by_latest, candidates: latest_count, alternative: earliest_count }
+  }
+}
+
+pub data Match { photo: PhotoId, range: Span, verdict: Verdict }
+
+// Carries out a plan. `judge` is given each candidate and its range. Certain matches come first,
+// and then those with earlier ranges, so the order doesn't depend on the plan.
+pub fn Plan.matches(
+  self,
+  album: Album,
+  sought: Sought,
+  judge: fn(PhotoId, Span) -> Verdict,
+) -> List<Match> {
+  var found = List<Match>()
+  album.each_indexed(@window, (photo, range) => {
+    judged = judge(photo, range)
+    if sought.includes(judged) { found.push(Match { photo, range, verdict: judged }) }
+  })
+
+  found.sort_by(
+    it => (
+      it.verdict != :certain,
+      it.range.position(:earliest),
+      it.range.position(:latest),
+      it.photo,
+    )
+  )
+  found
+}
