@@ -7,7 +7,7 @@ import ./spans { End }
 
 // A search only goes on through a photo if it gets below this there, so it reads just the part of
 // the album that it changes.
-pub type Ceiling = range | trial_year
+pub type Ceiling = range | trial_year | unlimited
 
 // `clue` is the last one on the way to the photo, or none if the search began there.
 pub data Label { reach: Int, clue: ClueId? }
@@ -33,6 +33,7 @@ pub fn Search.offer(edit self, edit album: Album, photo: PhotoId, label: Label) 
   best = @labels.get(photo)?.reach else match @ceiling {
     :range => album.reach(photo, @end)
     :trial_year => trial
+    :unlimited => none
   }
 
   if best is some(reach) and reach <= label.reach { return }

@@ -1,0 +1,90 @@
+// How many years each photo can be from one anchor, which is a photo or the calendar, and why.
+//
+// Comparing two ranges isn't enough. Photos with the same wide range are still in a certain order
+// if a link says so. The tightest chain either goes by way of the calendar, which the ranges sum
+// up, or is made of links alone, which a search finds.
+import ./album { Album }
+import ./clues { Clue, Evidence, PhotoId }
+import ./planner { Match, Plan, Sought }
+import ./search { Label, Search, chain_by_ranges }
+import ./spans { End, Span, Years, verdict }
+
+pub type Viewpoint { pub readonly anchor: PhotoId, range: Span, earliest: Search, latest: Search }
+
+pub fn Viewpoint.new(edit album: Album, anchor: PhotoId) -> Viewpoint {
+  range = album.range(anchor)
+  earliest = search_from(edit album, anchor, range, :earliest)
+  latest = search_from(edit album, anchor, range, :latest)
+  Viewpoint { anchor, range, earliest, latest }
+}
+
+// Puts the anchor at the far end of its range. The photos whose ranges that would narrow are just
+// those to which links give a tighter chain than the calendar does.
+fn search_from(edit album: Album, anchor: PhotoId, range: Span, end: End) -> Search {
+  var search = Search.new(end, if range.at(end.opposite()) is none { :unlimited } else { :range })
+  search.offer(edit album, anchor, Label { reach: starting_reach(range, end), clue: none })
+  search.finish(edit album)
+  search
+}
+
+// If that end is open, there's no chain by the calendar to compare with, so any start will do.
+fn starting_reach(range: Span, end: End) -> Int { end.toward(range.at(end.opposite()) else 0) }
+
+fn Viewpoint.search(self, end: End) -> read Search {
+  if end is :latest { @latest } else { @earliest }
+}
+
+// The years from the anchor to a photo that has this range.
+pub fn Viewpoint.years_to(self, photo: PhotoId, range: Span) -> Span {
+  if photo == @anchor { return Span.exactly(0) }
+  by_ranges = spans.difference(@range, range)
+  Span {
+    low: @by_links(photo, :earliest) else by_ranges.low,
+    high: @by_links(photo, :latest) else by_ranges.high,
+  }
+}
+
+fn Viewpoint.by_links(self, photo: PhotoId, end: End) -> Years? {
+  label = try @search(end).labels.get(photo)
+  end.toward(label.reach - starting_reach(@range, end))
+}
+
+// Finds the photos that are, or may be, `wanted` years after the anchor.
+pub fn Viewpoint.find(
+  self,
+  edit album: Album,
+  wanted: Span,
+  sought: Sought,
+) -> (Plan, List<Match>) {
+  period = spans.difference(wanted.negated(), @range)
+  plan = planner.plan(edit album, period, sought)
+  (plan, plan.matches(album, sought, (photo, range) => verdict(@years_to(photo, range), wanted)))
+}
+
+// The clues that set both ends of the years from the anchor to a photo.
+pub fn Viewpoint.evidence(self, edit album: Album, photo: PhotoId) -> Evidence {
+  earliest = @chain(edit album, photo, :earliest)
+  Evidence { earliest, latest: @chain(edit album, photo, :latest) }
+}
+
+// The clues that make a match certain. An end that's open in `wanted` needs none.
+pub fn Viewpoint.proof_of(self, edit album: Album, photo: PhotoId, wanted: Span) -> Evidence {
+  claim if succeeds { result.proves(@anchor, photo, wanted) }
+
+  var evidence = Evidence {}
+  if wanted.low is not none { evidence.earliest = @chain(edit album, photo, :earliest) }
+  if wanted.high is not none { evidence.latest = @chain(edit album, photo, :latest) }
+  if not evidence.proves(@anchor, photo, wanted) { panic("the clues don't make the match certain") }
+  evidence
+}
+
+// The tightest chain from the anchor to a photo, which is empty if that end is open.
+fn Viewpoint.chain(self, edit album: Album, photo: PhotoId, end: End) -> List<Clue> {
+  if @years_to(photo, album.range(photo)).at(end) is none { return [] }
+  search = @search(end)
+  if search.labels.has(photo) {
+    search.trail(edit album, photo).reversed()
+  } else {
+    chain_by_ranges(edit album, @anchor, photo, end)
+  }
+}
