@@ -3,15 +3,32 @@ import cli
 import ./spans { Span }
 
 pub type Command =
-  | init                                  // start an album in a new or empty folder
-  | add(name: Name, years: Typed?, Note)  // add a photo, and a clue to its years
-  | date(name: Name, years: Typed, Note)  // add a clue to a photo's years
+  // start an album in a new or empty folder
+  | init
+  // add a photo, and a clue to its years, such as 1950..1955
+  | add(name: Name, years: Typed?, Note)
+  // add a clue to a photo's years
+  | date(name: Name, years: Typed, Note)
   // add a clue such as: picnic 2..5 after wedding
   | link(name: Name, years: Typed, side: Side, other: Name, Note)
-  | withdraw(clue: Int)  // take back a clue, by its number
-  | remove(name: Name)   // remove a photo that has no clues
-  | list                 // print every photo's range
-  | clues                // print every clue
+  // take back a clue, by its number
+  | withdraw(clue: Int)
+  // remove a photo that has no clues
+  | remove(name: Name)
+  // print every photo's range
+  | list
+  // print every clue
+  | clues
+  // print a photo's range, and the clues behind it
+  | show(name: Name)
+  // find the photos from a period
+  | during(years: Typed, Listing)
+  // find the photos from an earlier year than this one
+  | before(name: Name, Listing)
+  // find the photos from a later year than this one
+  | after(name: Name, Listing)
+  // say which of two photos came first
+  | order(name: Name, other: Name)
 
 pub Command is cli.Cli
 
@@ -22,6 +39,14 @@ pub data Note {
 }
 
 Note is cli.Cli { note as "--note TEXT" }
+
+pub data Listing {
+  certain: Bool,   // leave out the matches that are only possible
+  no_clues: Bool,  // leave out the clues responsible
+  plan: Bool,      // say which index is read
+}
+
+Listing is cli.Cli
 
 type Line = Text where is_printable(it), "can't have control characters"
 type Name = Line where not it.is_blank(), "can't be blank"
@@ -47,6 +72,6 @@ pub fn Command.kind(self) -> Kind {
   match self {
     :init => :creation
     :add(..) | :date(..) | :link(..) | :withdraw(..) | :remove(..) => :change
-    :list | :clues => :question
+    :list | :clues | :show(..) | :during(..) | :before(..) | :after(..) | :order(..) => :question
   }
 }

@@ -1,8 +1,16 @@
 // The commands that only read an album.
 import io
 import ./album { Album }
-import ./commands { Command }
+import ./clues { ClueId, Evidence, PhotoId, calendar }
+import ./commands { Command, Listing }
+import ./planner { Plan }
+import ./spans { Span, Verdict, verdict }
+import ./viewpoint { Viewpoint }
 import ./wording
+
+const earlier = Span { high: -1 }
+const same_year = Span.exactly(0)
+const later = Span { low: 1 }
 
 pub fn answer(edit album: Album, command: Command, print: fn([u8]) fails io.Error) {
   require command.kind() == :question
@@ -11,6 +19,127 @@ pub fn answer(edit album: Album, command: Command, print: fn([u8]) fails io.Erro
     :list =>
       album.each_saved_photo((_, photo) => print("{photo.name}: {wording.range(photo.range())}\n"))
     :clues => for clue in album.saved_clues() { print("{wording.clue(edit album, clue)}\n") }
+    :show(name) => show(edit album, album.find(name), print)
+    :during(years, listing) => list_matches(edit album, calendar, years.span, listing, print)
+    :before(name, listing) => list_matches(edit album, album.find(name), earlier, listing, print)
+    :after(name, listing) => list_matches(edit album, album.find(name), later, listing, print)
+    :order(name, other) => order(edit album, album.find(name), album.find(other), print)
     else => panic("it isn't a question")
   }
+}
+
+// Prints a photo's range, the chain that sets each end, and every clue that names the photo.
+fn show(edit album: Album, photo: PhotoId, print: fn([u8]) fails io.Error) {
+  range = album.range(photo)
+  evidence = Viewpoint.new(edit album, calendar).evidence(edit album, photo)
+  print("{album.photo(photo).name}: {wording.range(range)}\n")
+
+  var cited = Citations {}
+  if range.low is some(year) {
+    print("not before {year}{cited.cite(Evidence { earliest: evidence.earliest })}\n")
+  }
+
+  if range.high is some(year) {
+    print("not after {year}{cited.cite(Evidence { latest: evidence.latest })}\n")
+  }
+
+  cited.ids.extend(album.photo(photo).clues)
+  cited.print_clues(edit album, print)
+}
+
+fn list_matches(
+  edit album: Album,
+  anchor: PhotoId,
+  wanted: Span,
+  listing: Listing,
+  print: fn([u8]) fails io.Error,
+) {
+  view = Viewpoint.new(edit album, anchor)
+  (plan, matches) = view.find(
+    edit album,
+    wanted,
+    if listing.certain { :certain_only } else { :certain_or_possible },
+  )
+  if listing.plan { print("{plan_text(plan)}\n") }
+  if matches.is_empty() { print("no matches\n") }
+
+  var cited = Citations {}
+  for found in matches {
+    var line = "{label(found.verdict)}{album.photo(found.photo).name}: {wording.range(found.range)}"
+    if anchor != calendar {
+      line.add(
+        ", {wording.gap(view.years_to(found.photo, found.range))} {album.photo(anchor).name}"
+      )
+    }
+
+    if not listing.no_clues {
+      line.add(cited.cite(reasons(edit album, view, found.photo, wanted, found.verdict)))
+    }
+
+    print("{line}\n")
+  }
+
+  cited.print_clues(edit album, print)
+}
+
+// Prints each order of two photos that the clues allow.
+fn order(edit album: Album, photo: PhotoId, other: PhotoId, print: fn([u8]) fails io.Error) {
+  view = Viewpoint.new(edit album, other)
+  years = view.years_to(photo, album.range(photo))
+  print("{wording.statement(edit album, photo, years, other)}\n")
+
+  outcomes = [
+    (earlier, "{album.photo(photo).name} came first"),
+    (same_year, "they're from the same year"),
+    (later, "{album.photo(other).name} came first"),
+  ]
+
+  var cited = Citations {}
+  for (wanted, outcome) in outcomes {
+    judged = verdict(years, wanted)
+    if judged == :ruled_out { continue }
+    print(
+      "{label(judged)}{outcome}{cited.cite(reasons(edit album, view, photo, wanted, judged))}\n"
+    )
+  }
+
+  cited.print_clues(edit album, print)
+}
+
+// A possible match is given the clues that narrow it as far as it goes.
+fn reasons(
+  edit album: Album,
+  view: Viewpoint,
+  photo: PhotoId,
+  wanted: Span,
+  judged: Verdict,
+) -> Evidence {
+  if judged == :certain {
+    view.proof_of(edit album, photo, wanted)
+  } else {
+    view.evidence(edit album, photo)
+  }
+}
+
+fn label(judged: Verdict) -> Text { judged.name.pad_end(10) }
+
+fn plan_text(plan: Plan) -> Text {
+  end = plan.window.end
+  "plan: the index of {end.name} years leaves {plan.candidates.with_noun("photo", "photos")} to check"
+    + ", and the index of {end.opposite().name} years would leave {plan.alternative}"
+}
+
+// Answers refer to clues by number, and each clue is spelled out once, at the end.
+type Citations { ids: Set<ClueId> = Set() }
+
+// Returns the words that end an answer's line.
+fn Citations.cite(edit self, evidence: Evidence) -> Text {
+  ids = Set.of(evidence.earliest.map(clue => clue.id) + evidence.latest.map(clue => clue.id))
+  @ids.add_all(ids)
+  if ids.is_empty() { "" } else { " ({wording.clue_numbers(ids.keys())})" }
+}
+
+fn Citations.print_clues(self, edit album: Album, print: fn([u8]) fails io.Error) {
+  if not @ids.is_empty() { print("\n") }
+  for id in @ids.keys().sorted() { print("{wording.clue(edit album, album.clue(id))}\n") }
 }
