@@ -1,15 +1,58 @@
 // The commands that change an album.
-import ./album { Album }
+import cli
+import shlex
+import ./album { Album, Refusal }
 import ./clues { ClueId, PhotoId, calendar }
 import ./commands { Command, Note }
 import ./narrowing { Conflict }
 import ./spans { Span }
 import ./wording
 
+const byte_order_mark = "\u{feff}"
+
 pub data Refused { message: Text }
 
-// Makes a change in memory, and returns a line for each thing that it did.
+// Makes a change in memory, and returns what to say once it's saved.
 pub fn apply(edit album: Album, command: Command) -> Text {
+  done = apply_one(edit album, command)
+  done + moved_ranges(edit album)
+}
+
+// Like `apply`, for a command on each line. Words are quoted as in a shell, and # starts a comment.
+pub fn apply_batch(edit album: Album, input: [u8]) -> Text {
+  text = input.utf8() else fail Refused { message: "the input isn't UTF-8" }
+  var done = ""
+  for index, line in text.trim_prefix(byte_order_mark).lines() {
+    reply = apply_line(edit album, line) catch e {
+      problem = match e {
+        Refused(refused) => refused.message
+        Refusal(refusal) => wording.refusal(refusal)
+        cli.Error(mistake) => "{mistake}"
+        else => fail e
+      }
+
+      fail Refused { message: "nothing is saved, because of line {index + 1}: {problem}" }
+    }
+
+    done.add(reply)
+  }
+
+  done + moved_ranges(edit album)
+}
+
+fn apply_line(edit album: Album, line: Str) -> Text {
+  words = shlex.split(line, skip_comments: true)
+    else fail Refused { message: "a quote is left open" }
+  if words.is_empty() { return "" }
+  command = cli.parse<Command>("circa", words.map(word => word[..]))
+  if command.kind() != :change {
+    fail Refused { message: "a batch can only add, date, link, withdraw and remove" }
+  }
+
+  apply_one(edit album, command)
+}
+
+fn apply_one(edit album: Album, command: Command) -> Text {
   require command.kind() == :change
 
   match command {
@@ -62,7 +105,7 @@ fn add_clue(edit album: Album, photo: PhotoId, span: Span, anchor: PhotoId, note
 }
 
 // A line for each photo whose range isn't what it was when the album was opened.
-pub fn moved_ranges(edit album: Album) -> Text {
+fn moved_ranges(edit album: Album) -> Text {
   var lines = List<Text>()
   for (id, was) in album.moved_photos() {
     photo = album.photo(id)

@@ -15,6 +15,8 @@ pub type Command =
   | withdraw(clue: Int)
   // remove a photo that has no clues
   | remove(name: Name)
+  // make the changes on standard input, one to a line, all or none
+  | batch
   // print every photo's range
   | list
   // print every clue
@@ -66,12 +68,13 @@ pub Typed is Shown, FromText {
   fn read(text: Str) -> Typed? { Typed { span: try spans.parse(text) } }
 }
 
-pub type Kind = creation | change | question
+pub type Kind = creation | change | batch | question
 
 pub fn Command.kind(self) -> Kind {
   match self {
     :init => :creation
     :add(..) | :date(..) | :link(..) | :withdraw(..) | :remove(..) => :change
+    :batch => :batch
     :list | :clues | :show(..) | :during(..) | :before(..) | :after(..) | :order(..) => :question
   }
 }

@@ -1,7 +1,6 @@
 // circa ALBUM COMMAND
 import cli
 import io
-import system
 import ./album { Album, Refusal }
 import ./changes { Refused }
 import ./commands { Command }
@@ -25,10 +24,11 @@ const storage_failed: u8 = 3
 fn run(folder: Path, command: Command) {
   match command.kind() {
     :creation => store.create(folder)
-    :change => change_album(folder, (edit album) => {
-      done = changes.apply(edit album, command)
-      done + changes.moved_ranges(edit album)
-    })
+    :change => change_album(folder, (edit album) => changes.apply(edit album, command))
+    :batch => {
+      input = io.read_stdin()  // This comes first, so that slow input doesn't hold up other runs.
+      change_album(folder, (edit album) => changes.apply_batch(edit album, input))
+    }
     :question => {
       var album = Album.open(store.snapshot(folder))
       io.with_stdout(print => questions.answer(edit album, command, print))
@@ -68,11 +68,7 @@ fn main() -> u8 {
   folder = options.album.text()
   run(options.album.path(), options.command) catch e {
     return match e {
-      Refusal(:no_such_photo(name)) => report(refused, "there's no photo named {name}")
-      Refusal(:name_taken(name)) => report(refused, "there's already a photo named {name}")
-      Refusal(:no_such_clue(id)) => report(refused, "there's no clue {id}")
-      Refusal(:still_has_clues(name, ids)) =>
-        report(refused, "{name} is still named in {wording.clue_numbers(ids)}")
+      Refusal(refusal) => report(refused, wording.refusal(refusal))
       Refused(refusal) => report(refused, refusal.message)
       FolderError(:no_store) => report(refused, "there's no album in {folder}; init starts one")
       FolderError(:not_empty) => report(refused, "{folder} isn't empty")

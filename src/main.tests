@@ -203,3 +203,42 @@ test "photos that may share a year have no certain order" with scenarios {
     expect output("before c") == "no matches\n"
   })
 }
+
+test "a batch makes the same album as its commands do one at a time" with scenarios {
+  with_album(family, () => {
+    expect run_command("other init").exit_code == 0
+    input = "\u{feff}# From Ann's shoebox\r\n\r\n" + family.join("\r\n")
+    expect run_command("other batch", input: input).exit_code == 0
+    for question in ["list", "clues", "during 1955"] {
+      expect run_command("other {question}").stdout == output(question)
+    }
+  })
+}
+
+table BadLine   | line: Str          | problem: Str {
+  unknown_photo | "date nobody 1950" | "there's no photo named nobody"
+  contradiction | "date zoo 1961"    | "refused: zoo is dated 1961"
+  withdrawn     | "withdraw 1"       | "there's no clue 1"
+  question      | "list"             | "a batch can only add, date, link, withdraw and remove"
+  open_quote    | "add Ann's"        | "a quote is left open"
+  bad_years     | "date zoo soon"    | "YEARS must be like 1950"
+}
+
+test "one bad line leaves the whole batch unsaved" with scenarios {
+  bad = each(BadLine.all)
+  with_album(family, () => {
+    before = output("during 0..")
+    result = run_command("album batch", input: "add zoo 1960\nwithdraw 1\n{bad.line}\n")
+    expect result.exit_code == 1 and result.stdout == ""
+    expect result.stderr.starts_with("circa: nothing is saved, because of line 3: {bad.problem}")
+    expect output("during 0..") == before
+  })
+}
+
+test "a name can be removed and used again in one batch" with scenarios {
+  with_album(["add zoo 1960"], () => {
+    input = "add typo 1800\nwithdraw 2\nremove typo\nwithdraw 1\nremove zoo\nadd zoo 1970\n"
+    expect run_command("album batch", input: input).exit_code == 0
+    expect output("during 0.. --no-clues") == "certain   zoo: 1970\n"
+  })
+}

@@ -1,5 +1,5 @@
 // How ranges, clues and refusals are put into words.
-import ./album { Album }
+import ./album { Album, Refusal }
 import ./clues { Clue, ClueId, PhotoId, calendar }
 import ./narrowing { Conflict }
 import ./spans { Span }
@@ -54,6 +54,15 @@ pub fn clue(edit album: Album, given: Clue) -> Text {
 
 pub fn clue_numbers(ids: [ClueId]) -> Text {
   "{if ids.size == 1 { "clue" } else { "clues" }} {ids.map(id => "{id}").join(", ")}"
+}
+
+pub fn refusal(reason: Refusal) -> Text {
+  match reason {
+    :no_such_photo(name) => "there's no photo named {name}"
+    :name_taken(name) => "there's already a photo named {name}"
+    :no_such_clue(id) => "there's no clue {id}"
+    :still_has_clues(name, ids) => "{name} is still named in {clue_numbers(ids)}"
+  }
 }
 
 pub fn conflict(edit album: Album, found: Conflict) -> Text {
