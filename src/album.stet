@@ -77,7 +77,7 @@ pub fn Album.find(edit self, name: Str) -> PhotoId {
   @id_of(name) else fail Refusal.no_such_photo(name)
 }
 
-fn Album.id_of(edit self, name: Str) -> PhotoId? {
+pub fn Album.id_of(edit self, name: Str) -> PhotoId? {
   if @edited_names.get(name_key(name)) is some(edited) { return edited }
   PhotoId(decode_number(try @tree.get(name_key(name))))
 }
@@ -182,6 +182,10 @@ pub fn Album.saved_clues(self) -> List<Clue> {
   var all = List<Clue>()
   @scan(:clues, (_, saved) => all.push(decode<Clue>(saved)))
   all
+}
+
+pub fn Album.saved_name_count(edit self) -> Int {
+  @tree.count([Section.names.prefix], [Section.names.prefix + 1])
 }
 
 // The saved photos whose ranges have changed since, with the ranges that they had.

@@ -31,6 +31,8 @@ pub type Command =
   | after(name: Name, Listing)
   // say which of two photos came first
   | order(name: Name, other: Name)
+  // check the whole album's files, indexes and ranges
+  | verify
 
 pub Command is cli.Cli
 
@@ -75,6 +77,7 @@ pub fn Command.kind(self) -> Kind {
     :init => :creation
     :add(..) | :date(..) | :link(..) | :withdraw(..) | :remove(..) => :change
     :batch => :batch
-    :list | :clues | :show(..) | :during(..) | :before(..) | :after(..) | :order(..) => :question
+    :list | :clues | :show(..) | :during(..) | :before(..) | :after(..) | :order(..) | :verify =>
+      :question
   }
 }

@@ -1,5 +1,7 @@
 // These tests run the real main on a simulated machine.
-import server/scenarios { CommandResult, check_all_or_nothing, check_concurrent, run_command }
+import server/scenarios {
+  CommandResult, check_all_or_nothing, check_concurrent, read_file_bytes, run_command, write_file,
+}
 
 // Runs a scene on an album that these commands have made.
 fn with_album(setup: [Str], scene: fn()) {
@@ -240,5 +242,19 @@ test "a name can be removed and used again in one batch" with scenarios {
     input = "add typo 1800\nwithdraw 2\nremove typo\nwithdraw 1\nremove zoo\nadd zoo 1970\n"
     expect run_command("album batch", input: input).exit_code == 0
     expect output("during 0.. --no-clues") == "certain   zoo: 1970\n"
+  })
+}
+
+test "damage is reported, and never answered from" with scenarios {
+  with_album(family, () => {
+    expect output("verify") == "verified 3 photos and 4 clues\n"
+    var contents = read_file_bytes("album/tree.1") else panic("the album has a tree")
+    if each(true, false) { contents[contents.size - 1] ^= 1 } else { _ = contents.pop() }
+    write_file("album/tree.1", contents)
+    for command in ["verify", "during 1955", "date beach 1956"] {
+      result = run_command("album {command}")
+      expect result.exit_code == 3 and result.stdout == ""
+      expect result.stderr.starts_with("circa: the album is damaged: ")
+    }
   })
 }

@@ -5,6 +5,7 @@ import ./clues { ClueId, Evidence, PhotoId, calendar }
 import ./commands { Command, Listing }
 import ./planner { Plan }
 import ./spans { Span, Verdict, verdict }
+import ./verification
 import ./viewpoint { Viewpoint }
 import ./wording
 
@@ -24,6 +25,11 @@ pub fn answer(edit album: Album, command: Command, print: fn([u8]) fails io.Erro
     :before(name, listing) => list_matches(edit album, album.find(name), earlier, listing, print)
     :after(name, listing) => list_matches(edit album, album.find(name), later, listing, print)
     :order(name, other) => order(edit album, album.find(name), album.find(other), print)
+    :verify => {
+      totals = verification.verify(edit album)
+      photos = totals.photos.with_noun("photo", "photos")
+      print("verified {photos} and {totals.clues.with_noun("clue", "clues")}\n")
+    }
     else => panic("it isn't a question")
   }
 }

@@ -9,7 +9,7 @@ import ./store
 // Numbers this small often tie, touch and conflict.
 type Gap = Int where -4 <= it <= 4
 type Width = Int where 0 <= it <= 6
-type Shape = closed | wide | open_below | open_above
+pub type Shape = closed | wide | open_below | open_above
 
 pub data Guess { photo: Point, anchor: Point, low: Gap, width: Width, shape: Shape }
 
