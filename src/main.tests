@@ -258,3 +258,66 @@ test "damage is reported, and never answered from" with scenarios {
     }
   })
 }
+
+const state: List<Text> = ["album list", "album clues", "album during 1955 --plan", "album verify"]
+
+table Change | arguments: Str {
+  add        | "album add zoo 1960"
+  date       | "album date beach ..1956"
+  withdraw   | "album withdraw 3"
+}
+
+test "whatever fails, a change is saved whole or not at all" with scenarios {
+  change = each(Change.all)
+  with_album(family, () => check_all_or_nothing(change.arguments, reads: state))
+}
+
+test "whatever fails, a batch is saved whole or not at all" with scenarios {
+  with_album([], () => check_all_or_nothing("album batch", input: family.join("\n"), reads: state))
+}
+
+// Withdrawing clue 5 leaves so much waste that the tree is copied.
+fn with_bulky_clue(scene: fn()) {
+  with_album(family, () => {
+    input = "date beach 1956 --note {"x".repeat(1 << 20)}"
+    expect run_command("album batch", input: input).exit_code == 0
+    scene()
+  })
+}
+
+test "the space of a withdrawn clue is reclaimed" with scenarios {
+  with_bulky_clue(() => {
+    _ = output("withdraw 5")
+    expect read_file_bytes("album/tree.1") is none
+    expect read_file_bytes("album/tree.2") is some(contents) and contents.size < 4096
+  })
+}
+
+test "whatever fails while space is reclaimed, the album is whole" with scenarios {
+  // A copy that fails is left for the next change to make, so the album may be in either tree.
+  layout: List<Text> = ["album/head", "album/tree.1", "album/tree.2"]
+  reads: List<Text> = ["album list", "album verify"]
+  with_bulky_clue(
+    () => check_all_or_nothing("album withdraw 5", reads: reads, ignored_files: layout)
+  )
+}
+
+test "a question is answered while the tree is being copied" with scenarios {
+  with_bulky_clue(() => {
+    (first, second) = each(("album list", "album withdraw 5"), ("album withdraw 5", "album list"))
+    check_concurrent(first, second, reads: ["album list", "album verify"])
+  })
+}
+
+// The two dates contradict each other, so only the first to arrive may be kept.
+table Cousin | arguments: Str {
+  early      | "album date wedding 1954"
+  late       | "album date beach 1955"
+  withdraw   | "album withdraw 3"
+  ask        | "album before beach"
+}
+
+test "two cousins at once act as if one went after the other" with scenarios {
+  (first, second) = (each(Cousin.all), each(Cousin.all))
+  with_album(family, () => check_concurrent(first.arguments, second.arguments, reads: state))
+}

@@ -48,7 +48,12 @@ pub fn transact<E>(folder: Path, decide: fn(take Tree) -> List<Change> fails E) 
   changes = decide(open_tree(folder, head))
 
   file = io.open_to_write(tree_path(folder, head.generation), create: false)
-  var out = tree.Writer.new(file, head.end.round_up(block_bytes))
+  start = head.end.round_up(block_bytes)
+
+  // Space whose sync has failed can stay unsaved even when it's written again, so it's cut off.
+  if file.size() > start { file.resize(start) }
+
+  var out = tree.Writer.new(file, start)
   root = open_tree(folder, head).write_changed(changes, edit out)
   save_head(folder, Head { ..head, end: out.written_to, root })
 }
