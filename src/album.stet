@@ -215,11 +215,14 @@ pub fn Album.count_indexed(edit self, window: Window) -> Int {
 // Visits saved photos with their ranges. An entry holds both ends, so no photo has to be read.
 pub fn Album.each_indexed<E>(self, window: Window, visit: fn(PhotoId, Span) fails E) {
   (from, to) = window.keys()
-  @tree.scan(
-    from,
-    to,
-    (found, range) => visit(PhotoId(decode_number(found[from.size..])), decode<Span>(range)),
-  )
+  @tree.scan(from, to, (found, value) => {
+    range = decode<Span>(value)
+    if decode_number(found[1..]) != range.position(window.end) {
+      fail Damaged { detail: "an index entry is out of place" }
+    }
+
+    visit(PhotoId(decode_number(found[from.size..])), range)
+  })
 }
 
 // Visits a section's entries, with the prefix taken off each key.

@@ -38,6 +38,8 @@ fn run(folder: Path, command: Command) {
 
 // Every change is saved here, and its reply is printed only after that.
 fn change_album<E>(folder: Path, change: fn(edit Album) -> Text fails E) {
+  claim before io.with_stdout(_) { store.transact returned _ }
+
   var reply = ""
   store.transact(folder, (take stored) => {
     var album = Album.open(stored)

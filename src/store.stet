@@ -43,6 +43,10 @@ pub fn snapshot(folder: Path) -> Tree {
 
 // Commits the changes that `decide` returns, all or none, while other runs wait.
 pub fn transact<E>(folder: Path, decide: fn(take Tree) -> List<Change> fails E) {
+  // It only succeeds once the head is saved, and only saves that once the new nodes are synced.
+  claim if succeeds { io.save returned _ }
+  claim before save_head(_, _) { io.File.sync returned _ }
+
   _lock = lock(folder, shared: false)
   head = read_head(folder)
   changes = decide(open_tree(folder, head))
@@ -54,6 +58,8 @@ pub fn transact<E>(folder: Path, decide: fn(take Tree) -> List<Change> fails E) 
   if file.size() > start { file.resize(start) }
 
   var out = tree.Writer.new(file, start)
+
+  // allow(slow-guard): one pass per commit is cheap, and unsorted changes would spoil the tree.
   root = open_tree(folder, head).write_changed(changes, edit out)
   save_head(folder, Head { ..head, end: out.written_to, root })
 }
@@ -66,12 +72,8 @@ pub fn reclaim_space(folder: Path, tolerated_waste: Size = tolerated_waste_bytes
   live_bytes = head.root?.subtree_bytes else 0
   if head.end - live_bytes > max(live_bytes, tolerated_waste) { head = copy_tree(folder, head) }
 
-  superseded = io.list_names(folder).filter(name => {
-    name.strip_prefix("tree.") is some(suffix)
-      and suffix.parse_digits(10) is some(generation)
-      and generation < head.generation
-  })
-
+  superseded = io.list_names(folder)
+    .filter(name => generation_of(name) is some(generation) and generation < head.generation)
   if superseded.is_empty() { return }
 
   // This commits the copy. If there wasn't one, the run that made the last was cut short, and the
@@ -102,6 +104,8 @@ fn lock(folder: Path, shared: Bool) -> io.Lock {
 
 fn tree_name(generation: Int) -> Text { "tree.{generation}" }
 
+fn generation_of(name: Str) -> Int? { (try name.strip_prefix("tree.")).parse_digits(10) }
+
 fn tree_path(folder: Path, generation: Int) -> Path { "{folder}/{tree_name(generation)}" }
 
 fn open_tree(folder: Path, head: Head) -> Tree {
@@ -115,6 +119,10 @@ fn save_head(folder: Path, head: Head) {
 
 fn read_head(folder: Path) -> Head {
   saved = io.read("{folder}/head") catch io.Error { reason: :missing, .. } {
+    if io.list(folder).any(entry => generation_of(entry.name) is not none and entry.stat.size > 0) {
+      fail Damaged { detail: "its head is missing" }
+    }
+
     fail FolderError.no_store
   }
 

@@ -30,6 +30,7 @@ test "a store is only made in an empty folder, and only used once it's made" {
 
   // A tree whose head was lost is still worth keeping.
   io.remove("db/head")
+  expect get("a") fails Damaged { detail: "its head is missing" }
   expect create("db") fails FolderError.not_empty
 }
 

@@ -28,13 +28,11 @@ fn check_names(edit album: Album, photos: Map<PhotoId, Photo>) {
 }
 
 fn check_index(album: Album, photos: Map<PhotoId, Photo>, end: End) {
-  var seen = Set<PhotoId>(), agree = true, last_position = Int.min_value()
+  var seen = Set<PhotoId>(), agree = true
   whole = Window { end, first: Span {}.position(:earliest), last: Span {}.position(:latest) }
   album.each_indexed(whole, (id, range) => {
     is_new = seen.add(id)
-    agree =
-      agree and is_new and photos.get(id)?.range() == range and last_position <= range.position(end)
-    last_position = range.position(end)
+    agree = agree and is_new and photos.get(id)?.range() == range
   })
 
   if not agree or seen.size != photos.size {
