@@ -132,7 +132,7 @@ fn label(judged: Verdict) -> Text { judged.name.pad_end(10) }
 fn plan_text(plan: Plan) -> Text {
   end = plan.window.end
   "plan: the index of {end.name} years leaves {plan.candidates.with_noun("photo", "photos")} to check"
-    + ", and the index of {end.opposite().name} years would leave {plan.alternative}"
+    + ", and the index of {end.opposite().name} years would leave {plan.alternative.with_commas()}"
 }
 
 // Answers refer to clues by number, and each clue is spelled out once, at the end.

@@ -38,7 +38,8 @@ pub fn gap(span: Span) -> Text {
 
 fn offset(years: Int) -> Text {
   if years == 0 { return "in the same year as" }
-  "{years.abs().with_noun("year", "years")} {if years > 0 { "after" } else { "before" }}"
+  unit = if years.abs() == 1 { "year" } else { "years" }
+  "{years.abs()} {unit} {if years > 0 { "after" } else { "before" }}"
 }
 
 pub fn statement(edit album: Album, photo: PhotoId, span: Span, anchor: PhotoId) -> Text {
@@ -80,6 +81,7 @@ expect gap(Span { low: -5, high: 0 }) == "0 to 5 years before"
 expect gap(Span { low: -1, high: 2 }) == "from 1 year before to 2 years after"
 expect gap(Span.exactly(0)) == "in the same year as"
 expect gap(Span.exactly(-1)) == "1 year before"
+expect gap(Span.exactly(1000)) == "1000 years after"
 expect gap(Span { low: 1 }) == "at least 1 year after"
 expect gap(Span { low: 0 }) == "no earlier than"
 expect gap(Span { low: -3 }) == "no earlier than 3 years before"
