@@ -25,3 +25,16 @@
 ## Other rules
 - Two names are the same if they differ only in case, in spaces at either end, or in how an accent
   was typed. A name can't be blank, and neither a name nor a note can have control characters.
+- A year or a number of years is a whole number of at most nine digits, and may be negative.
+- In a link, `..5 after` sets no lower limit, so it allows "before" too. "Up to five years after" is
+  `0..5`.
+- A photo can't be linked to itself.
+- A clue that repeats another is kept too, so two cousins' clues can be withdrawn separately. A
+  withdrawn clue's number isn't used again.
+- A photo with no dates is a possible match for every period.
+- Certain matches are listed first, and then by earliest year, latest year and order of entry.
+- A certain match cites just the clues that make it certain. A possible one cites those that set both
+  ends of its range, or of its distance from the other photo. Where two chains are equally tight,
+  which is cited can depend on the order in which clues were entered and withdrawn.
+- If old space can't be reclaimed after a change, the change still succeeds, with a warning, and the
+  next one tries again.
