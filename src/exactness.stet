@@ -84,7 +84,6 @@ fn are_implied(ranges: [Span], clues: [Clue], steps: [Step], end: End) -> Bool {
   var is_derived = List.filled(ranges.size, false)
   is_derived[Int(calendar)] = true
   for step in steps {
-    invariant is_derived.size == ranges.size
     invariant every dating: List<Int> {
       if obeys_all(dating, clues) {
         every id in 0..ranges.size {
