@@ -42,7 +42,12 @@ pub fn Span.at(self, end: End) -> Years? {
 pub fn Span.reach(self, end: End) -> Years? { end.toward(try @at(end)) }
 
 // Where an end sorts. An open one is beyond every year.
-pub fn Span.position(self, end: End) -> Int { @at(end) else end.toward(1 << 61) }
+pub fn Span.position(self, end: End) -> Int {
+  // Other claims are stated in terms of positions, so this one pins them down.
+  claim result == if end is :latest { @high else (1 << 61) } else { @low else -(1 << 61) }
+
+  @at(end) else end.toward(1 << 61)
+}
 
 pub spec fn Span.has(self, years: Int) -> Bool {
   (if @low is some(low) { low <= years }) and (if @high is some(high) { years <= high })

@@ -44,7 +44,7 @@ pub fn snapshot(folder: Path) -> Tree {
 // Commits the changes that `decide` returns, all or none, while other runs wait.
 pub fn transact<E>(folder: Path, decide: fn(take Tree) -> List<Change> fails E) {
   // It only succeeds once the head is saved, and only saves that once the new nodes are synced.
-  claim if succeeds { io.save returned _ }
+  claim if succeeds { save_head returned _ and io.save returned _ }
   claim before save_head(_, _) { io.File.sync returned _ }
 
   _lock = lock(folder, shared: false)
