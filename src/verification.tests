@@ -1,7 +1,10 @@
 import system { FakeDisk }
 import ./album { Bound }
 import ./model { photo_count }
+import ./narrowing { add_clue, withdraw_clue }
+import ./store
 import ./stories { Event, Guess, Story }
+import ./tree { Change }
 
 with Fs, Disk, FileInfo, FileControl = FakeDisk.new()
 
@@ -21,4 +24,108 @@ test "a range that the clues don't give is reported" {
   )
   _ = story.apply(:save)
   expect verify(edit story.album) fails Damaged { detail: "the ranges aren't what the clues allow" }
+}
+
+// The rest write wrong records with good checksums, as a bug in the engine would.
+
+// The first byte of a saved key.
+table Section | prefix: u8 {
+  photos      | 1
+  names       | 2
+  clues       | 3
+  by_earliest | 4
+  by_latest   | 5
+}
+
+fn Change.is_in(self, section: Section) -> Bool { @key[0] == section.prefix }
+
+// Photo 1 is from 1950 to 1955 by clue 1, and clue 2 links photos 2 and 3, which have no dates.
+fn saved_album() -> Album {
+  var story = Story.new()
+  _ = add_clue(edit story.album, 1, Span { low: 1950, high: 1955 }, calendar, "")
+  _ = add_clue(edit story.album, 3, Span { low: 0 }, 2, "")
+  _ = story.apply(:save)
+  take story.album
+}
+
+// Saves these changes, and returns what `verify` then finds wrong.
+fn damage_after(changes: [Change]) -> Text? {
+  store.transact("album", _ => copy changes)
+  var album = Album.open(store.snapshot("album"))
+  _ = verify(edit album) catch Damaged(damage) { return damage.detail }
+  none
+}
+
+type Edit = add | remove | narrow_earliest | narrow_latest | widen | link | unlink
+
+fn changes_for(chosen: Edit) -> List<Change> {
+  var album = saved_album()
+  match chosen {
+    :add => _ = album.add_photo("new")
+    :remove => album.remove_photo(4)
+    :narrow_earliest => _ = add_clue(edit album, 1, Span { low: 1952 }, calendar, "")
+    :narrow_latest => _ = add_clue(edit album, 1, Span { high: 1953 }, calendar, "")
+    :widen => _ = withdraw_clue(edit album, 1)
+    :link => _ = add_clue(edit album, 4, Span { low: 0 }, 2, "")
+    :unlink => _ = withdraw_clue(edit album, 2)
+  }
+
+  album.changes()
+}
+
+fn damage_if_unsaved(chosen: Edit, section: Section) -> Text? {
+  damage_after(changes_for(chosen).filter(change => not change.is_in(section)))
+}
+
+const bad_names = "the index of names doesn't match the photos"
+const bad_lists = "the photos' lists of clues don't match the clues"
+
+test "each of these edits passes if all of it is saved" {
+  expect damage_after(changes_for(each(Edit.all))) is none
+}
+
+test "a name that's missing or left over is reported" {
+  expect damage_if_unsaved(each(Edit.add, :remove), :names) == bad_names
+}
+
+test "two names that lead to each other's photos are reported" {
+  changes = Story.new().album.changes()
+  at = changes.find_where(change => change.is_in(:names)) else panic("the photos have names")
+  var swapped = copy changes
+  (swapped[at].value, swapped[at + 1].value) = (changes[at + 1].value, changes[at].value)
+  expect damage_after(swapped) == bad_names
+}
+
+test "an index entry that's missing, left over or out of date at either end is reported" {
+  chosen = each(Edit.add, :remove, :narrow_earliest, :narrow_latest, :widen)
+  (section, end) = each((Section.by_earliest, "earliest"), (Section.by_latest, "latest"))
+  expect damage_if_unsaved(chosen, section) == "the index of {end} years doesn't match the photos"
+}
+
+test "a photo that's in an index at both its old place and its new one is reported" {
+  (section, end) = each((Section.by_earliest, "earliest"), (Section.by_latest, "latest"))
+  changes = changes_for(:widen).filter(it => not (it.is_in(section) and it.value is none))
+  expect damage_after(changes) == "the index of {end} years doesn't match the photos"
+}
+
+test "an index entry that has the right range under the wrong year is reported" {
+  section = each(Section.by_earliest, :by_latest)
+  var changes = changes_for(:narrow_latest)
+  for edit change in changes {
+    // The year ends at the key's ninth byte.
+    if change.is_in(section) and change.value is not none { change.key[8] += 1 }
+  }
+
+  changes.sort_by(change => change.key[..])
+  expect damage_after(changes) == "an index entry is out of place"
+}
+
+test "a clue that its photos don't list, or that's listed but isn't there, is reported" {
+  expect damage_if_unsaved(each(Edit.link, :unlink), each(Section.photos, :clues)) == bad_lists
+}
+
+test "a clue about a photo that isn't there is reported" {
+  var album = saved_album()
+  _ = add_clue(edit album, album.add_photo("new"), Span { low: 1950 }, calendar, "")
+  expect damage_after(album.changes().filter(change => change.is_in(:clues))) == bad_lists
 }
