@@ -91,10 +91,12 @@ pub fn Album.photo(edit self, id: PhotoId) -> edit Photo fails Damaged | io.Erro
   @photos.get(id) else panic("it was just read")
 }
 
+pub fn Album.next_photo_id(self) -> PhotoId { @counters.last_photo + 1 }
+
 pub fn Album.add_photo(edit self, name: Str) -> PhotoId {
   if @id_of(name) is not none { fail Refusal.name_taken(name) }
-  @counters.last_photo += 1
-  id = @counters.last_photo
+  id = @next_photo_id()
+  @counters.last_photo = id
   @photos[id] = Photo { name }
   @edited_names[name_key(name)] = id
   @edited_photos[id] = none

@@ -15,6 +15,8 @@ pub fn verify(edit album: Album) -> Totals {
   check_names(edit album, photos)
   for end in End.all { check_index(album, photos, end) }
   check_clue_lists(photos, clues)
+  check_numbers(album, photos, clues)
+  check_trial_years(photos, clues)
   check_ranges(photos, clues)
   Totals { photos: photos.size, clues: clues.size }
 }
@@ -49,6 +51,25 @@ fn check_clue_lists(photos: Map<PhotoId, Photo>, clues: [Clue]) {
 
   if not expected.all((id, ids) => photos.get(id)?.clues == ids) {
     fail Damaged { detail: "the photos' lists of clues don't match the clues" }
+  }
+}
+
+// A number that's past its counter would be given out again, and its record overwritten.
+fn check_numbers(album: Album, photos: Map<PhotoId, Photo>, clues: [Clue]) {
+  if not photos.all((id, _) => calendar < id < album.next_photo_id())
+      or not clues.all(clue => clue.id < album.next_clue_id()) {
+    fail Damaged { detail: "a photo or a clue has a number that wasn't given out" }
+  }
+}
+
+// If they broke a link, a later link that contradicts it could be let in.
+fn check_trial_years(photos: Map<PhotoId, Photo>, clues: [Clue]) {
+  for clue in clues {
+    if clue.anchor == calendar { continue }
+    gap = photos[clue.photo].trial_year - photos[clue.anchor].trial_year
+    if gap < (clue.span.low else gap) or gap > (clue.span.high else gap) {
+      fail Damaged { detail: "the trial years break a link" }
+    }
   }
 }
 

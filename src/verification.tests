@@ -30,6 +30,7 @@ test "a range that the clues don't give is reported" {
 
 // The first byte of a saved key.
 table Section | prefix: u8 {
+  counters    | 0
   photos      | 1
   names       | 2
   clues       | 3
@@ -78,6 +79,7 @@ fn damage_if_unsaved(chosen: Edit, section: Section) -> Text? {
 }
 
 const bad_names = "the index of names doesn't match the photos"
+const bad_trial: Str? = "the trial years break a link"
 const bad_lists = "the photos' lists of clues don't match the clues"
 
 test "each of these edits passes if all of it is saved" {
@@ -128,4 +130,17 @@ test "a clue about a photo that isn't there is reported" {
   var album = saved_album()
   _ = add_clue(edit album, album.add_photo("new"), Span { low: 1950 }, calendar, "")
   expect damage_after(album.changes().filter(change => change.is_in(:clues))) == bad_lists
+}
+
+test "a number that would be given out again is reported" {
+  expect damage_if_unsaved(each(Edit.add, :link), :counters)
+    == "a photo or a clue has a number that wasn't given out"
+}
+
+test "trial years that break a link are reported, even where the ranges don't depend on them" {
+  var album = saved_album()
+  _ = add_clue(edit album, 4, Span { low: 2, high: 5 }, 1, "")
+  (gap, damage) = each((1, bad_trial), (2, none), (5, none), (6, bad_trial))
+  album.set_trial_year(4, album.photo(1).trial_year + gap)
+  expect damage_after(album.changes()) == damage
 }
