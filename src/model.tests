@@ -11,8 +11,8 @@ pub type Point = Int where 0 <= it <= photo_count
 pub type Model { most: List<List<Int?>> }
 
 // Floyd and Warshall's method, from nothing, on all the clues at once.
-pub fn Model.new(clues: [Clue]) -> Model {
-  points = photo_count + 1
+pub fn Model.new(clues: [Clue], photos: Size = photo_count) -> Model {
+  points = photos + 1
   var most =
     List.filled_by(points, a => List<Int?>.filled_by(points, b => if a == b { 0 } else { none }))
   for clue in clues {
@@ -41,6 +41,6 @@ pub fn Model.is_consistent(self) -> Bool {
   every a in 0..@most.size { @most[a][a] == 0 }
 }
 
-pub fn Model.years_from(self, from: Point, to: Point) -> Span {
+pub fn Model.years_from(self, from: Size, to: Size) -> Span {
   Span { low: @most[to][from].map(most => -most), high: @most[from][to] }
 }

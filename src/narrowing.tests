@@ -1,6 +1,9 @@
 import system { FakeDisk }
 import ./model { Model, photo_count }
+import ./shoebox { Layout, Shoebox }
+import ./store
 import ./stories { Event, Story }
+import ./verification
 
 with Fs, Disk, FileInfo, FileControl = FakeDisk.new()
 
@@ -27,6 +30,68 @@ test "a refusal changes nothing, and its chain has no clue to spare" (events: Li
     for spare in conflict.chain {
       expect Model(conflict.chain.filter(clue => clue != spare) + [conflict.clue]).is_consistent()
     }
+  }
+}
+
+// Checks the album against the model after every step, and returns how many clues were refused.
+fn follow_long_history(layout: Layout, seed: u32) -> Int {
+  var story = Story.new(shoebox.photos), box = Shoebox.new(layout, seed), refusals = 0
+  var allowed = Model([], shoebox.photos)
+  for step in 1..=120 {
+    if box.next_doubt() is some(choice) {
+      _ = story.apply(:withdraw(choice))
+    } else {
+      clue = box.next_clue()
+      known = allowed.years_from(Int(clue.anchor), Int(clue.photo))
+      is_contradictory = (known.high is some(high) and high < (clue.span.low else high))
+        or (known.low is some(low) and low > (clue.span.high else low))
+      conflict = story.enter(clue.photo, clue.span, clue.anchor)
+      expect (conflict is not none) == is_contradictory
+      if conflict is some(found) {
+        expect found.chain.all(link => story.standing.has(link))
+        refusals += 1
+      }
+    }
+
+    if step % 40 == 0 {
+      _ = story.apply(:save)
+      expect verification.verify(edit story.album).clues == story.standing.size
+    }
+
+    allowed = Model(story.standing, shoebox.photos)
+    for n in 1..=shoebox.photos {
+      expect story.album.range(PhotoId(n)) == allowed.years_from(0, n)
+    }
+  }
+
+  refusals
+}
+
+test "in a long history, just the contradictions are refused, and every range stays exact" (
+  layout: Layout,
+  seed: u32,
+) {
+  set_time_limit(120s)
+  _ = follow_long_history(layout, seed)
+}
+
+test "long histories do meet contradictions" {
+  expect follow_long_history(each(Layout.all), 1) >= 3
+}
+
+test "after many withdrawals, the ranges are those of an album that never had the clues" (
+  layout: Layout,
+  seed: u32,
+) {
+  var story = Story.long(layout, seed, 150)
+  var never_had = Album.open(store.snapshot("album"))  // Nothing has been saved there.
+  for n in 1..=shoebox.photos { _ = never_had.add_photo("p{n}") }
+  for clue in story.standing {
+    _ = add_clue(edit never_had, clue.photo, clue.span, clue.anchor, "")
+  }
+
+  for n in 1..=shoebox.photos {
+    expect story.album.range(PhotoId(n)) == never_had.range(PhotoId(n))
   }
 }
 

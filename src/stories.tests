@@ -3,6 +3,7 @@ import ./album { Album }
 import ./clues { Clue, PhotoId }
 import ./model { Point, photo_count }
 import ./narrowing { Conflict }
+import ./shoebox { Layout, Shoebox }
 import ./spans { Span }
 import ./store
 
@@ -27,10 +28,10 @@ pub type Event = enter(Guess) | withdraw(choice: u8) | save
 // `standing` is the clues that the album should have.
 pub type Story { pub album: Album, pub standing: List<Clue> = [] }
 
-pub fn Story.new() -> Story {
+pub fn Story.new(photos: Size = photo_count) -> Story {
   store.create("album")
   var album = Album.open(store.snapshot("album"))
-  for n in 1..=photo_count { _ = album.add_photo("p{n}") }
+  for n in 1..=photos { _ = album.add_photo("p{n}") }
   Story { album }
 }
 
@@ -40,17 +41,7 @@ pub fn Story.apply(edit self, event: Event) -> Conflict? {
     :enter(guess) => {
       (photo, anchor) = (PhotoId(guess.photo), PhotoId(guess.anchor))
       if guess.photo == 0 or photo == anchor { return none }
-      clue = narrowing.add_clue(
-        edit @album,
-        photo,
-        guess.span(),
-        anchor,
-        "",
-      ) catch Conflict(conflict) {
-        return conflict
-      }
-
-      @standing.push(clue)
+      return @enter(photo, guess.span(), anchor)
     }
     :withdraw(choice) => if not @standing.is_empty() {
       clue = @standing.remove(Int(choice) % @standing.size)
@@ -64,4 +55,29 @@ pub fn Story.apply(edit self, event: Event) -> Conflict? {
   }
 
   none
+}
+
+// Returns the conflict, if the clue is refused.
+pub fn Story.enter(edit self, photo: PhotoId, span: Span, anchor: PhotoId) -> Conflict? {
+  clue = narrowing.add_clue(edit @album, photo, span, anchor, "") catch Conflict(conflict) {
+    return conflict
+  }
+
+  @standing.push(clue)
+  none
+}
+
+// A story of the shoebox's photos, after this many clues have been tried or withdrawn.
+pub fn Story.long(layout: Layout, seed: u32, length: Size) -> Story {
+  var story = Story.new(shoebox.photos), box = Shoebox.new(layout, seed)
+  for _ in 0..length {
+    if box.next_doubt() is some(choice) {
+      _ = story.apply(:withdraw(choice))
+    } else {
+      clue = box.next_clue()
+      _ = story.enter(clue.photo, clue.span, clue.anchor)
+    }
+  }
+
+  story
 }

@@ -1,5 +1,6 @@
 import system { FakeDisk }
 import ./model { Model, photo_count }
+import ./shoebox { Layout }
 import ./spans { Verdict }
 import ./stories { Event, Guess, Story }
 
@@ -21,6 +22,26 @@ test "the years between any two photos are what the clues allow, and the evidenc
       expect (evidence.earliest + evidence.latest).all(clue => story.standing.has(clue))
       expect Model(evidence.earliest).years_from(anchor, n).low == years.low
       expect Model(evidence.latest).years_from(anchor, n).high == years.high
+    }
+  }
+}
+
+test "after a long history, every two photos are as far apart as the clues allow" (
+  layout: Layout,
+  seed: u32,
+  length: u8,
+) {
+  var story = Story.long(layout, seed, length)
+  allowed = Model(story.standing, shoebox.photos)
+  for anchor in 0..=shoebox.photos {
+    view = Viewpoint.new(edit story.album, PhotoId(anchor))
+    for n in 1..=shoebox.photos {
+      (photo, years) = (PhotoId(n), allowed.years_from(anchor, n))
+      expect view.years_to(photo, story.album.range(photo)) == years
+
+      evidence = view.evidence(edit story.album, photo)
+      expect (evidence.earliest + evidence.latest).all(clue => story.standing.has(clue))
+      expect evidence.proves(PhotoId(anchor), photo, years)
     }
   }
 }
