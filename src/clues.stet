@@ -35,6 +35,8 @@ pub fn Clue.photos(self) -> List<PhotoId> {
   if @anchor == calendar { [@photo] } else { [@photo, @anchor] }
 }
 
+pub spec fn Clue.names(self, one: PhotoId) -> Bool { one == @photo or one == @anchor }
+
 pub fn Clue.other(self, one: PhotoId) -> PhotoId {
   if one == @anchor { @photo } else { @anchor }
 }

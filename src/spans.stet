@@ -24,6 +24,11 @@ pub fn End.toward(self, years: Int) -> Int {
   if self is :latest { years } else { -years }
 }
 
+// The same for a proof's numbers, which have no limit.
+pub spec fn End.measure(self, years: Int) -> Int {
+  if self is :latest { years } else { -years }
+}
+
 pub spec fn End.is_within(self, years: Int, reach: Int) -> Bool {
   if self is :latest { years <= reach } else { -years <= reach }
 }

@@ -1,0 +1,146 @@
+// A whole album as proofs see it, though a command reads only part of one. None of this runs.
+//
+// `is_sound` lists the facts that each change has to keep, which are each about one photo or one
+// clue. The module `datings` proves that they make every range exact.
+import ./album { Bound }
+import ./clues { Clue, ClueId, PhotoId, calendar, obeys }
+import ./spans { End, Span, Years }
+
+pub spec data Contents {
+  web: Web,
+  trial_years: SpecMap<PhotoId, Years>,
+  earliest: Bounds,
+  latest: Bounds,
+}
+
+pub spec fn Contents.is_sound(self) -> Bool {
+  @web.is_well_formed()
+    and @web.is_satisfied_by(@trial_years)
+    and @earliest.end == :earliest
+    and @earliest.are_tight(@web.clues)
+    and @latest.end == :latest
+    and @latest.are_tight(@web.clues)
+}
+
+pub spec fn Contents.bounds(self, end: End) -> Bounds {
+  if end is :latest { @latest } else { @earliest }
+}
+
+pub spec fn Contents.has_range(self, id: PhotoId, range: Span) -> Bool {
+  range.reach(:earliest) == @earliest.reach(id) and range.reach(:latest) == @latest.reach(id)
+}
+
+// A dating gives each photo a year, in the order of their ids.
+pub spec data Dating { years: List<Int> }
+
+// The clues that stand, and each photo's list of those that name it.
+pub spec data Web {
+  clues: SpecMap<ClueId, Clue>,
+  lists: SpecMap<PhotoId, List<ClueId>>,
+  last_photo: PhotoId,
+  last_clue: ClueId,
+}
+
+// Whether some dating obeys every clue, and has `to` this many years after `from`.
+pub spec fn Web.allows(self, from: PhotoId, to: PhotoId, years: Int) -> Bool {
+  any dating: Dating {
+    @is_obeyed_by(dating) and clues.years_from(dating.years, from, to) == years
+  }
+}
+
+pub spec fn Web.is_obeyed_by(self, dating: Dating) -> Bool {
+  every _, clue in @clues { obeys(dating.years, clue) }
+}
+
+// Each of the other's clues is here too, whatever its number or its note.
+pub spec fn Web.says_all_of(self, other: Web) -> Bool {
+  every _, theirs in other.clues {
+    any _, ours in @clues {
+      ours.photo == theirs.photo and ours.anchor == theirs.anchor and ours.span == theirs.span
+    }
+  }
+}
+
+pub spec fn Web.has(self, id: PhotoId) -> Bool { id == calendar or @lists.has(id) }
+
+pub spec fn Web.is_listed(self, photo: PhotoId, id: ClueId) -> Bool {
+  @lists.get(photo) is some(list) and list.has(id)
+}
+
+pub spec fn Web.is_well_formed(self) -> Bool {
+  @last_photo >= calendar
+    and (every photo, _ in @lists { calendar < photo <= @last_photo })
+    and (every id, clue in @clues {
+      id == clue.id
+        and id <= @last_clue
+        and clue.photo != clue.anchor
+        and @is_listed(clue.photo, id)
+        and (clue.anchor == calendar or @is_listed(clue.anchor, id))
+    })
+    and (every photo, list in @lists {
+      every id in list { @clues.get(id) is some(clue) and clue.names(photo) }
+    })
+}
+
+pub spec fn Web.is_satisfied_by(self, trial_years: SpecMap<PhotoId, Years>) -> Bool {
+  every _, clue in @clues { fits(trial_years, clue) }
+}
+
+pub spec fn trial_year(trial_years: SpecMap<PhotoId, Years>, id: PhotoId) -> Int {
+  trial_years.get(id) else 0
+}
+
+// Trial years ignore the calendar.
+pub spec fn fits(trial_years: SpecMap<PhotoId, Years>, clue: Clue) -> Bool {
+  clue.anchor == calendar
+    or clue.span.has(trial_year(trial_years, clue.photo) - trial_year(trial_years, clue.anchor))
+}
+
+// How many clues lead to a bound. Since it falls from each bound to the one that it rests on, no
+// ring of bounds holds itself up.
+pub spec data Depth { count: Int }
+
+// One end of every photo's range.
+pub spec data Bounds {
+  end: End,
+  by_photo: SpecMap<PhotoId, Bound>,
+  depths: SpecMap<PhotoId, ProofOnly<Depth>>,
+}
+
+pub spec fn Bounds.reach(self, id: PhotoId) -> Int? {
+  if id == calendar { return 0 }
+  @end.measure((try @by_photo.get(id)).year)
+}
+
+pub spec fn Bounds.depth(self, id: PhotoId) -> Int {
+  if @depths.get(id) is some(depth) { max(depth.count, 0) } else { 0 }
+}
+
+pub spec fn Bounds.are_tight(self, clues: SpecMap<ClueId, Clue>) -> Bool {
+  (every _, clue in clues { @respect(clue, clue.photo) and @respect(clue, clue.anchor) })
+    and @are_supported(clues)
+}
+
+pub spec fn Bounds.are_supported(self, clues: SpecMap<ClueId, Clue>) -> Bool {
+  every id: PhotoId { @is_supported(id, clues) }
+}
+
+// The clue's other photo is no further out than it allows, given the bound of `from`.
+pub spec fn Bounds.respect(self, clue: Clue, from: PhotoId) -> Bool {
+  if @reach(from) is some(start) and clue.reach_from(from, @end) is some(further) {
+    @reach(clue.other(from)) is some(reach) and reach <= start + further
+  }
+}
+
+// A photo's bound is just what its clue gives, from a bound that's nearer to the calendar.
+pub spec fn Bounds.is_supported(self, id: PhotoId, clues: SpecMap<ClueId, Clue>) -> Bool {
+  bound = @by_photo.get(id) else return true
+  clue = clues.get(bound.clue) else return false
+  from = clue.other(id)
+  id != calendar
+    and clue.names(id)
+    and @reach(from) is some(start)
+    and clue.reach_from(from, @end) is some(further)
+    and @reach(id) == start + further
+    and @depth(from) < @depth(id)
+}

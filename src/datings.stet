@@ -1,0 +1,142 @@
+// What a sound album's ranges say about datings. None of this runs.
+import ./clues { Clue, ClueId, PhotoId, calendar, obeys, year, years_from }
+import ./contents { Bounds, Contents, Dating, trial_year }
+import ./spans { End, Span }
+
+// A photo's range has a year exactly if some dating that the clues allow gives it that year.
+pub proof fn range_is_exact(contents: Contents, id: PhotoId, range: Span) {
+  require contents.is_sound(), contents.web.has(id), contents.has_range(id, range)
+  claim every years: Int { range.has(years) == contents.web.allows(calendar, id, years) }
+
+  prove every dating: Dating {
+    if contents.web.is_obeyed_by(dating) { range.has(year(dating.years, id)) }
+  } by {
+    bound_holds(contents, :earliest, dating, id)
+    bound_holds(contents, :latest, dating, id)
+  }
+
+  prove every years: Int {
+    if range.has(years) { contents.web.allows(calendar, id, years) }
+  } by {
+    dating = clamped(contents, trial_dating(contents), years - trial_year(contents.trial_years, id))
+    trial_dating_obeys_links(contents)
+    clamped_obeys(contents, trial_dating(contents), years - trial_year(contents.trial_years, id))
+    prove years_from(dating.years, calendar, id) == years
+  }
+}
+
+// How the clues came to stand makes no difference to a range. So withdrawing a clue gives the
+// ranges of an album that never had it, even though the later clues have other numbers there.
+pub proof fn ranges_depend_only_on_clues(
+  one: Contents,
+  other: Contents,
+  id: PhotoId,
+  range: Span,
+  other_range: Span,
+) {
+  require one.is_sound(), one.web.has(id), one.has_range(id, range)
+  require other.is_sound(), other.web.has(id), other.has_range(id, other_range)
+  require one.web.says_all_of(other.web), other.web.says_all_of(one.web)
+  claim range == other_range
+
+  range_is_exact(one, id, range)
+  range_is_exact(other, id, other_range)
+  prove every dating: Dating {
+    one.web.is_obeyed_by(dating) == other.web.is_obeyed_by(dating)
+  }
+
+  prove every years: Int { range.has(years) == other_range.has(years) }
+  prove range.has(range.position(:earliest)), range.has(range.position(:latest))
+  prove other_range.has(other_range.position(:earliest))
+  prove other_range.has(other_range.position(:latest))
+}
+
+// No dating that the clues allow goes past a bound.
+pub proof fn bound_holds(contents: Contents, end: End, dating: Dating, id: PhotoId) {
+  require contents.bounds(end).end == end, contents.bounds(end).are_supported(contents.web.clues)
+  require contents.web.is_obeyed_by(dating)
+  decreases contents.bounds(end).depth(id)
+  claim if contents.bounds(end).reach(id) is some(reach) {
+    end.measure(year(dating.years, id)) <= reach
+  }
+
+  if contents.bounds(end).by_photo.get(id) is some(bound)
+      and contents.web.clues.get(bound.clue) is some(clue) {
+    prove contents.bounds(end).is_supported(id, contents.web.clues)
+    prove obeys(dating.years, clue)
+    bound_holds(contents, end, dating, clue.other(id))
+  }
+}
+
+pub spec fn obeys_links(contents: Contents, dating: Dating) -> Bool {
+  every _, clue in contents.web.clues { clue.anchor == calendar or obeys(dating.years, clue) }
+}
+
+spec fn dating_by(last: PhotoId, year_of: fn(PhotoId) -> Int) -> Dating {
+  decreases Int(last)
+  claim result.years.size == max(Int(last), 0) + 1
+  claim every id: PhotoId {
+    if calendar < id <= last { year(result.years, id) == year_of(id) }
+  }
+
+  if last <= calendar { return Dating { years: [0] } }
+  Dating { years: dating_by(last - 1, year_of).years + [year_of(last)] }
+}
+
+pub spec fn trial_dating(contents: Contents) -> Dating {
+  opaque
+
+  claim every id: PhotoId {
+    if calendar < id <= contents.web.last_photo {
+      year(result.years, id) == trial_year(contents.trial_years, id)
+    }
+  }
+
+  dating_by(contents.web.last_photo, id => trial_year(contents.trial_years, id))
+}
+
+pub proof fn trial_dating_obeys_links(contents: Contents) {
+  require contents.web.is_well_formed(), contents.web.is_satisfied_by(contents.trial_years)
+  claim obeys_links(contents, trial_dating(contents))
+}
+
+// The year nearest to this one that's within both reaches.
+pub spec fn clamp_to(years: Int, earliest: Int?, latest: Int?) -> Int {
+  capped = min(years, latest else years)
+  if earliest is some(reach) { max(capped, -reach) } else { capped }
+}
+
+pub spec fn clamp_to_range(contents: Contents, id: PhotoId, years: Int) -> Int {
+  clamp_to(years, contents.earliest.reach(id), contents.latest.reach(id))
+}
+
+// Shifts a dating, and then moves each photo to the nearest year of its range.
+pub spec fn clamped(contents: Contents, dating: Dating, shift: Int) -> Dating {
+  opaque
+
+  claim every id: PhotoId {
+    if calendar <= id <= contents.web.last_photo {
+      year(result.years, id) == clamp_to_range(contents, id, year(dating.years, id) + shift)
+    }
+  }
+
+  dating_by(
+    contents.web.last_photo,
+    id => clamp_to_range(contents, id, year(dating.years, id) + shift),
+  )
+}
+
+// This is where datings come from. The ranges respect each link, so clamping breaks none.
+pub proof fn clamped_obeys(contents: Contents, dating: Dating, shift: Int) {
+  require contents.is_sound(), obeys_links(contents, dating)
+  claim contents.web.is_obeyed_by(clamped(contents, dating, shift))
+
+  prove every _, clue in contents.web.clues {
+    obeys(clamped(contents, dating, shift).years, clue)
+  } by {
+    prove contents.earliest.respect(clue, clue.photo), contents.earliest.respect(clue, clue.anchor)
+    prove contents.latest.respect(clue, clue.photo), contents.latest.respect(clue, clue.anchor)
+    prove calendar < clue.photo <= contents.web.last_photo
+    prove calendar <= clue.anchor <= contents.web.last_photo
+  }
+}
