@@ -4,6 +4,7 @@ import bytes { Bytes }
 import io
 import unicode
 import ./clues { Clue, ClueId, PhotoId, calendar }
+import ./contents { Contents, Depth }
 import ./spans { End, Span, Years }
 import ./tree { Change, Damaged, Tree }
 
@@ -52,6 +53,10 @@ pub type Refusal =
   | still_has_clues(name: Text, clues: List<ClueId>)
 
 // A record that's listed as edited, and isn't in memory, has been removed.
+//
+// The last three fields are only for proofs, which can't know what a file holds. `saved` stands for
+// that, and `contents` for the same with the edits made. A claim about them is conditional on
+// `reads_agree`, which says that every record that was read from the tree was the one in `saved`.
 pub type Album {
   tree: Tree,
   counters: Counters,
@@ -60,17 +65,56 @@ pub type Album {
   edited_photos: Map<PhotoId, Span?> = Map(),  // Each one's saved range, or none if it's new.
   edited_clues: Set<ClueId> = Set(),
   edited_names: Map<List<u8>, PhotoId?> = Map(),
+  saved: ProofOnly<Contents>,
+  pub readonly contents: ProofOnly<Contents>,
+  pub readonly reads_agree: ProofOnly<Bool>,
+}
+  claim if @reads_agree {
+    @counters.last_photo == @contents.web.last_photo
+      and @counters.last_clue == @contents.web.last_clue
+  }
+  // A record that's in memory is up to date, and so is one in the tree unless it's listed as
+  // edited.
+  claim if @reads_agree {
+    every id: PhotoId {
+      (if @photos.has(id) or @edited_photos.has(id) { @contents.has_record(id, @photos.get(id)) })
+        and (@edited_photos.has(id) or @contents.has_same_record(@saved, id))
+    }
+  }
+  claim if @reads_agree {
+    every id: ClueId {
+      (if @clues.has(id) or @edited_clues.has(id) { @contents.web.clues.get(id) == @clues.get(id) })
+        and (@edited_clues.has(id) or @contents.web.clues.get(id) == @saved.web.clues.get(id))
+    }
+  }
+
+pub spec fn Album.is_sound(self) -> Bool {
+  if @reads_agree { @contents.is_sound() }
 }
 
-pub fn Album.open(take stored: Tree) -> Album {
+// More may have been read since then, but that's all.
+pub spec fn Album.is_unedited(self, since: Album) -> Bool {
+  if @reads_agree { since.reads_agree and identical(@contents, since.contents) }
+}
+
+pub fn any_contents() -> ProofOnly<Contents> { proof_only(Contents.empty()) }
+
+// No code can depend on `saved`. So what's proved for every value of it holds for the one that's
+// really in the tree, though no caller can pass that.
+pub fn Album.open(take stored: Tree, saved: ProofOnly<Contents> = any_contents()) -> Album {
+  claim if succeeds { identical(result.contents, saved) }
+
   var tree = stored
-  counters = if tree.get([Section.counters.prefix]) is some(saved) {
-    decode<Counters>(saved)
+  counters = if tree.get([Section.counters.prefix]) is some(encoded) {
+    decode<Counters>(encoded)
   } else {
     Counters {}
   }
 
-  Album { tree, counters }
+  reads_agree: ProofOnly<Bool> = proof_only(
+    counters.last_photo == saved.web.last_photo and counters.last_clue == saved.web.last_clue
+  )
+  Album { tree, counters, saved, contents: saved, reads_agree }
 }
 
 pub fn Album.find(edit self, name: Str) -> PhotoId {
@@ -83,31 +127,47 @@ pub fn Album.id_of(edit self, name: Str) -> PhotoId? {
 }
 
 pub fn Album.photo(edit self, id: PhotoId) -> edit Photo fails Damaged | io.Error {
-  if not @photos.has(id) {
-    saved = @tree.get(key(:photos, Int(id))) else fail Damaged { detail: "a photo is missing" }
-    @photos[id] = decode<Photo>(saved)
-  }
-
+  if not @photos.has(id) { @read_photo(id) }
   @photos.get(id) else panic("it was just read")
+}
+
+fn Album.read_photo(edit self, id: PhotoId) {
+  proved require not @photos.has(id)
+  claim @is_unedited(old self)
+
+  // The tree still has the record of a photo that was just removed.
+  encoded = (if @edited_photos.has(id) { none } else { @tree.get(key(:photos, Int(id))) })
+    else fail Damaged { detail: "a photo is missing" }
+  photo = decode<Photo>(encoded)
+  @reads_agree = proof_only(@reads_agree and @saved.has_record(id, photo))
+  @photos[id] = photo
 }
 
 pub fn Album.next_photo_id(self) -> PhotoId { @counters.last_photo + 1 }
 
 pub fn Album.add_photo(edit self, name: Str) -> PhotoId {
+  claim if (old self).is_sound() { @is_sound() }
+  claim identical(@contents.web.clues, old @contents.web.clues)
+
   if @id_of(name) is not none { fail Refusal.name_taken(name) }
   id = @next_photo_id()
   @counters.last_photo = id
   @photos[id] = Photo { name }
   @edited_names[name_key(name)] = id
   @edited_photos[id] = none
+  @contents = proof_only(@contents.with_photo(id))
   id
 }
 
 pub fn Album.remove_photo(edit self, id: PhotoId) {
+  claim if (old self).is_sound() { @is_sound() }
+  claim if @reads_agree { identical(@contents.web.clues, old @contents.web.clues) }
+
   Photo { name, clues, .. } = copy @edit_photo(id)
   if not clues.is_empty() { fail Refusal.still_has_clues(name, clues) }
   @edited_names[name_key(name)] = none
   _ = @photos.swap_remove(id)
+  @contents = proof_only(@contents.without_photo(id))
 }
 
 fn Album.edit_photo(edit self, id: PhotoId) -> edit Photo fails Damaged | io.Error {
@@ -120,38 +180,91 @@ fn Album.edit_photo(edit self, id: PhotoId) -> edit Photo fails Damaged | io.Err
 }
 
 pub fn Album.range(edit self, id: PhotoId) -> Span {
+  claim @is_unedited(old self)
+  claim if succeeds and @reads_agree { @contents.web.has(id) and @contents.has_range(id, result) }
+
   if id == calendar { Span.exactly(0) } else { @photo(id).range() }
 }
 
 // How far a photo's range extends toward an end. This can be asked while the other end is changing.
 pub fn Album.reach(edit self, id: PhotoId, end: End) -> Int? {
+  claim @is_unedited(old self)
+  claim if succeeds and @reads_agree { result == @contents.bounds(end).reach(id) }
+
   if id == calendar { 0 } else { end.toward((try @photo(id).bound(end)).year) }
 }
 
-pub fn Album.set_bound(edit self, id: PhotoId, end: End, bound: Bound?) {
+fn no_depth() -> ProofOnly<Depth> { proof_only(Depth {}) }
+
+pub fn Album.set_bound(
+  edit self,
+  id: PhotoId,
+  end: End,
+  bound: Bound?,
+  depth: ProofOnly<Depth> = no_depth(),
+) {
+  spec was = old @contents
+  claim if @reads_agree { old @reads_agree }
+  claim if succeeds and @reads_agree {
+    identical(@contents, was.with_bounds(end, was.bounds(end).with_bound(id, bound, depth)))
+  }
+
   edit photo = @edit_photo(id)
   if end is :latest { photo.latest = bound } else { photo.earliest = bound }
+  @contents =
+    proof_only(@contents.with_bounds(end, @contents.bounds(end).with_bound(id, bound, depth)))
 }
 
 pub fn Album.set_trial_year(edit self, id: PhotoId, year: Years) {
+  claim if @reads_agree { old @reads_agree }
+  claim if succeeds and @reads_agree {
+    identical(@contents, (old @contents).with_trial_year(id, year))
+  }
+
   @edit_photo(id).trial_year = year
+  @contents = proof_only(@contents.with_trial_year(id, year))
 }
 
 pub fn Album.clue(edit self, id: ClueId) -> Clue {
+  claim @is_unedited(old self)
+  claim if succeeds and @reads_agree { @contents.web.clues.get(id) == result }
+
   @find_clue(id) else fail Damaged { detail: "clue {id} is missing" }
 }
 
 fn Album.find_clue(edit self, id: ClueId) -> Clue? {
+  claim @is_unedited(old self)
+  claim if succeeds and @reads_agree { @contents.web.clues.get(id) == result }
+
   if @clues.get(id) is some(clue) { return clue }
   if @edited_clues.has(id) { return none }
-  clue = decode<Clue>(try @tree.get(key(:clues, Int(id))))
-  @clues[id] = clue
-  clue
+  found = @tree.get(key(:clues, Int(id))).map(encoded => decode<Clue>(encoded))
+  @reads_agree = proof_only(@reads_agree and @saved.web.clues.get(id) == found)
+  @clues[id] = try found
+  found
 }
 
 pub fn Album.clues_about(edit self, id: PhotoId) -> List<Clue> {
+  claim @is_unedited(old self)
+  claim if succeeds and @reads_agree and @contents.web.is_well_formed() {
+    (every clue in result { @contents.web.stands(clue) and clue.names(id) }) and every clue: Clue {
+      if @contents.web.stands(clue) and clue.names(id) { result.has(clue) }
+    }
+  }
+
   ids = copy @photo(id).clues
-  ids.map(clue => @clue(clue))
+  var found = List<Clue>()
+  found.reserve(ids.size)
+  for at, clue in ids {
+    invariant @is_unedited(old self), found.size == at
+    invariant if @reads_agree {
+      every done in 0..at { @contents.web.clues.get(ids[done]) == found[done] }
+    }
+
+    found.push(@clue(clue))
+  }
+
+  found
 }
 
 pub fn Album.next_clue_id(self) -> ClueId { @counters.last_clue + 1 }
@@ -159,20 +272,69 @@ pub fn Album.next_clue_id(self) -> ClueId { @counters.last_clue + 1 }
 // Only stores the clue. The module `narrowing` checks it first, and follows it up.
 pub fn Album.store_clue(edit self, clue: Clue) {
   require clue.id == @next_clue_id(), clue.photo != clue.anchor
+  spec was = old @contents
+  claim if @reads_agree { old @reads_agree }
+  claim if succeeds and @reads_agree and was.web.is_well_formed() {
+    identical(@contents, Contents { ..was, web: @contents.web })
+      and @contents.web.is_well_formed()
+      and identical(@contents.web.clues, was.web.clues.with_entry(clue.id, clue))
+  }
 
   @counters.last_clue = clue.id
   @clues[clue.id] = clue
   _ = @edited_clues.add(clue.id)
-  for id in clue.photos() { @edit_photo(id).clues.push(clue.id) }
+  @contents =
+    proof_only(@contents.with_clues(@contents.web.clues.with_entry(clue.id, clue), clue.id))
+  @set_listed(clue.photo, clue.id, true)
+  if clue.anchor != calendar { @set_listed(clue.anchor, clue.id, true) }
 }
 
 // Only removes the clue. The module `narrowing` then replaces the bounds that rested on it.
 pub fn Album.take_clue(edit self, id: ClueId) -> Clue {
+  spec was = old @contents
+  claim if @reads_agree { old @reads_agree }
+  claim if succeeds and @reads_agree and was.web.is_well_formed() {
+    was.web.clues.get(id) == result
+      and identical(@contents, Contents { ..was, web: @contents.web })
+      and @contents.web.is_well_formed()
+      and identical(@contents.web.clues, was.web.clues.without(id))
+  }
+
+  claim if fails Refusal and @reads_agree { not was.web.clues.has(id) }
+
   clue = @find_clue(id) else fail Refusal.no_such_clue(id)
   _ = @clues.swap_remove(id)
   _ = @edited_clues.add(id)
-  for photo in clue.photos() { @edit_photo(photo).clues.retain(other => other != id) }
+  @contents =
+    proof_only(@contents.with_clues(@contents.web.clues.without(id), @contents.web.last_clue))
+  @set_listed(clue.photo, id, false)
+  if clue.anchor != calendar { @set_listed(clue.anchor, id, false) }
   clue
+}
+
+// Adds a clue to a photo's list, or takes it off.
+fn Album.set_listed(edit self, id: PhotoId, clue: ClueId, is_listed: Bool) {
+  spec was = old @contents
+  claim if @reads_agree { old @reads_agree }
+  claim if succeeds and @reads_agree {
+    was.web.lists.has(id)
+      and @contents.web.lists.get(id) is some(list)
+      and identical(@contents, was.with_list(id, list))
+  }
+
+  claim if succeeds and @reads_agree {
+    every photo: PhotoId {
+      every other: ClueId {
+        @contents.web.is_listed(photo, other)
+          == if photo == id and other == clue { is_listed } else { was.web.is_listed(photo, other) }
+      }
+    }
+  }
+
+  edit photo = @edit_photo(id)
+  if is_listed { photo.clues.push(clue) } else { photo.clues.retain(other => other != clue) }
+  spec list = photo.clues
+  @contents = proof_only(@contents.with_list(id, list))
 }
 
 // Visits the photos as they were when the album was opened, in the order that they were added.

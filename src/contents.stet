@@ -2,7 +2,7 @@
 //
 // `is_sound` lists the facts that each change has to keep, which are each about one photo or one
 // clue. The module `datings` proves that they make every range exact.
-import ./album { Bound }
+import ./album { Bound, Photo }
 import ./clues { Clue, ClueId, PhotoId, calendar, obeys }
 import ./spans { End, Span, Years }
 
@@ -11,19 +11,77 @@ pub spec data Contents {
   trial_years: SpecMap<PhotoId, Years>,
   earliest: Bounds,
   latest: Bounds,
+} where earliest.end == :earliest and latest.end == :latest
+
+pub spec fn Contents.empty() -> Contents {
+  Contents {
+    web: Web { clues: SpecMap(), lists: SpecMap(), last_photo: calendar, last_clue: 0 },
+    trial_years: SpecMap(),
+    earliest: Bounds { end: :earliest, by_photo: SpecMap(), depths: SpecMap() },
+    latest: Bounds { end: :latest, by_photo: SpecMap(), depths: SpecMap() },
+  }
 }
 
 pub spec fn Contents.is_sound(self) -> Bool {
   @web.is_well_formed()
     and @web.is_satisfied_by(@trial_years)
-    and @earliest.end == :earliest
     and @earliest.are_tight(@web.clues)
-    and @latest.end == :latest
     and @latest.are_tight(@web.clues)
 }
 
 pub spec fn Contents.bounds(self, end: End) -> Bounds {
   if end is :latest { @latest } else { @earliest }
+}
+
+pub spec fn Contents.with_bounds(self, end: End, bounds: Bounds) -> Contents {
+  require bounds.end == end
+
+  if end is :latest {
+    Contents { ..self, latest: bounds }
+  } else {
+    Contents { ..self, earliest: bounds }
+  }
+}
+
+pub spec fn Contents.with_trial_year(self, id: PhotoId, year: Years) -> Contents {
+  Contents { ..self, trial_years: @trial_years.with_entry(id, year) }
+}
+
+pub spec fn Contents.with_list(self, id: PhotoId, list: List<ClueId>) -> Contents {
+  Contents { ..self, web: Web { ..@web, lists: @web.lists.with_entry(id, list) } }
+}
+
+pub spec fn Contents.with_clues(self, clues: SpecMap<ClueId, Clue>, last_clue: ClueId) -> Contents {
+  Contents { ..self, web: Web { ..@web, clues, last_clue } }
+}
+
+pub spec fn Contents.with_photo(self, id: PhotoId) -> Contents {
+  Contents {
+    web: Web { ..@web, lists: @web.lists.with_entry(id, []), last_photo: id },
+    trial_years: @trial_years.with_entry(id, 0),
+    earliest: @earliest.without(id),
+    latest: @latest.without(id),
+  }
+}
+
+pub spec fn Contents.without_photo(self, id: PhotoId) -> Contents {
+  Contents { ..self, web: Web { ..@web, lists: @web.lists.without(id) } }
+}
+
+// Whether this is the photo's record, or none if there's no such photo. Names are left out.
+pub spec fn Contents.has_record(self, id: PhotoId, record: Photo?) -> Bool {
+  photo = record else return not @web.lists.has(id)
+  @web.lists.get(id) == photo.clues
+    and @trial_years.get(id) == photo.trial_year
+    and @earliest.by_photo.get(id) == photo.bound(:earliest)
+    and @latest.by_photo.get(id) == photo.bound(:latest)
+}
+
+pub spec fn Contents.has_same_record(self, other: Contents, id: PhotoId) -> Bool {
+  @web.lists.get(id) == other.web.lists.get(id)
+    and @trial_years.get(id) == other.trial_years.get(id)
+    and @earliest.by_photo.get(id) == other.earliest.by_photo.get(id)
+    and @latest.by_photo.get(id) == other.latest.by_photo.get(id)
 }
 
 pub spec fn Contents.has_range(self, id: PhotoId, range: Span) -> Bool {
@@ -61,6 +119,8 @@ pub spec fn Web.says_all_of(self, other: Web) -> Bool {
   }
 }
 
+pub spec fn Web.stands(self, clue: Clue) -> Bool { @clues.get(clue.id) == clue }
+
 pub spec fn Web.has(self, id: PhotoId) -> Bool { id == calendar or @lists.has(id) }
 
 pub spec fn Web.is_listed(self, photo: PhotoId, id: ClueId) -> Bool {
@@ -69,17 +129,23 @@ pub spec fn Web.is_listed(self, photo: PhotoId, id: ClueId) -> Bool {
 
 pub spec fn Web.is_well_formed(self) -> Bool {
   @last_photo >= calendar
-    and (every photo, _ in @lists { calendar < photo <= @last_photo })
-    and (every id, clue in @clues {
-      id == clue.id
-        and id <= @last_clue
-        and clue.photo != clue.anchor
-        and @is_listed(clue.photo, id)
-        and (clue.anchor == calendar or @is_listed(clue.anchor, id))
+    and (every photo: PhotoId {
+      if @lists.has(photo) { calendar < photo <= @last_photo }
     })
-    and (every photo, list in @lists {
-      every id in list { @clues.get(id) is some(clue) and clue.names(photo) }
+    and (every id: ClueId {
+      if @clues.get(id) is some(clue) {
+        id == clue.id
+          and id <= @last_clue
+          and clue.photo != clue.anchor
+          and @is_listed(clue.photo, id)
+          and (clue.anchor == calendar or @is_listed(clue.anchor, id))
+      }
     })
+    and every photo: PhotoId {
+      every id: ClueId {
+        if @is_listed(photo, id) { @clues.get(id) is some(clue) and clue.names(photo) }
+      }
+    }
 }
 
 pub spec fn Web.is_satisfied_by(self, trial_years: SpecMap<PhotoId, Years>) -> Bool {
@@ -98,7 +164,7 @@ pub spec fn fits(trial_years: SpecMap<PhotoId, Years>, clue: Clue) -> Bool {
 
 // How many clues lead to a bound. Since it falls from each bound to the one that it rests on, no
 // ring of bounds holds itself up.
-pub spec data Depth { count: Int }
+pub spec data Depth { count: Int = 0 }
 
 // One end of every photo's range.
 pub spec data Bounds {
@@ -114,6 +180,19 @@ pub spec fn Bounds.reach(self, id: PhotoId) -> Int? {
 
 pub spec fn Bounds.depth(self, id: PhotoId) -> Int {
   if @depths.get(id) is some(depth) { max(depth.count, 0) } else { 0 }
+}
+
+pub spec fn Bounds.without(self, id: PhotoId) -> Bounds {
+  Bounds { ..self, by_photo: @by_photo.without(id) }
+}
+
+pub spec fn Bounds.with_bound(self, id: PhotoId, bound: Bound?, depth: ProofOnly<Depth>) -> Bounds {
+  found = bound else return @without(id)
+  Bounds {
+    ..self,
+    by_photo: @by_photo.with_entry(id, found),
+    depths: @depths.with_entry(id, depth),
+  }
 }
 
 pub spec fn Bounds.are_tight(self, clues: SpecMap<ClueId, Clue>) -> Bool {

@@ -53,7 +53,7 @@ pub proof fn ranges_depend_only_on_clues(
 
 // No dating that the clues allow goes past a bound.
 pub proof fn bound_holds(contents: Contents, end: End, dating: Dating, id: PhotoId) {
-  require contents.bounds(end).end == end, contents.bounds(end).are_supported(contents.web.clues)
+  require contents.bounds(end).are_supported(contents.web.clues)
   require contents.web.is_obeyed_by(dating)
   decreases contents.bounds(end).depth(id)
   claim if contents.bounds(end).reach(id) is some(reach) {
