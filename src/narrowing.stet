@@ -1,7 +1,7 @@
 // Keeps every photo's range exact as clues come and go.
 import ./album { Album, Bound }
 import ./clues { Clue, ClueId, PhotoId, calendar, contradicts }
-import ./search { Label, Search, chain_by_ranges }
+import ./search { Search, chain_by_ranges }
 import ./spans { End, Span }
 
 // `chain` leads from the clue's anchor to its photo, and stops short of the clue at `end`.
@@ -26,7 +26,7 @@ pub fn add_clue(edit album: Album, photo: PhotoId, span: Span, anchor: PhotoId, 
 
   album.store_clue(clue)
   for end in End.all {
-    var search = Search.new(end, :range)
+    var search = Search.new(end)
     for id in clue.photos() { offer_from_range(edit search, edit album, clue, id) }
     tighten(search, edit album)
   }
@@ -84,9 +84,7 @@ fn give_way(edit album: Album, clue: Clue, photo: PhotoId, end: End) -> Search {
   fixed = clue.other(photo)
   allowed = clue.reach_from(fixed, end) else panic("the trial years break this end of the clue")
   reach = end.toward(album.photo(fixed).trial_year) + allowed
-  var search = Search.new(end, :trial_year)
-  search.offer(edit album, photo, Label { reach, clue: none })
-  search
+  Search.from(edit album, photo, reach, end, :trial_year)
 }
 
 // Removes a clue. The trial years still satisfy the links that are left, and a bound that didn't
@@ -94,7 +92,7 @@ fn give_way(edit album: Album, clue: Clue, photo: PhotoId, end: End) -> Search {
 pub fn withdraw_clue(edit album: Album, id: ClueId) -> Clue {
   withdrawn = album.take_clue(id)
   for end in End.all {
-    var search = Search.new(end, :range)
+    var search = Search.new(end)
     for photo in clear_bounds_resting_on(edit album, withdrawn, end) {
       for clue in album.clues_about(photo) {
         offer_from_range(edit search, edit album, clue, photo)

@@ -6,7 +6,7 @@
 import ./album { Album }
 import ./clues { Clue, Evidence, PhotoId }
 import ./planner { Match, Plan, Sought }
-import ./search { Label, Search, chain_by_ranges }
+import ./search { Ceiling, Search, chain_by_ranges }
 import ./spans { End, Span, Years, verdict }
 
 pub type Viewpoint { pub readonly anchor: PhotoId, range: Span, earliest: Search, latest: Search }
@@ -21,8 +21,8 @@ pub fn Viewpoint.new(edit album: Album, anchor: PhotoId) -> Viewpoint {
 // Puts the anchor at the far end of its range. The photos whose ranges that would narrow are just
 // those to which links give a tighter chain than the calendar does.
 fn search_from(edit album: Album, anchor: PhotoId, range: Span, end: End) -> Search {
-  var search = Search.new(end, if range.at(end.opposite()) is none { :unlimited } else { :range })
-  search.offer(edit album, anchor, Label { reach: starting_reach(range, end), clue: none })
+  ceiling: Ceiling = if range.at(end.opposite()) is none { :unlimited } else { :range }
+  var search = Search.from(edit album, anchor, starting_reach(range, end), end, ceiling)
   search.finish(edit album)
   search
 }
