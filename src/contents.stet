@@ -43,6 +43,10 @@ pub spec fn Contents.with_bounds(self, end: End, bounds: Bounds) -> Contents {
   }
 }
 
+pub spec fn Contents.is_same_but_for(self, end: End, other: Contents) -> Bool {
+  identical(self, other.with_bounds(end, @bounds(end)))
+}
+
 pub spec fn Contents.with_trial_year(self, id: PhotoId, year: Years) -> Contents {
   Contents { ..self, trial_years: @trial_years.with_entry(id, year) }
 }
@@ -104,6 +108,10 @@ pub spec fn Web.allows(self, from: PhotoId, to: PhotoId, years: Int) -> Bool {
   any dating: Dating {
     @is_obeyed_by(dating) and clues.years_from(dating.years, from, to) == years
   }
+}
+
+pub spec fn Web.is_consistent(self) -> Bool {
+  any dating: Dating { @is_obeyed_by(dating) }
 }
 
 pub spec fn Web.is_obeyed_by(self, dating: Dating) -> Bool {
@@ -195,9 +203,16 @@ pub spec fn Bounds.with_bound(self, id: PhotoId, bound: Bound?, depth: ProofOnly
   }
 }
 
+pub spec fn Bounds.has_same(self, other: Bounds, id: PhotoId) -> Bool {
+  @by_photo.get(id) == other.by_photo.get(id) and @depth(id) == other.depth(id)
+}
+
 pub spec fn Bounds.are_tight(self, clues: SpecMap<ClueId, Clue>) -> Bool {
-  (every _, clue in clues { @respect(clue, clue.photo) and @respect(clue, clue.anchor) })
-    and @are_supported(clues)
+  @respect_all(clues) and @are_supported(clues)
+}
+
+pub spec fn Bounds.respect_all(self, clues: SpecMap<ClueId, Clue>) -> Bool {
+  every _, clue in clues { @respect(clue, clue.photo) and @respect(clue, clue.anchor) }
 }
 
 pub spec fn Bounds.are_supported(self, clues: SpecMap<ClueId, Clue>) -> Bool {

@@ -1,6 +1,6 @@
 // What a sound album's ranges say about datings. None of this runs.
 import ./clues { Clue, ClueId, PhotoId, calendar, obeys, year, years_from }
-import ./contents { Bounds, Contents, Dating, trial_year }
+import ./contents { Bounds, Contents, Dating, Web, trial_year }
 import ./spans { End, Span }
 
 // A photo's range has a year exactly if some dating that the clues allow gives it that year.
@@ -11,8 +11,8 @@ pub proof fn range_is_exact(contents: Contents, id: PhotoId, range: Span) {
   prove every dating: Dating {
     if contents.web.is_obeyed_by(dating) { range.has(year(dating.years, id)) }
   } by {
-    bound_holds(contents, :earliest, dating, id)
-    bound_holds(contents, :latest, dating, id)
+    bound_holds(contents.web, contents.earliest, dating, id)
+    bound_holds(contents.web, contents.latest, dating, id)
   }
 
   prove every years: Int {
@@ -23,6 +23,17 @@ pub proof fn range_is_exact(contents: Contents, id: PhotoId, range: Span) {
     clamped_obeys(contents, trial_dating(contents), years - trial_year(contents.trial_years, id))
     prove years_from(dating.years, calendar, id) == years
   }
+}
+
+pub spec fn some_dating(contents: Contents) -> Dating {
+  opaque
+
+  claim if contents.is_sound() { contents.web.is_obeyed_by(result) } by {
+    trial_dating_obeys_links(contents)
+    clamped_obeys(contents, trial_dating(contents), 0)
+  }
+
+  clamped(contents, trial_dating(contents), 0)
 }
 
 // How the clues came to stand makes no difference to a range. So withdrawing a clue gives the
@@ -52,19 +63,15 @@ pub proof fn ranges_depend_only_on_clues(
 }
 
 // No dating that the clues allow goes past a bound.
-pub proof fn bound_holds(contents: Contents, end: End, dating: Dating, id: PhotoId) {
-  require contents.bounds(end).are_supported(contents.web.clues)
-  require contents.web.is_obeyed_by(dating)
-  decreases contents.bounds(end).depth(id)
-  claim if contents.bounds(end).reach(id) is some(reach) {
-    end.measure(year(dating.years, id)) <= reach
-  }
+pub proof fn bound_holds(web: Web, bounds: Bounds, dating: Dating, id: PhotoId) {
+  require bounds.are_supported(web.clues), web.is_obeyed_by(dating)
+  decreases bounds.depth(id)
+  claim if bounds.reach(id) is some(reach) { bounds.end.measure(year(dating.years, id)) <= reach }
 
-  if contents.bounds(end).by_photo.get(id) is some(bound)
-      and contents.web.clues.get(bound.clue) is some(clue) {
-    prove contents.bounds(end).is_supported(id, contents.web.clues)
+  if bounds.by_photo.get(id) is some(bound) and web.clues.get(bound.clue) is some(clue) {
+    prove bounds.is_supported(id, web.clues)
     prove obeys(dating.years, clue)
-    bound_holds(contents, end, dating, clue.other(id))
+    bound_holds(web, bounds, dating, clue.other(id))
   }
 }
 

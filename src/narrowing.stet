@@ -1,6 +1,8 @@
 // Keeps every photo's range exact as clues come and go.
-import ./album { Album, Bound }
+import ./album { Album, Bound, Refusal }
 import ./clues { Clue, ClueId, PhotoId, calendar, contradicts }
+import ./contents { Bounds, Contents, Dating, Web }
+import ./datings
 import ./search { Search, chain_by_ranges }
 import ./spans { End, Span }
 
@@ -90,45 +92,241 @@ fn give_way(edit album: Album, clue: Clue, photo: PhotoId, end: End) -> Search {
 // Removes a clue. The trial years still satisfy the links that are left, and a bound that didn't
 // rest on the clue is still the tightest, so only those that did are worked out again.
 pub fn withdraw_clue(edit album: Album, id: ClueId) -> Clue {
-  withdrawn = album.take_clue(id)
-  for end in End.all {
-    var search = Search.new(end)
-    for photo in clear_bounds_resting_on(edit album, withdrawn, end) {
-      for clue in album.clues_about(photo) {
-        offer_from_range(edit search, edit album, clue, photo)
-      }
-    }
+  spec was = old album.contents
+  proved require album.is_sound()
+  claim if album.reads_agree { old album.reads_agree }
 
-    tighten(search, edit album)
+  // Just that clue is gone, and every range is exactly what the others allow.
+  claim if succeeds { album.is_sound() }
+  claim if succeeds and album.reads_agree {
+    was.web.clues.get(id) == result
+      and identical(album.contents.web.clues, was.web.clues.without(id))
   }
 
+  // Any clue that stands can be withdrawn.
+  claim if fails Refusal and album.reads_agree { not was.web.clues.has(id) }
+
+  withdrawn = album.take_clue(id)
+  prove if album.reads_agree { album.contents.web.is_obeyed_by(datings.some_dating(was)) }
+  prove if album.reads_agree { album.contents.web.is_satisfied_by(was.trial_years) }
+  prove if album.reads_agree {
+    are_tight_but_for(was.earliest, album.contents.web, withdrawn)
+  }
+
+  prove if album.reads_agree { are_tight_but_for(was.latest, album.contents.web, withdrawn) }
+  widen(edit album, withdrawn, :earliest)
+  widen(edit album, withdrawn, :latest)
   withdrawn
+}
+
+// The bounds that the withdrawn clue set have lost their support, and all else is as it should be.
+spec fn are_tight_but_for(bounds: Bounds, web: Web, withdrawn: Clue) -> Bool {
+  bounds.respect_all(web.clues) and every id: PhotoId {
+    bounds.is_supported(id, web.clues)
+      or (id != calendar and withdrawn.names(id) and bounds.by_photo.get(id)?.clue == withdrawn.id)
+  }
+}
+
+fn widen(edit album: Album, withdrawn: Clue, end: End) {
+  spec was = old album.contents
+  proved require if album.reads_agree {
+    was.web.is_well_formed()
+      and was.web.is_consistent()
+      and are_tight_but_for(was.bounds(end), was.web, withdrawn)
+  }
+
+  claim if album.reads_agree { old album.reads_agree }
+  claim if succeeds and album.reads_agree {
+    album.contents.is_same_but_for(end, was) and album.contents.bounds(end).are_tight(was.web.clues)
+  }
+
+  cleared = clear_bounds_resting_on(edit album, withdrawn, end)
+  spec bare = album
+  var search = Search.new(end)
+  for at, photo in cleared {
+    invariant album.is_unedited(bare)
+    invariant if album.reads_agree { search.is_narrowing(bare.contents, end) }
+    invariant if album.reads_agree {
+      every done in 0..at { has_offered_to(search, bare.contents, cleared[done]) }
+    }
+
+    offer_clues_about(edit search, edit album, photo)
+  }
+
+  prove if album.reads_agree {
+    every clue: Clue {
+      if was.web.stands(clue) {
+        search.has_offered(bare.contents, clue, clue.photo)
+          and search.has_offered(bare.contents, clue, clue.anchor)
+      }
+    }
+  } by {
+    prove every id in cleared { has_offered_to(search, bare.contents, id) }
+  }
+
+  tighten(search, edit album)
 }
 
 // Returns the photos whose bounds it cleared.
 fn clear_bounds_resting_on(edit album: Album, withdrawn: Clue, end: End) -> List<PhotoId> {
+  spec was = old album.contents
+  proved require if album.reads_agree {
+    was.web.is_well_formed() and are_tight_but_for(was.bounds(end), was.web, withdrawn)
+  }
+
+  claim if album.reads_agree { old album.reads_agree }
+  claim if succeeds and album.reads_agree {
+    album.contents.is_same_but_for(end, was)
+      and album.contents.bounds(end).are_supported(was.web.clues)
+      and are_cleared(album.contents.bounds(end), was.bounds(end), result)
+  }
+
   var cleared = List<PhotoId>(), suspects = withdrawn.photos().map(photo => (photo, withdrawn.id))
+  prove every id: PhotoId {
+    if id != calendar and withdrawn.names(id) { suspects.has((id, withdrawn.id)) }
+  }
+
   while suspects.pop() is some((photo, source)) {
+    invariant if album.reads_agree {
+      old album.reads_agree and album.contents.is_same_but_for(end, was)
+    }
+
+    invariant if album.reads_agree {
+      are_cleared(album.contents.bounds(end), was.bounds(end), cleared)
+    }
+
+    invariant if album.reads_agree {
+      every id: PhotoId {
+        album.contents.bounds(end).is_supported(id, was.web.clues)
+          or (id != calendar
+            and album.contents.bounds(end).by_photo.get(id) is some(bound)
+            and suspects.has((id, bound.clue)))
+      }
+    }
+
     if photo == calendar or album.photo(photo).bound(end)?.clue != source { continue }
     album.set_bound(photo, end, none)
     cleared.push(photo)
-    for clue in album.clues_about(photo) { suspects.push((clue.other(photo), clue.id)) }
+    about = album.clues_about(photo)
+    spec earlier = suspects
+    for at, clue in about {
+      invariant every suspect in earlier { suspects.has(suspect) }
+      invariant every done in 0..at { suspects.has((about[done].other(photo), about[done].id)) }
+
+      suspects.push((clue.other(photo), clue.id))
+    }
   }
 
   cleared
 }
 
+spec fn are_cleared(bounds: Bounds, before: Bounds, cleared: [PhotoId]) -> Bool {
+  every id: PhotoId {
+    bounds.has_same(before, id) or (cleared.has(id) and not bounds.by_photo.has(id))
+  }
+}
+
+fn offer_clues_about(edit search: Search, edit album: Album, photo: PhotoId) {
+  spec whole = old album.contents
+  proved require if album.reads_agree {
+    whole.web.is_well_formed() and search.is_narrowing(whole, search.end)
+  }
+
+  claim album.is_unedited(old album)
+  claim if succeeds and album.reads_agree {
+    search.is_valid(whole)
+      and search.improves_on(old search, whole)
+      and has_offered_to(search, whole, photo)
+  }
+
+  about = album.clues_about(photo)
+  for at, clue in about {
+    invariant album.is_unedited(old album)
+    invariant if album.reads_agree {
+      search.is_valid(whole) and search.improves_on(old search, whole)
+    }
+
+    invariant if album.reads_agree {
+      every done in 0..at {
+        search.has_offered(whole, about[done], about[done].other(photo))
+      }
+    }
+
+    offer_from_range(edit search, edit album, clue, photo)
+  }
+}
+
+spec fn has_offered_to(search: Search, whole: Contents, photo: PhotoId) -> Bool {
+  every clue: Clue {
+    if whole.web.stands(clue) and clue.names(photo) {
+      search.has_offered(whole, clue, clue.other(photo))
+    }
+  }
+}
+
 // Offers what a clue says about a photo, given the range of the clue's other photo.
 fn offer_from_range(edit search: Search, edit album: Album, clue: Clue, photo: PhotoId) {
+  spec whole = old album.contents
+  proved require if album.reads_agree {
+    search.is_narrowing(whole, search.end) and whole.web.stands(clue) and clue.photo != clue.anchor
+  }
+
+  claim album.is_unedited(old album)
+  claim if succeeds and album.reads_agree {
+    search.is_valid(whole)
+      and search.improves_on(old search, whole)
+      and search.has_offered(whole, clue, clue.other(photo))
+  }
+
   from = clue.other(photo)
   if album.reach(from, search.end) is some(reach) { search.follow(edit album, clue, from, reach) }
 }
 
 fn tighten(take begun: Search, edit album: Album) {
+  spec was = old album.contents
+  spec end = (old begun).end
+  proved require if album.reads_agree {
+    was.web.is_well_formed()
+      and was.web.is_consistent()
+      and was.bounds(end).are_supported(was.web.clues)
+      and begun.is_narrowing(was, end)
+      and begun.has_offered_all(was)
+  }
+
+  claim if album.reads_agree { old album.reads_agree }
+  claim if succeeds and album.reads_agree {
+    album.contents.is_same_but_for(end, was) and album.contents.bounds(end).are_tight(was.web.clues)
+  }
+
   var search = begun
   search.finish(edit album)
+  spec finished = album
+  prove if album.reads_agree { search.has_offered_all(was) }
   for id, label in search.labels {
+    invariant if album.reads_agree {
+      finished.reads_agree and album.contents.is_same_but_for(end, was)
+    }
+
+    invariant if album.reads_agree {
+      every photo: PhotoId {
+        _rest.has(photo) or search.is_written_in(was, album.contents.bounds(end), photo)
+      }
+    }
+
     clue = label.clue else panic("every offer came from a clue")
-    album.set_bound(id, search.end, Bound { year: search.end.toward(label.reach), clue })
+    album.set_bound(
+      id,
+      search.end,
+      Bound { year: search.end.toward(label.reach), clue },
+      label.depth,
+    )
+  }
+
+  prove every dating: Dating {
+    if album.reads_agree and was.web.is_obeyed_by(dating) {
+      album.contents.bounds(end).are_tight(was.web.clues)
+    }
+  } by {
+    search.leaves_bounds_tight(was, album.contents.bounds(end), dating)
   }
 }

@@ -4,8 +4,9 @@
 part search_proofs
 
 import ./album { Album }
-import ./clues { Clue, ClueId, PhotoId, calendar }
-import ./contents { Contents, Depth, trial_year }
+import ./clues { Clue, ClueId, PhotoId, calendar, obeys }
+import ./contents { Bounds, Contents, Dating, Depth, trial_year }
+import ./datings
 import ./spans { End }
 
 // A search only goes on through a photo if it gets below this there, so it reads just the part of

@@ -95,3 +95,70 @@ pub spec fn Search.has_followed(
     @has_reached(whole, clue.other(from), reach + further)
   }
 }
+
+// A search for tighter ranges has followed this clue from the range that one of its photos has.
+pub spec fn Search.has_offered(self, whole: Contents, clue: Clue, from: PhotoId) -> Bool {
+  if whole.bounds(@end).reach(from) is some(reach) { @has_followed(whole, clue, from, reach) }
+}
+
+pub spec fn Search.has_offered_all(self, whole: Contents) -> Bool {
+  every clue: Clue {
+    if whole.web.stands(clue) {
+      @has_offered(whole, clue, clue.photo) and @has_offered(whole, clue, clue.anchor)
+    }
+  }
+}
+
+pub spec fn Search.is_narrowing(self, whole: Contents, end: End) -> Bool {
+  @end == end and @ceiling == :range and @origin == calendar and @is_valid(whole)
+}
+
+// These bounds have the photo's label if it has one, and otherwise the bound that it had.
+pub spec fn Search.is_written_in(self, whole: Contents, bounds: Bounds, id: PhotoId) -> Bool {
+  label = @labels.get(id) else return bounds.has_same(whole.bounds(@end), id)
+  bounds.by_photo.get(id) is some(bound)
+    and @end.measure(bound.year) == label.reach
+    and label.clue == bound.clue
+    and bounds.depth(id) == max(label.depth.count, 0)
+}
+
+// Once a search has finished, no clue could tighten any reach.
+pub proof fn Search.has_followed_all(self, whole: Contents, clue: Clue, from: PhotoId) {
+  require @is_finished(), @is_valid(whole), whole.web.stands(clue), clue.names(from)
+  require if @ceiling_at(whole, from) is some(reach) { @has_followed(whole, clue, from, reach) }
+  claim if @reach(whole, from) is some(reach) { @has_followed(whole, clue, from, reach) }
+
+  prove @is_settled(whole, from)
+}
+
+// The calendar is the one photo that a search can't move. The dating shows that it needn't.
+pub proof fn Search.leaves_bounds_tight(self, whole: Contents, bounds: Bounds, dating: Dating) {
+  require whole.web.is_well_formed(), whole.web.is_obeyed_by(dating)
+  require whole.bounds(@end).are_supported(whole.web.clues)
+  require @is_finished(), @is_narrowing(whole, bounds.end), @has_offered_all(whole)
+  require every id: PhotoId { @is_written_in(whole, bounds, id) }
+  claim bounds.are_tight(whole.web.clues)
+
+  prove every id: PhotoId {
+    bounds.reach(id) == @reach(whole, id) and bounds.depth(id) == @depth(whole, id)
+  } by {
+    prove @is_written_in(whole, bounds, id)
+  }
+
+  prove every id: PhotoId { bounds.is_supported(id, whole.web.clues) } by {
+    prove @is_written_in(whole, bounds, id), whole.bounds(@end).is_supported(id, whole.web.clues)
+    if bounds.by_photo.get(id) is some(bound) and whole.web.clues.get(bound.clue) is some(clue) {
+      prove whole.web.stands(clue), clue.names(id), clue.other(clue.other(id)) == id
+      @has_followed_all(whole, clue, clue.other(id))
+    }
+  }
+
+  prove every _, clue in whole.web.clues {
+    bounds.respect(clue, clue.photo) and bounds.respect(clue, clue.anchor)
+  } by {
+    prove whole.web.stands(clue), obeys(dating.years, clue)
+    @has_followed_all(whole, clue, clue.photo)
+    @has_followed_all(whole, clue, clue.anchor)
+    datings.bound_holds(whole.web, bounds, dating, clue.photo)
+  }
+}
