@@ -110,6 +110,11 @@ pub spec fn Web.allows(self, from: PhotoId, to: PhotoId, years: Int) -> Bool {
   }
 }
 
+// Whether some dating obeys this clue as well as every one that stands.
+pub spec fn Web.admits(self, clue: Clue) -> Bool {
+  any dating: Dating { @is_obeyed_by(dating) and obeys(dating.years, clue) }
+}
+
 pub spec fn Web.is_consistent(self) -> Bool {
   any dating: Dating { @is_obeyed_by(dating) }
 }

@@ -1,6 +1,6 @@
 // What a sound album's ranges say about datings. None of this runs.
 import ./clues { Clue, ClueId, PhotoId, calendar, obeys, year, years_from }
-import ./contents { Bounds, Contents, Dating, Web, trial_year }
+import ./contents { Bounds, Contents, Dating, Web, fits, trial_year }
 import ./spans { End, Span }
 
 // A photo's range has a year exactly if some dating that the clues allow gives it that year.
@@ -146,4 +146,52 @@ pub proof fn clamped_obeys(contents: Contents, dating: Dating, shift: Int) {
     prove calendar < clue.photo <= contents.web.last_photo
     prove calendar <= clue.anchor <= contents.web.last_photo
   }
+}
+
+// The ranges of a clue's two photos leave room for it.
+pub spec fn has_room_for(contents: Contents, clue: Clue, end: End) -> Bool {
+  if contents.bounds(end).reach(clue.photo) is some(outward)
+      and contents.bounds(end.opposite()).reach(clue.anchor) is some(inward)
+      and clue.span.reach(end.opposite()) is some(back) {
+    outward + inward + back >= 0
+  }
+}
+
+// These two tests catch every contradiction. To get a dating, shift the trial years to where they
+// come closest to both photos' ranges.
+pub proof fn is_admitted(contents: Contents, clue: Clue) {
+  require contents.is_sound(), contents.web.lists.has(clue.photo), contents.web.has(clue.anchor)
+  require has_room_for(contents, clue, :earliest), has_room_for(contents, clue, :latest)
+  require fits(contents.trial_years, clue)
+  claim contents.web.admits(clue)
+
+  trial = trial_dating(contents)
+  trial_dating_obeys_links(contents)
+  gap = if clue.anchor == calendar {
+    clue.span.low else clue.span.high else 0
+  } else {
+    years_from(trial.years, clue.anchor, clue.photo)
+  }
+
+  prove clue.span.has(gap)
+  shift = best_year(contents, clue.anchor, clue.photo, gap) - (year(trial.years, clue.photo) - gap)
+  range_is_not_empty(contents, clue.photo)
+  range_is_not_empty(contents, clue.anchor)
+  clamped_obeys(contents, trial, shift)
+  prove obeys(clamped(contents, trial, shift).years, clue)
+}
+
+// The year in the range of `from` that comes closest to putting `to` in its own, `gap` years later.
+pub spec fn best_year(contents: Contents, from: PhotoId, to: PhotoId, gap: Int) -> Int {
+  clamp_to_range(contents, from, clamp_to_range(contents, to, 0) - gap)
+}
+
+pub proof fn range_is_not_empty(contents: Contents, id: PhotoId) {
+  require contents.is_sound()
+  claim if contents.earliest.reach(id) is some(back) and contents.latest.reach(id) is some(reach) {
+    back + reach >= 0
+  }
+
+  bound_holds(contents.web, contents.earliest, some_dating(contents), id)
+  bound_holds(contents.web, contents.latest, some_dating(contents), id)
 }

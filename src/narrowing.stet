@@ -1,10 +1,10 @@
 // Keeps every photo's range exact as clues come and go.
 import ./album { Album, Bound, Refusal }
 import ./clues { Clue, ClueId, PhotoId, calendar, contradicts }
-import ./contents { Bounds, Contents, Dating, Web }
+import ./contents { Bounds, Contents, Dating, Web, fits, trial_year }
 import ./datings
 import ./search { Search, chain_by_ranges }
-import ./spans { End, Span }
+import ./spans { End, Span, Years }
 
 // `chain` leads from the clue's anchor to its photo, and stops short of the clue at `end`.
 pub type Conflict { pub readonly clue: Clue, pub readonly chain: List<Clue>, pub readonly end: End }
@@ -19,24 +19,82 @@ fn Conflict.new(clue: Clue, take chain: List<Clue>, end: End) -> Conflict {
 // nothing.
 pub fn add_clue(edit album: Album, photo: PhotoId, span: Span, anchor: PhotoId, note: Str) -> Clue {
   require photo != anchor, photo != calendar
+  spec was = old album.contents
+  proved require album.is_sound()
+  claim if album.reads_agree { old album.reads_agree }
+
+  // Just that clue is added, and every range is exactly what the clues then allow.
+  claim if succeeds { album.is_sound() }
+  claim if succeeds {
+    result.photo == photo and result.span == span and result.anchor == anchor
+  }
+
+  claim if succeeds and album.reads_agree {
+    not was.web.clues.has(result.id)
+      and identical(album.contents.web.clues, was.web.clues.with_entry(result.id, result))
+  }
+
+  // No contradiction gets in.
+  claim if succeeds and album.reads_agree { was.web.admits(result) }
+
+  // A refusal changes nothing.
+  claim if fails Conflict(_) { album.is_unedited(old album) }
 
   clue = Clue { id: album.next_clue_id(), photo, anchor, span, note }
 
   // A chain that conflicts with it either passes through the calendar, or is made of links alone.
   check_against_ranges(edit album, clue)
   if anchor != calendar { fit_trial_years(edit album, clue) }
+  spec fitted = album.contents
+  proof if album.reads_agree { datings.is_admitted(fitted, clue) }
 
   album.store_clue(clue)
-  for end in End.all {
-    var search = Search.new(end)
-    for id in clue.photos() { offer_from_range(edit search, edit album, clue, id) }
-    tighten(search, edit album)
-  }
-
+  prove if album.reads_agree { album.contents.web.is_consistent() }
+  prove if album.reads_agree { album.contents.web.is_satisfied_by(fitted.trial_years) }
+  prove if album.reads_agree { are_tight_before(was.earliest, album.contents.web, clue) }
+  prove if album.reads_agree { are_tight_before(was.latest, album.contents.web, clue) }
+  narrow(edit album, clue, :earliest)
+  narrow(edit album, clue, :latest)
   clue
 }
 
+// The bounds don't yet reflect the clue that was added, and all else is as it should be.
+spec fn are_tight_before(bounds: Bounds, web: Web, added: Clue) -> Bool {
+  bounds.are_supported(web.clues) and every _, clue in web.clues {
+    clue == added or (bounds.respect(clue, clue.photo) and bounds.respect(clue, clue.anchor))
+  }
+}
+
+fn narrow(edit album: Album, added: Clue, end: End) {
+  spec was = old album.contents
+  proved require if album.reads_agree {
+    was.web.is_well_formed()
+      and was.web.is_consistent()
+      and was.web.stands(added)
+      and are_tight_before(was.bounds(end), was.web, added)
+  }
+
+  claim if album.reads_agree { old album.reads_agree }
+  claim if succeeds and album.reads_agree {
+    album.contents.is_same_but_for(end, was) and album.contents.bounds(end).are_tight(was.web.clues)
+  }
+
+  var search = Search.new(end)
+  offer_from_range(edit search, edit album, added, added.photo)
+  offer_from_range(edit search, edit album, added, added.anchor)
+  tighten(search, edit album)
+}
+
 fn check_against_ranges(edit album: Album, clue: Clue) {
+  spec whole = old album.contents
+  claim album.is_unedited(old album)
+  claim if succeeds and album.reads_agree {
+    whole.web.has(clue.photo)
+      and whole.web.has(clue.anchor)
+      and datings.has_room_for(whole, clue, :earliest)
+      and datings.has_room_for(whole, clue, :latest)
+  }
+
   known = spans.difference(album.range(clue.anchor), album.range(clue.photo))
   for end in End.all {
     if known.reach(end) is some(reach)
@@ -50,6 +108,21 @@ fn check_against_ranges(edit album: Album, clue: Clue) {
 // Moves trial years until they satisfy a new link too. Either of its photos can give way, and takes
 // along those that it has to. If that comes around to the other photo, the links contradict it.
 fn fit_trial_years(edit album: Album, clue: Clue) {
+  spec was = old album.contents
+  proved require if album.reads_agree { was.web.has(clue.photo) and was.web.has(clue.anchor) }
+  proved require album.is_sound(),
+    clue.anchor != calendar,
+    clue.photo != calendar,
+    clue.photo != clue.anchor
+  claim if album.reads_agree { old album.reads_agree }
+  claim if succeeds and album.reads_agree {
+    identical(album.contents, Contents { ..was, trial_years: album.contents.trial_years })
+      and was.web.is_satisfied_by(album.contents.trial_years)
+      and fits(album.contents.trial_years, clue)
+  }
+
+  claim if fails Conflict(_) { album.is_unedited(old album) }
+
   gap = album.photo(clue.photo).trial_year - album.photo(clue.anchor).trial_year
   end = End.all.first_where(it => clue.span.reach(it) is some(reach) and it.toward(gap) > reach)
     else return
@@ -58,6 +131,11 @@ fn fit_trial_years(edit album: Album, clue: Clue) {
   var moving_photo = give_way(edit album, clue, clue.photo, end)
   var moving_anchor = give_way(edit album, clue, clue.anchor, end.opposite())
   while not (moving_photo.is_finished() or moving_anchor.is_finished()) {
+    invariant album.is_unedited(old album)
+    invariant if album.reads_agree { is_giving_way(moving_photo, was, clue, clue.photo) }
+    invariant if album.reads_agree { is_giving_way(moving_anchor, was, clue, clue.anchor) }
+    invariant not moving_photo.labels.has(clue.anchor), not moving_anchor.labels.has(clue.photo)
+
     if moving_photo.cost_after_step(edit album) <= moving_anchor.cost_after_step(edit album) {
       moving_photo.step(edit album)
     } else {
@@ -78,15 +156,111 @@ fn fit_trial_years(edit album: Album, clue: Clue) {
   }
 
   moved = if moving_photo.is_finished() { moving_photo } else { moving_anchor }
-  for id, label in moved.labels { album.set_trial_year(id, moved.end.toward(label.reach)) }
+  move_trial_years(edit album, moved)
+  proof if album.reads_agree {
+    moved_years_fit(moved, was, clue, album.contents.trial_years)
+  }
 }
 
 // Begins to pull a photo's trial year back from `end`, as far as the clue needs.
 fn give_way(edit album: Album, clue: Clue, photo: PhotoId, end: End) -> Search {
+  spec whole = old album.contents
+  proved require clue.names(photo),
+    clue.anchor != calendar,
+    clue.photo != calendar,
+    clue.photo != clue.anchor
+  claim album.is_unedited(old album)
+  claim if succeeds and album.reads_agree and breaks(whole, clue, photo, end) {
+    is_giving_way(result, whole, clue, photo)
+  }
+
+  claim if succeeds { not result.labels.has(clue.other(photo)) }
+
   fixed = clue.other(photo)
   allowed = clue.reach_from(fixed, end) else panic("the trial years break this end of the clue")
   reach = end.toward(album.photo(fixed).trial_year) + allowed
   Search.from(edit album, photo, reach, end, :trial_year)
+}
+
+// The photo's trial year is further toward this end than the clue allows.
+spec fn breaks(whole: Contents, clue: Clue, photo: PhotoId, end: End) -> Bool {
+  fixed = clue.other(photo)
+  clue.reach_from(fixed, end) is some(allowed)
+    and end.measure(trial_year(whole.trial_years, photo) - trial_year(whole.trial_years, fixed))
+      > allowed
+}
+
+spec fn is_giving_way(search: Search, whole: Contents, clue: Clue, photo: PhotoId) -> Bool {
+  fixed = clue.other(photo)
+  search.ceiling == :trial_year
+    and search.origin == photo
+    and breaks(whole, clue, photo, search.end)
+    and clue.reach_from(fixed, search.end) is some(allowed)
+    and search.start == search.end.measure(trial_year(whole.trial_years, fixed)) + allowed
+    and search.has_reached(whole, photo, search.start)
+    and search.is_valid(whole)
+}
+
+fn move_trial_years(edit album: Album, moved: Search) {
+  spec was = old album.contents
+  proved require if album.reads_agree { moved.ceiling == :trial_year }
+  claim if album.reads_agree { old album.reads_agree }
+  claim if succeeds and album.reads_agree {
+    identical(album.contents, Contents { ..was, trial_years: album.contents.trial_years })
+      and every id: PhotoId { is_moved(moved, was, album.contents.trial_years, id) }
+  }
+
+  for id, label in moved.labels {
+    invariant if album.reads_agree {
+      old album.reads_agree
+        and identical(album.contents, Contents { ..was, trial_years: album.contents.trial_years })
+    }
+
+    invariant if album.reads_agree {
+      every photo: PhotoId {
+        _rest.has(photo) or is_moved(moved, was, album.contents.trial_years, photo)
+      }
+    }
+
+    album.set_trial_year(id, moved.end.toward(label.reach))
+  }
+}
+
+spec fn is_moved(
+  moved: Search,
+  whole: Contents,
+  years: SpecMap<PhotoId, Years>,
+  id: PhotoId,
+) -> Bool {
+  id == calendar or moved.reach(whole, id) == moved.end.measure(trial_year(years, id))
+}
+
+// The search followed every link. And the photo that gave way went no further than it had to, since
+// all the trial years could have moved that far together.
+proof fn moved_years_fit(
+  moved: Search,
+  whole: Contents,
+  link: Clue,
+  years: SpecMap<PhotoId, Years>,
+) {
+  require whole.is_sound(), link.names(moved.origin), link.photo != link.anchor
+  require whole.web.lists.has(link.photo), whole.web.lists.has(link.anchor)
+  require moved.is_finished(), is_giving_way(moved, whole, link, moved.origin)
+  require not moved.labels.has(link.other(moved.origin))
+  require every id: PhotoId { is_moved(moved, whole, years, id) }
+  claim whole.web.is_satisfied_by(years), fits(years, link)
+
+  prove every _, clue in whole.web.clues { fits(years, clue) } by {
+    prove whole.web.stands(clue), fits(whole.trial_years, clue), clue.photo != calendar
+    prove is_moved(moved, whole, years, clue.photo), is_moved(moved, whole, years, clue.anchor)
+    moved.has_followed_all(whole, clue, clue.photo)
+    moved.has_followed_all(whole, clue, clue.anchor)
+  }
+
+  datings.trial_dating_obeys_links(whole)
+  offset = moved.start - moved.end.measure(trial_year(whole.trial_years, moved.origin))
+  moved.label_holds(whole, datings.trial_dating(whole), offset, moved.origin)
+  prove is_moved(moved, whole, years, link.photo), is_moved(moved, whole, years, link.anchor)
 }
 
 // Removes a clue. The trial years still satisfy the links that are left, and a bound that didn't

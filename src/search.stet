@@ -4,7 +4,7 @@
 part search_proofs
 
 import ./album { Album }
-import ./clues { Clue, ClueId, PhotoId, calendar, obeys }
+import ./clues { Clue, ClueId, PhotoId, calendar, obeys, year }
 import ./contents { Bounds, Contents, Dating, Depth, trial_year }
 import ./datings
 import ./spans { End }
@@ -54,6 +54,10 @@ pub fn Search.from(
   claim if succeeds and album.reads_agree { result.is_valid(album.contents) }
   claim if succeeds and album.reads_agree and origin != calendar {
     result.has_reached(album.contents, origin, start)
+  }
+
+  claim if succeeds {
+    every id: PhotoId { id == origin or not result.labels.has(id) }
   }
 
   var search = Search { end, ceiling, origin: proof_only(origin), start: proof_only(start) }
@@ -204,8 +208,12 @@ pub fn Search.finish(edit self, edit album: Album) {
 
 // The clues that lead from a labeled photo back to where the search began.
 pub fn Search.trail(self, edit album: Album, photo: PhotoId) -> List<Clue> {
+  claim album.is_unedited(old album)
+
   var trail = List<Clue>(), here = photo
   while (@labels.get(here) else panic("a trail is labeled throughout")).clue is some(id) {
+    invariant album.is_unedited(old album)
+
     clue = album.clue(id)
     here = clue.other(here)
     trail.push(clue)
@@ -216,14 +224,20 @@ pub fn Search.trail(self, edit album: Album, photo: PhotoId) -> List<Clue> {
 
 // The chain that keeps `to` from being further toward `end` of `from` than their ranges allow.
 pub fn chain_by_ranges(edit album: Album, from: PhotoId, to: PhotoId, end: End) -> List<Clue> {
+  claim album.is_unedited(old album)
+
   outward = trail_to_calendar(edit album, from, end.opposite())
   inward = trail_to_calendar(edit album, to, end).reversed()
   if from == calendar { inward } else { clues.without_detours(outward + inward, from) }
 }
 
 fn trail_to_calendar(edit album: Album, photo: PhotoId, end: End) -> List<Clue> {
+  claim album.is_unedited(old album)
+
   var trail = List<Clue>(), here = photo
   while here != calendar {
+    invariant album.is_unedited(old album)
+
     bound = album.photo(here).bound(end) else panic("a bound comes from another bound")
     clue = album.clue(bound.clue)
     here = clue.other(here)

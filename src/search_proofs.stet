@@ -162,3 +162,39 @@ pub proof fn Search.leaves_bounds_tight(self, whole: Contents, bounds: Bounds, d
     datings.bound_holds(whole.web, bounds, dating, clue.photo)
   }
 }
+
+// A finished search's labels hold of any dating, if its start and its ceilings do. `offset` turns
+// the dating's years into the search's.
+pub proof fn Search.label_holds(self, whole: Contents, dating: Dating, offset: Int, id: PhotoId) {
+  require whole.web.is_well_formed(), @is_finished(), @is_valid(whole)
+  require if @ceiling == :range {
+    whole.web.is_obeyed_by(dating)
+  } else {
+    datings.obeys_links(whole, dating)
+  }
+
+  require @end.measure(year(dating.years, @origin)) + offset <= @start
+  require every photo: PhotoId {
+    if whole.web.has(photo) and @ceiling_at(whole, photo) is some(ceiling) {
+      @end.measure(year(dating.years, photo)) + offset <= ceiling
+    }
+  }
+
+  decreases if @labels.has(id) { @depth(whole, id) + 1 } else { 0 }
+  claim if whole.web.has(id) and @reach(whole, id) is some(reach) {
+    @end.measure(year(dating.years, id)) + offset <= reach
+  }
+
+  if @labels.get(id) is some(label)
+      and label.clue is some(source)
+      and whole.web.clues.get(source) is some(clue) {
+    from = clue.other(id)
+    prove @justifies(whole, id, label), whole.web.stands(clue), clue.other(from) == id
+    prove whole.web.has(from), obeys(dating.years, clue)
+    if @labels.has(from) {
+      prove @is_settled(whole, from)
+      prove @has_followed(whole, clue, from, @labels[from].reach)
+      @label_holds(whole, dating, offset, from)
+    }
+  }
+}
