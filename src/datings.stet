@@ -79,7 +79,7 @@ pub spec fn obeys_links(contents: Contents, dating: Dating) -> Bool {
   every _, clue in contents.web.clues { clue.anchor == calendar or obeys(dating.years, clue) }
 }
 
-spec fn dating_by(last: PhotoId, year_of: fn(PhotoId) -> Int) -> Dating {
+pub spec fn dating_by(last: PhotoId, year_of: fn(PhotoId) -> Int) -> Dating {
   decreases Int(last)
   claim result.years.size == max(Int(last), 0) + 1
   claim every id: PhotoId {
@@ -179,6 +179,40 @@ pub proof fn is_admitted(contents: Contents, clue: Clue) {
   range_is_not_empty(contents, clue.anchor)
   clamped_obeys(contents, trial, shift)
   prove obeys(clamped(contents, trial, shift).years, clue)
+}
+
+// The ranges of two photos leave room for this gap between them.
+pub spec fn ranges_allow(
+  contents: Contents,
+  from: PhotoId,
+  to: PhotoId,
+  gap: Int,
+  end: End,
+) -> Bool {
+  if contents.bounds(end).reach(to) is some(outward)
+      and contents.bounds(end.opposite()).reach(from) is some(inward) {
+    end.measure(gap) <= outward + inward
+  }
+}
+
+// A gap that the links allow, and that the ranges allow, is one that all the clues allow together.
+pub proof fn gap_is_allowed(contents: Contents, dating: Dating, from: PhotoId, to: PhotoId) {
+  gap = years_from(dating.years, from, to)
+
+  require contents.is_sound(),
+    contents.web.has(from),
+    contents.web.has(to),
+    obeys_links(contents, dating)
+  require ranges_allow(contents, from, to, gap, :earliest),
+    ranges_allow(contents, from, to, gap, :latest)
+
+  claim contents.web.allows(from, to, gap)
+
+  shift = best_year(contents, from, to, gap) - year(dating.years, from)
+  range_is_not_empty(contents, from)
+  range_is_not_empty(contents, to)
+  clamped_obeys(contents, dating, shift)
+  prove years_from(clamped(contents, dating, shift).years, from, to) == gap
 }
 
 // The year in the range of `from` that comes closest to putting `to` in its own, `gap` years later.

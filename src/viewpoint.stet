@@ -3,24 +3,63 @@
 // Comparing two ranges isn't enough. Photos with the same wide range are still in a certain order
 // if a link says so. The tightest chain either goes by way of the calendar, which the ranges sum
 // up, or is made of links alone, which a search finds.
+part viewpoint_proofs
+
 import ./album { Album }
-import ./clues { Clue, Evidence, PhotoId }
+import ./clues { Clue, Evidence, PhotoId, calendar, obeys, year, years_from }
+import ./contents { Contents, Dating, fits, trial_year }
+import ./datings
 import ./planner { Match, Plan, Sought }
 import ./search { Ceiling, Search, chain_by_ranges }
 import ./spans { End, Span, Years, verdict }
 
-pub type Viewpoint { pub readonly anchor: PhotoId, range: Span, earliest: Search, latest: Search }
+// `contents` and `reads_agree` are the album's, and are only for proofs.
+pub type Viewpoint {
+  pub readonly anchor: PhotoId,
+  range: Span,
+  earliest: Search,
+  latest: Search,
+  pub readonly contents: ProofOnly<Contents>,
+  pub readonly reads_agree: ProofOnly<Bool>,
+}
+  claim if @reads_agree {
+    @contents.is_sound()
+      and @contents.web.has(@anchor)
+      and @contents.has_range(@anchor, @range)
+      and is_search_from(@earliest, @contents, @anchor, :earliest)
+      and is_search_from(@latest, @contents, @anchor, :latest)
+  }
+
+pub spec fn Viewpoint.is_of(self, album: Album) -> Bool {
+  if album.reads_agree { @reads_agree and identical(@contents, album.contents) }
+}
 
 pub fn Viewpoint.new(edit album: Album, anchor: PhotoId) -> Viewpoint {
+  proved require album.is_sound()
+  claim album.is_unedited(old album)
+  claim if succeeds { result.anchor == anchor and result.is_of(album) }
+
   range = album.range(anchor)
   earliest = search_from(edit album, anchor, range, :earliest)
   latest = search_from(edit album, anchor, range, :latest)
-  Viewpoint { anchor, range, earliest, latest }
+  Viewpoint {
+    anchor,
+    range,
+    earliest,
+    latest,
+    contents: album.contents,
+    reads_agree: album.reads_agree,
+  }
 }
 
 // Puts the anchor at the far end of its range. The photos whose ranges that would narrow are just
 // those to which links give a tighter chain than the calendar does.
 fn search_from(edit album: Album, anchor: PhotoId, range: Span, end: End) -> Search {
+  spec whole = old album.contents
+  proved require if album.reads_agree { whole.is_sound() and whole.has_range(anchor, range) }
+  claim album.is_unedited(old album)
+  claim if succeeds and album.reads_agree { is_search_from(result, whole, anchor, end) }
+
   ceiling: Ceiling = if range.at(end.opposite()) is none { :unlimited } else { :range }
   var search = Search.from(edit album, anchor, starting_reach(range, end), end, ceiling)
   search.finish(edit album)
@@ -34,8 +73,26 @@ fn Viewpoint.search(self, end: End) -> read Search {
   if end is :latest { @latest } else { @earliest }
 }
 
+// The album has this photo, with this range.
+pub spec fn Viewpoint.knows(self, photo: PhotoId, range: Span) -> Bool {
+  @reads_agree and @contents.web.lists.has(photo) and @contents.has_range(photo, range)
+}
+
 // The years from the anchor to a photo that has this range.
 pub fn Viewpoint.years_to(self, photo: PhotoId, range: Span) -> Span {
+  // It has just the gaps that some dating gives the two photos.
+  claim if @knows(photo, range) {
+    every years: Int {
+      result.has(years) == @contents.web.allows(@anchor, photo, years)
+    }
+  }
+
+  proof if @knows(photo, range) {
+    @reaches_are_exact(photo)
+    @anchor_reaches_itself(:earliest)
+    @anchor_reaches_itself(:latest)
+  }
+
   if photo == @anchor { return Span.exactly(0) }
   by_ranges = spans.difference(@range, range)
   Span {
