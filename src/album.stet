@@ -4,7 +4,7 @@ import bytes { Bytes }
 import io
 import unicode
 import ./clues { Clue, ClueId, PhotoId, calendar }
-import ./contents { Contents, Depth }
+import ./contents { Contents, Depth, Saved, contents_of }
 import ./spans { End, Span, Years }
 import ./tree { Change, Damaged, Tree }
 
@@ -97,12 +97,14 @@ pub spec fn Album.is_unedited(self, since: Album) -> Bool {
   if @reads_agree { since.reads_agree and identical(@contents, since.contents) }
 }
 
-pub fn any_contents() -> ProofOnly<Contents> { proof_only(Contents.empty()) }
+pub fn new_album() -> ProofOnly<Saved?> { proof_only(none) }
 
 // No code can depend on `saved`. So what's proved for every value of it holds for the one that's
 // really in the tree, though no caller can pass that.
-pub fn Album.open(take stored: Tree, saved: ProofOnly<Contents> = any_contents()) -> Album {
-  claim if succeeds { identical(result.contents, saved) }
+pub fn Album.open(take stored: Tree, saved: ProofOnly<Saved?> = new_album()) -> Album {
+  claim if succeeds {
+    result.is_sound() and identical(result.contents, contents_of(saved))
+  }
 
   var tree = stored
   counters = if tree.get([Section.counters.prefix]) is some(encoded) {
@@ -111,10 +113,16 @@ pub fn Album.open(take stored: Tree, saved: ProofOnly<Contents> = any_contents()
     Counters {}
   }
 
-  reads_agree: ProofOnly<Bool> = proof_only(
-    counters.last_photo == saved.web.last_photo and counters.last_clue == saved.web.last_clue
-  )
-  Album { tree, counters, saved, contents: saved, reads_agree }
+  spec web = contents_of(saved).web
+  Album {
+    tree,
+    counters,
+    saved: proof_only(contents_of(saved)),
+    contents: proof_only(contents_of(saved)),
+    reads_agree: proof_only(
+      counters.last_photo == web.last_photo and counters.last_clue == web.last_clue
+    ),
+  }
 }
 
 pub fn Album.find(edit self, name: Str) -> PhotoId {

@@ -14,15 +14,23 @@ pub data Refused { message: Text }
 
 // Makes a change in memory, and returns what to say once it's saved.
 pub fn apply(edit album: Album, command: Command) -> Text {
+  proved require album.is_sound()
+  claim if succeeds { album.is_sound() }
+
   done = apply_one(edit album, command)
   done + moved_ranges(edit album)
 }
 
 // Like `apply`, for a command on each line. Words are quoted as in a shell, and # starts a comment.
 pub fn apply_batch(edit album: Album, input: [u8]) -> Text {
+  proved require album.is_sound()
+  claim if succeeds { album.is_sound() }
+
   text = input.utf8() else fail Refused { message: "the input isn't UTF-8" }
   var done = ""
   for index, line in text.trim_prefix(byte_order_mark).lines() {
+    invariant album.is_sound()
+
     reply = apply_line(edit album, line) catch e {
       problem = match e {
         Refused(refused) => refused.message
@@ -41,6 +49,9 @@ pub fn apply_batch(edit album: Album, input: [u8]) -> Text {
 }
 
 fn apply_line(edit album: Album, line: Str) -> Text {
+  proved require album.is_sound()
+  claim if succeeds { album.is_sound() }
+
   words = shlex.split(line, skip_comments: true)
     else fail Refused { message: "a quote is left open" }
   if words.is_empty() { return "" }
@@ -54,6 +65,8 @@ fn apply_line(edit album: Album, line: Str) -> Text {
 
 fn apply_one(edit album: Album, command: Command) -> Text {
   require command.kind() == :change
+  proved require album.is_sound()
+  claim if succeeds { album.is_sound() }
 
   match command {
     :add(name, years, note) => {
@@ -91,6 +104,9 @@ fn apply_one(edit album: Album, command: Command) -> Text {
 }
 
 fn add_clue(edit album: Album, photo: PhotoId, span: Span, anchor: PhotoId, note: Note) -> Text {
+  proved require album.is_sound()
+  claim if succeeds { album.is_sound() }
+
   clue = narrowing.add_clue(
     edit album,
     photo,
@@ -106,8 +122,12 @@ fn add_clue(edit album: Album, photo: PhotoId, span: Span, anchor: PhotoId, note
 
 // A line for each photo whose range isn't what it was when the album was opened.
 fn moved_ranges(edit album: Album) -> Text {
+  claim album.is_unedited(old album)
+
   var lines = List<Text>()
   for (id, was) in album.moved_photos() {
+    invariant album.is_unedited(old album)
+
     photo = album.photo(id)
     lines.push("  {photo.name}: {wording.range(photo.range())} (was {wording.range(was)})\n")
   }

@@ -29,6 +29,15 @@ pub spec fn Contents.is_sound(self) -> Bool {
     and @latest.are_tight(@web.clues)
 }
 
+// What a folder holds between commands. A new album is sound, and `main.run` saves no other kind.
+pub spec data Saved { contents: Contents } where contents.is_sound()
+
+pub spec fn contents_of(saved: Saved?) -> Contents {
+  claim result.is_sound()
+
+  saved?.contents else Contents.empty()
+}
+
 pub spec fn Contents.bounds(self, end: End) -> Bounds {
   if end is :latest { @latest } else { @earliest }
 }

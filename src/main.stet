@@ -1,9 +1,10 @@
 // circa ALBUM COMMAND
 import cli
 import io
-import ./album { Album, Refusal }
+import ./album { Album, Refusal, new_album }
 import ./changes { Refused }
 import ./commands { Command }
+import ./contents { Saved }
 import ./questions
 import ./store { FolderError }
 import ./tree { Damaged }
@@ -21,28 +22,32 @@ Options is cli.Cli { album as "ALBUM", command as "COMMAND" }
 const refused: u8 = 1
 const storage_failed: u8 = 3
 
-fn run(folder: Path, command: Command) {
+// `saved` stands for what the folder holds, and is only for proofs (see `Album.open`).
+fn run(folder: Path, command: Command, saved: ProofOnly<Saved?> = new_album()) {
+  // Whatever the command, a sound album is only replaced by a sound one.
+  claim before Album.changes(changed) { changed.is_sound() }
+
   match command.kind() {
     :creation => store.create(folder)
-    :change => change_album(folder, (edit album) => changes.apply(edit album, command))
+    :change => change_album(folder, saved, (edit album) => changes.apply(edit album, command))
     :batch => {
       input = io.read_stdin()  // This comes first, so that slow input doesn't hold up other runs.
-      change_album(folder, (edit album) => changes.apply_batch(edit album, input))
+      change_album(folder, saved, (edit album) => changes.apply_batch(edit album, input))
     }
     :question => {
-      var album = Album.open(store.snapshot(folder))
+      var album = Album.open(store.snapshot(folder), saved)
       io.with_stdout(print => questions.answer(edit album, command, print))
     }
   }
 }
 
 // Every change is saved here, and its reply is printed only after that.
-fn change_album<E>(folder: Path, change: fn(edit Album) -> Text fails E) {
+fn change_album<E>(folder: Path, saved: ProofOnly<Saved?>, change: fn(edit Album) -> Text fails E) {
   claim before io.with_stdout(_) { store.transact returned _ }
 
   var reply = ""
   store.transact(folder, (take stored) => {
-    var album = Album.open(stored)
+    var album = Album.open(stored, saved)
     reply = change(edit album)
     album.changes()
   })

@@ -15,6 +15,7 @@ const later = Span { low: 1 }
 
 pub fn answer(edit album: Album, command: Command, print: fn([u8]) fails io.Error) {
   require command.kind() == :question
+  proved require album.is_sound()
 
   match command {
     :list =>
@@ -36,6 +37,8 @@ pub fn answer(edit album: Album, command: Command, print: fn([u8]) fails io.Erro
 
 // Prints a photo's range, the chain that sets each end, and every clue that names the photo.
 fn show(edit album: Album, photo: PhotoId, print: fn([u8]) fails io.Error) {
+  proved require album.is_sound()
+
   range = album.range(photo)
   evidence = Viewpoint.new(edit album, calendar).evidence(edit album, photo)
   print("{album.photo(photo).name}: {wording.range(range)}\n")
@@ -60,6 +63,8 @@ fn list_matches(
   listing: Listing,
   print: fn([u8]) fails io.Error,
 ) {
+  proved require album.is_sound()
+
   view = Viewpoint.new(edit album, anchor)
   (plan, matches) = view.find(
     edit album,
@@ -90,6 +95,8 @@ fn list_matches(
 
 // Prints each order of two photos that the clues allow.
 fn order(edit album: Album, photo: PhotoId, other: PhotoId, print: fn([u8]) fails io.Error) {
+  proved require album.is_sound()
+
   view = Viewpoint.new(edit album, other)
   years = view.years_to(photo, album.range(photo))
   print("{wording.statement(edit album, photo, years, other)}\n")

@@ -43,12 +43,16 @@ fn offset(years: Int) -> Text {
 }
 
 pub fn statement(edit album: Album, photo: PhotoId, span: Span, anchor: PhotoId) -> Text {
+  claim album.is_unedited(old album)
+
   name = copy album.photo(photo).name
   if anchor == calendar { return "{name} is dated {range(span)}" }
   "{name} is {gap(span)} {album.photo(anchor).name}"
 }
 
 pub fn clue(edit album: Album, given: Clue) -> Text {
+  claim album.is_unedited(old album)
+
   note = if given.note.is_empty() { "" } else { " ({given.note})" }
   "clue {given.id}: {statement(edit album, given.photo, given.span, given.anchor)}{note}"
 }
