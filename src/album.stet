@@ -97,6 +97,11 @@ pub spec fn Album.is_unedited(self, since: Album) -> Bool {
   if @reads_agree { since.reads_agree and identical(@contents, since.contents) }
 }
 
+// These are clues that the album has, and not withdrawn, refused or made-up ones.
+pub spec fn Album.has_clues(self, chain: [Clue]) -> Bool {
+  if @reads_agree and @contents.web.is_well_formed() { @contents.web.all_stand(chain) }
+}
+
 pub fn new_album() -> ProofOnly<Saved?> { proof_only(none) }
 
 // No code can depend on `saved`. So what's proved for every value of it holds for the one that's

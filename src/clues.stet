@@ -15,6 +15,8 @@ pub data Clue { id: ClueId, photo: PhotoId, anchor: PhotoId, span: Span, note: T
 pub Clue is Bytes { is_saved = true }
 
 // A dating gives each photo a year, in the order of their ids.
+pub spec data Dating { years: List<Int> }
+
 pub spec fn year(dating: [Int], photo: PhotoId) -> Int {
   if photo == calendar { 0 } else { dating.get(Int(photo)) else 0 }
 }
@@ -49,16 +51,18 @@ pub fn Clue.reach_from(self, one: PhotoId, end: End) -> Years? {
 // How many years toward `end` a chain of clues lets `to` be from `from`. It's none if the chain
 // sets no limit, or doesn't lead from the one to the other.
 pub fn chain_reach(chain: [Clue], from: PhotoId, to: PhotoId, end: End) -> Years? {
-  claim every dating: List<Int> {
-    if result is some(reach) and obeys_all(dating, chain) {
-      end.is_within(years_from(dating, from, to), reach)
+  claim every dating: Dating {
+    if result is some(reach) and obeys_all(dating.years, chain) {
+      end.is_within(years_from(dating.years, from, to), reach)
     }
   }
 
   var here = from, total: Years = 0
   for clue in chain {
-    invariant every dating: List<Int> {
-      if obeys_all(dating, chain) { end.is_within(years_from(dating, from, here), total) }
+    invariant every dating: Dating {
+      if obeys_all(dating.years, chain) {
+        end.is_within(years_from(dating.years, from, here), total)
+      }
     }
 
     if here != clue.anchor and here != clue.photo { return none }
@@ -80,9 +84,9 @@ pub data Evidence { earliest: List<Clue> = [], latest: List<Clue> = [] }
 
 pub fn Evidence.proves(self, from: PhotoId, to: PhotoId, wanted: Span) -> Bool {
   // What the evidence proves holds under every dating that its clues allow.
-  claim every dating: List<Int> {
-    if result and obeys_all(dating, @earliest) and obeys_all(dating, @latest) {
-      wanted.has(years_from(dating, from, to))
+  claim every dating: Dating {
+    if result and obeys_all(dating.years, @earliest) and obeys_all(dating.years, @latest) {
+      wanted.has(years_from(dating.years, from, to))
     }
   }
 
@@ -93,8 +97,10 @@ pub fn Evidence.proves(self, from: PhotoId, to: PhotoId, wanted: Span) -> Bool {
 // Whether a chain from the clue's anchor to its photo stops short of the clue, at this end.
 pub fn contradicts(chain: [Clue], clue: Clue, end: End) -> Bool {
   // No dating satisfies both the chain and the clue.
-  claim every dating: List<Int> {
-    if result { not (obeys_all(dating, chain) and obeys(dating, clue)) }
+  claim every dating: Dating {
+    if result {
+      not (obeys_all(dating.years, chain) and obeys(dating.years, clue))
+    }
   }
 
   reach = chain_reach(chain, clue.anchor, clue.photo, end) else return false
@@ -103,6 +109,8 @@ pub fn contradicts(chain: [Clue], clue: Clue, end: End) -> Bool {
 
 // Cuts out each detour that returns to a photo, so that what's left has no clue to spare.
 pub fn without_detours(chain: [Clue], from: PhotoId) -> List<Clue> {
+  claim every clue in result { chain.has(clue) }
+
   var direct = List<Clue>(), passed = Set.of([from]), here = from
   for clue in chain {
     next = clue.other(here)

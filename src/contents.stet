@@ -3,7 +3,7 @@
 // `is_sound` lists the facts that each change has to keep, which are each about one photo or one
 // clue. The module `datings` proves that they make every range exact.
 import ./album { Bound, Photo }
-import ./clues { Clue, ClueId, PhotoId, calendar, obeys }
+import ./clues { Clue, ClueId, Dating, PhotoId, calendar, obeys }
 import ./spans { End, Span, Years }
 
 pub spec data Contents {
@@ -101,9 +101,6 @@ pub spec fn Contents.has_range(self, id: PhotoId, range: Span) -> Bool {
   range.reach(:earliest) == @earliest.reach(id) and range.reach(:latest) == @latest.reach(id)
 }
 
-// A dating gives each photo a year, in the order of their ids.
-pub spec data Dating { years: List<Int> }
-
 // The clues that stand, and each photo's list of those that name it.
 pub spec data Web {
   clues: SpecMap<ClueId, Clue>,
@@ -142,6 +139,10 @@ pub spec fn Web.says_all_of(self, other: Web) -> Bool {
 }
 
 pub spec fn Web.stands(self, clue: Clue) -> Bool { @clues.get(clue.id) == clue }
+
+pub spec fn Web.all_stand(self, chain: [Clue]) -> Bool {
+  every clue in chain { @stands(clue) }
+}
 
 pub spec fn Web.has(self, id: PhotoId) -> Bool { id == calendar or @lists.has(id) }
 

@@ -1,6 +1,6 @@
 // What a sound album's ranges say about datings. None of this runs.
-import ./clues { Clue, ClueId, PhotoId, calendar, obeys, year, years_from }
-import ./contents { Bounds, Contents, Dating, Web, fits, trial_year }
+import ./clues { Clue, ClueId, Dating, PhotoId, calendar, obeys, year, years_from }
+import ./contents { Bounds, Contents, Web, fits, trial_year }
 import ./spans { End, Span }
 
 // A photo's range has a year exactly if some dating that the clues allow gives it that year.

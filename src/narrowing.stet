@@ -1,7 +1,7 @@
 // Keeps every photo's range exact as clues come and go.
 import ./album { Album, Bound, Refusal }
-import ./clues { Clue, ClueId, PhotoId, calendar, contradicts }
-import ./contents { Bounds, Contents, Dating, Web, fits, trial_year }
+import ./clues { Clue, ClueId, Dating, PhotoId, calendar, contradicts }
+import ./contents { Bounds, Contents, Web, fits, trial_year }
 import ./datings
 import ./search { Search, chain_by_ranges }
 import ./spans { End, Span, Years }
@@ -37,8 +37,18 @@ pub fn add_clue(edit album: Album, photo: PhotoId, span: Span, anchor: PhotoId, 
   // No contradiction gets in.
   claim if succeeds and album.reads_agree { was.web.admits(result) }
 
-  // A refusal changes nothing.
-  claim if fails Conflict(_) { album.is_unedited(old album) }
+  // A refusal changes nothing, and is of a clue that no dating obeys along with those that stand.
+  // Its chain is made of those.
+  claim if fails Conflict(conflict) {
+    album.is_unedited(old album)
+      and conflict.clue.photo == photo
+      and conflict.clue.span == span
+      and conflict.clue.anchor == anchor
+  }
+
+  claim if fails Conflict(conflict) and album.reads_agree {
+    was.web.all_stand(conflict.chain) and not was.web.admits(conflict.clue)
+  }
 
   clue = Clue { id: album.next_clue_id(), photo, anchor, span, note }
 
@@ -95,6 +105,8 @@ fn check_against_ranges(edit album: Album, clue: Clue) {
       and datings.has_room_for(whole, clue, :latest)
   }
 
+  claim if fails Conflict(conflict) { conflict.clue == clue and album.has_clues(conflict.chain) }
+
   known = spans.difference(album.range(clue.anchor), album.range(clue.photo))
   for end in End.all {
     if known.reach(end) is some(reach)
@@ -122,6 +134,7 @@ fn fit_trial_years(edit album: Album, clue: Clue) {
   }
 
   claim if fails Conflict(_) { album.is_unedited(old album) }
+  claim if fails Conflict(conflict) { conflict.clue == clue and album.has_clues(conflict.chain) }
 
   gap = album.photo(clue.photo).trial_year - album.photo(clue.anchor).trial_year
   end = End.all.first_where(it => clue.span.reach(it) is some(reach) and it.toward(gap) > reach)

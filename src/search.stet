@@ -4,8 +4,8 @@
 part search_proofs
 
 import ./album { Album }
-import ./clues { Clue, ClueId, PhotoId, calendar, obeys, year }
-import ./contents { Bounds, Contents, Dating, Depth, trial_year }
+import ./clues { Clue, ClueId, Dating, PhotoId, calendar, obeys, year }
+import ./contents { Bounds, Contents, Depth, trial_year }
 import ./datings
 import ./spans { End }
 
@@ -209,10 +209,11 @@ pub fn Search.finish(edit self, edit album: Album) {
 // The clues that lead from a labeled photo back to where the search began.
 pub fn Search.trail(self, edit album: Album, photo: PhotoId) -> List<Clue> {
   claim album.is_unedited(old album)
+  claim if succeeds { album.has_clues(result) }
 
   var trail = List<Clue>(), here = photo
   while (@labels.get(here) else panic("a trail is labeled throughout")).clue is some(id) {
-    invariant album.is_unedited(old album)
+    invariant album.is_unedited(old album), album.has_clues(trail)
 
     clue = album.clue(id)
     here = clue.other(here)
@@ -225,6 +226,7 @@ pub fn Search.trail(self, edit album: Album, photo: PhotoId) -> List<Clue> {
 // The chain that keeps `to` from being further toward `end` of `from` than their ranges allow.
 pub fn chain_by_ranges(edit album: Album, from: PhotoId, to: PhotoId, end: End) -> List<Clue> {
   claim album.is_unedited(old album)
+  claim if succeeds { album.has_clues(result) }
 
   outward = trail_to_calendar(edit album, from, end.opposite())
   inward = trail_to_calendar(edit album, to, end).reversed()
@@ -233,10 +235,11 @@ pub fn chain_by_ranges(edit album: Album, from: PhotoId, to: PhotoId, end: End) 
 
 fn trail_to_calendar(edit album: Album, photo: PhotoId, end: End) -> List<Clue> {
   claim album.is_unedited(old album)
+  claim if succeeds { album.has_clues(result) }
 
   var trail = List<Clue>(), here = photo
   while here != calendar {
-    invariant album.is_unedited(old album)
+    invariant album.is_unedited(old album), album.has_clues(trail)
 
     bound = album.photo(here).bound(end) else panic("a bound comes from another bound")
     clue = album.clue(bound.clue)

@@ -6,8 +6,8 @@
 part viewpoint_proofs
 
 import ./album { Album }
-import ./clues { Clue, Evidence, PhotoId, calendar, obeys, year, years_from }
-import ./contents { Contents, Dating, fits, trial_year }
+import ./clues { Clue, Dating, Evidence, PhotoId, calendar, obeys, year, years_from }
+import ./contents { Contents, fits, trial_year }
 import ./datings
 import ./planner { Match, Plan, Sought }
 import ./search { Ceiling, Search, chain_by_ranges }
@@ -120,12 +120,22 @@ pub fn Viewpoint.find(
 
 // The clues that set both ends of the years from the anchor to a photo.
 pub fn Viewpoint.evidence(self, edit album: Album, photo: PhotoId) -> Evidence {
+  claim album.is_unedited(old album)
+  claim if succeeds {
+    album.has_clues(result.earliest) and album.has_clues(result.latest)
+  }
+
   earliest = @chain(edit album, photo, :earliest)
   Evidence { earliest, latest: @chain(edit album, photo, :latest) }
 }
 
 // The clues that make a match certain. An end that's open in `wanted` needs none.
 pub fn Viewpoint.proof_of(self, edit album: Album, photo: PhotoId, wanted: Span) -> Evidence {
+  claim album.is_unedited(old album)
+  claim if succeeds {
+    album.has_clues(result.earliest) and album.has_clues(result.latest)
+  }
+
   claim if succeeds { result.proves(@anchor, photo, wanted) }
 
   var evidence = Evidence {}
@@ -137,6 +147,9 @@ pub fn Viewpoint.proof_of(self, edit album: Album, photo: PhotoId, wanted: Span)
 
 // The tightest chain from the anchor to a photo, which is empty if that end is open.
 fn Viewpoint.chain(self, edit album: Album, photo: PhotoId, end: End) -> List<Clue> {
+  claim album.is_unedited(old album)
+  claim if succeeds { album.has_clues(result) }
+
   if @years_to(photo, album.range(photo)).at(end) is none { return [] }
   search = @search(end)
   if search.labels.has(photo) {
