@@ -380,6 +380,8 @@ pub fn Album.moved_photos(self) -> List<(PhotoId, Span)> {
 // The entries of one end's index whose positions are from `first` to `last`.
 pub data Window { end: End, first: Int, last: Int }
 
+pub spec fn Window.has(self, range: Span) -> Bool { @first <= range.position(@end) <= @last }
+
 fn Window.keys(self) -> (List<u8>, List<u8>) {
   (key(index_of(@end), @first), key(index_of(@end), @last + 1))
 }

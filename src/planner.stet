@@ -15,8 +15,14 @@ pub table Sought.includes(self, found: Verdict) -> Bool {
 fn window(period: Span, sought: Sought, end: End) -> Window {
   // No match is outside it.
   claim every range: Span {
-    if sought.includes(verdict(range, period)) {
-      result.first <= range.position(end) <= result.last
+    if sought.includes(verdict(range, period)) { result.has(range) }
+  }
+
+  // It rules out all that this end can: what's left would match, given the right other end.
+  claim every range: Span {
+    best = best_case(range, end, period, sought)
+    if result.has(range) {
+      best.at(end) == range.at(end) and sought.includes(verdict(best, period))
     }
   }
 
@@ -32,11 +38,34 @@ fn window(period: Span, sought: Sought, end: End) -> Window {
   Window { end, first: years.position(:earliest), last: years.position(:latest) }
 }
 
+// Keeps this end of a range, and gives it the other end that's likeliest to match.
+spec fn best_case(range: Span, end: End, period: Span, sought: Sought) -> Span {
+  if sought == :certain_only {
+    return range.at(end).map(year => Span.exactly(year)) else period
+  }
+
+  if end is :latest { Span { high: range.high } } else { Span { low: range.low } }
+}
+
 // `candidates` is how many entries the window has, and `alternative` how many the other index's
 // has.
 pub data Plan { window: Window, candidates: Int, alternative: Int }
 
+spec fn is_counted(window: Window, count: Int) -> Bool {
+  any Album.count_indexed(_, counted) returned entries { counted == window and entries == count }
+}
+
 pub fn plan(edit album: Album, period: Span, sought: Sought) -> Plan {
+  claim album.is_unedited(old album)
+  claim if succeeds { result.window == window(period, sought, result.window.end) }
+
+  // It counted both windows, and the one that it picks has no more entries than the other.
+  claim if succeeds {
+    is_counted(result.window, result.candidates)
+      and is_counted(window(period, sought, result.window.end.opposite()), result.alternative)
+      and result.candidates <= result.alternative
+  }
+
   by_earliest = window(period, sought, :earliest)
   by_latest = window(period, sought, :latest)
   (earliest_count, latest_count) =
