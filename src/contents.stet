@@ -116,6 +116,20 @@ pub spec fn Web.allows(self, from: PhotoId, to: PhotoId, years: Int) -> Bool {
   }
 }
 
+// Whether every dating that the clues allow has `to` this many years after `from`.
+pub spec fn Web.always_has(self, from: PhotoId, to: PhotoId, wanted: Span) -> Bool {
+  every dating: Dating {
+    if @is_obeyed_by(dating) { wanted.has(clues.years_from(dating.years, from, to)) }
+  }
+}
+
+// Whether at least one does.
+pub spec fn Web.sometimes_has(self, from: PhotoId, to: PhotoId, wanted: Span) -> Bool {
+  any dating: Dating {
+    @is_obeyed_by(dating) and wanted.has(clues.years_from(dating.years, from, to))
+  }
+}
+
 // Whether some dating obeys this clue as well as every one that stands.
 pub spec fn Web.admits(self, clue: Clue) -> Bool {
   any dating: Dating { @is_obeyed_by(dating) and obeys(dating.years, clue) }

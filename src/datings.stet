@@ -11,8 +11,7 @@ pub proof fn range_is_exact(contents: Contents, id: PhotoId, range: Span) {
   prove every dating: Dating {
     if contents.web.is_obeyed_by(dating) { range.has(year(dating.years, id)) }
   } by {
-    bound_holds(contents.web, contents.earliest, dating, id)
-    bound_holds(contents.web, contents.latest, dating, id)
+    range_holds(contents, dating, id, range)
   }
 
   prove every years: Int {
@@ -60,6 +59,14 @@ pub proof fn ranges_depend_only_on_clues(
   prove range.has(range.position(:earliest)), range.has(range.position(:latest))
   prove other_range.has(other_range.position(:earliest))
   prove other_range.has(other_range.position(:latest))
+}
+
+pub proof fn range_holds(contents: Contents, dating: Dating, id: PhotoId, range: Span) {
+  require contents.is_sound(), contents.has_range(id, range), contents.web.is_obeyed_by(dating)
+  claim range.has(year(dating.years, id))
+
+  bound_holds(contents.web, contents.earliest, dating, id)
+  bound_holds(contents.web, contents.latest, dating, id)
 }
 
 // No dating that the clues allow goes past a bound.

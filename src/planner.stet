@@ -59,6 +59,13 @@ pub fn plan(edit album: Album, period: Span, sought: Sought) -> Plan {
   claim album.is_unedited(old album)
   claim if succeeds { result.window == window(period, sought, result.window.end) }
 
+  // No match is outside the window.
+  claim if succeeds {
+    every range: Span {
+      if sought.includes(verdict(range, period)) { result.window.has(range) }
+    }
+  }
+
   // It counted both windows, and the one that it picks has no more entries than the other.
   claim if succeeds {
     is_counted(result.window, result.candidates)
@@ -87,8 +94,18 @@ pub fn Plan.matches(
   sought: Sought,
   judge: fn(PhotoId, Span) -> Verdict,
 ) -> List<Match> {
+  claim if succeeds {
+    every it in result {
+      it.verdict == judge(it.photo, it.range) and sought.includes(it.verdict)
+    }
+  }
+
   var found = List<Match>()
   album.each_indexed(@window, (photo, range) => {
+    invariant every it in found {
+      it.verdict == judge(it.photo, it.range) and sought.includes(it.verdict)
+    }
+
     judged = judge(photo, range)
     if sought.includes(judged) { found.push(Match { photo, range, verdict: judged }) }
   })

@@ -4,7 +4,7 @@ import ./album { Album }
 import ./clues { ClueId, Evidence, PhotoId, calendar }
 import ./commands { Command, Listing }
 import ./planner { Plan }
-import ./spans { Span, Verdict, verdict }
+import ./spans { Span, Verdict }
 import ./verification
 import ./viewpoint { Viewpoint }
 import ./wording
@@ -98,7 +98,8 @@ fn order(edit album: Album, photo: PhotoId, other: PhotoId, print: fn([u8]) fail
   proved require album.is_sound()
 
   view = Viewpoint.new(edit album, other)
-  years = view.years_to(photo, album.range(photo))
+  range = album.range(photo)
+  years = view.years_to(photo, range)
   print("{wording.statement(edit album, photo, years, other)}\n")
 
   outcomes = [
@@ -109,7 +110,7 @@ fn order(edit album: Album, photo: PhotoId, other: PhotoId, print: fn([u8]) fail
 
   var cited = Citations {}
   for (wanted, outcome) in outcomes {
-    judged = verdict(years, wanted)
+    judged = view.judge(photo, range, wanted)
     if judged == :ruled_out { continue }
     print(
       "{label(judged)}{outcome}{cited.cite(reasons(edit album, view, photo, wanted, judged))}\n"

@@ -11,7 +11,8 @@ import ./contents { Contents, fits, trial_year }
 import ./datings
 import ./planner { Match, Plan, Sought }
 import ./search { Ceiling, Search, chain_by_ranges }
-import ./spans { End, Span, Years, verdict }
+import ./spans { End, Span, Verdict, Years, verdict }
+import ./tree { Damaged }
 
 // `contents` and `reads_agree` are the album's, and are only for proofs.
 pub type Viewpoint {
@@ -87,6 +88,8 @@ pub fn Viewpoint.years_to(self, photo: PhotoId, range: Span) -> Span {
     }
   }
 
+  claim if @knows(photo, range) { @contents.web.always_has(@anchor, photo, result) }
+
   proof if @knows(photo, range) {
     @reaches_are_exact(photo)
     @anchor_reaches_itself(:earliest)
@@ -106,6 +109,30 @@ fn Viewpoint.by_links(self, photo: PhotoId, end: End) -> Years? {
   end.toward(label.reach - starting_reach(@range, end))
 }
 
+// Says whether a photo that has this range is `wanted` years after the anchor.
+pub fn Viewpoint.judge(self, photo: PhotoId, range: Span, wanted: Span) -> Verdict {
+  claim if @knows(photo, range) { @is_right(result, photo, wanted) }
+
+  years = @years_to(photo, range)
+  proof if @knows(photo, range) { @verdict_is_right(photo, years, wanted) }
+  verdict(years, wanted)
+}
+
+// A match is certain if it holds under every dating that the clues allow, ruled out if it holds
+// under none, and otherwise possible.
+pub spec fn Viewpoint.is_right(self, judged: Verdict, photo: PhotoId, wanted: Span) -> Bool {
+  (judged == :certain) == @contents.web.always_has(@anchor, photo, wanted)
+    and (judged == :ruled_out) == not @contents.web.sometimes_has(@anchor, photo, wanted)
+}
+
+// Whether a search has to list this photo.
+pub spec fn Viewpoint.is_sought(self, photo: PhotoId, wanted: Span, sought: Sought) -> Bool {
+  match sought {
+    :certain_only => @contents.web.always_has(@anchor, photo, wanted)
+    :certain_or_possible => @contents.web.sometimes_has(@anchor, photo, wanted)
+  }
+}
+
 // Finds the photos that are, or may be, `wanted` years after the anchor.
 pub fn Viewpoint.find(
   self,
@@ -113,9 +140,53 @@ pub fn Viewpoint.find(
   wanted: Span,
   sought: Sought,
 ) -> (Plan, List<Match>) {
+  proved require @is_of(album)
+  claim album.is_unedited(old album)
+  claim if succeeds and album.reads_agree {
+    every found in result.1 {
+      @knows(found.photo, found.range)
+        and @is_right(found.verdict, found.photo, wanted)
+        and sought.includes(found.verdict)
+    }
+  }
+
+  // The part of the index that it reads has room for every photo that it should find.
+  claim if succeeds and album.reads_agree {
+    every photo: PhotoId {
+      every range: Span {
+        if @knows(photo, range) and @is_sought(photo, wanted, sought) { result.0.window.has(range) }
+      }
+    }
+  }
+
   period = spans.difference(wanted.negated(), @range)
+  prove every photo: PhotoId {
+    every range: Span {
+      if @knows(photo, range) and @is_sought(photo, wanted, sought) {
+        sought.includes(verdict(range, period))
+      }
+    }
+  } by {
+    @period_has_match(photo, range, wanted, sought, period)
+  }
+
   plan = planner.plan(edit album, period, sought)
-  (plan, plan.matches(album, sought, (photo, range) => verdict(@years_to(photo, range), wanted)))
+  matches = plan.matches(album, sought, (photo, range) => @judge(photo, range, wanted))
+
+  // A verdict rests on the range that's in the index. The photo is about to be read for its name,
+  // so comparing the two costs little.
+  for at, found in matches {
+    invariant album.is_unedited(old album)
+    invariant if album.reads_agree {
+      every done in 0..at { @knows(matches[done].photo, matches[done].range) }
+    }
+
+    if album.photo(found.photo).range() != found.range {
+      fail Damaged { detail: "an index entry doesn't match its photo" }
+    }
+  }
+
+  (plan, matches)
 }
 
 // The clues that set both ends of the years from the anchor to a photo.

@@ -1,7 +1,7 @@
 import system { FakeDisk }
 import ./model { Model, photo_count }
 import ./shoebox { Layout }
-import ./spans { Verdict }
+import ./store
 import ./stories { Event, Guess, Story }
 
 with Fs, Disk, FileInfo, FileControl = FakeDisk.new()
@@ -80,5 +80,21 @@ test "a match is possible if some dating has it, and certain if none lacks it" (
     } else {
       expect found.is_empty()
     }
+  }
+}
+
+test "a match isn't called certain from an index entry that's out of date" {
+  var story = Story.new()
+  _ = story.enter(1, Span.exactly(1950), calendar)
+  _ = story.apply(:save)
+  _ = story.apply(:withdraw(0))
+
+  // The keys of the two indexes begin with 4 and 5.
+  changes = story.album.changes().filter(change => change.key[0] < 4)
+  store.transact("album", _ => copy changes)
+  var album = Album.open(store.snapshot("album"))
+  view = Viewpoint.new(edit album, calendar)
+  expect view.find(edit album, Span.exactly(1950), :certain_only) fails Damaged {
+    detail: "an index entry doesn't match its photo",
   }
 }

@@ -134,3 +134,38 @@ proof fn Viewpoint.respects(self, link: Clue, from: PhotoId, end: End) {
 
   @search_to(end).has_followed_all(@contents, link, from)
 }
+
+proof fn Viewpoint.verdict_is_right(self, photo: PhotoId, known: Span, wanted: Span) {
+  require every years: Int {
+    known.has(years) == @contents.web.allows(@anchor, photo, years)
+  }
+
+  require @contents.web.always_has(@anchor, photo, known)
+  claim @is_right(verdict(known, wanted), photo, wanted)
+
+  prove known.has(known.position(:earliest)), known.has(known.position(:latest))
+}
+
+// A match's range has to meet the period, or be inside it if the match is to be certain.
+proof fn Viewpoint.period_has_match(
+  self,
+  photo: PhotoId,
+  range: Span,
+  wanted: Span,
+  sought: Sought,
+  period: Span,
+) {
+  require @knows(photo, range), @is_sought(photo, wanted, sought)
+  require period == spans.difference(wanted.negated(), @range)
+  claim sought.includes(verdict(range, period))
+
+  datings.range_is_exact(@contents, photo, range)
+  prove every dating: Dating {
+    if @contents.web.is_obeyed_by(dating) {
+      range.has(year(dating.years, photo)) and @range.has(year(dating.years, @anchor))
+    }
+  } by {
+    datings.range_holds(@contents, dating, photo, range)
+    datings.range_holds(@contents, dating, @anchor, @range)
+  }
+}
