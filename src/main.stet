@@ -18,6 +18,9 @@ data Options {
 
 Options is cli.Cli { album as "ALBUM", command as "COMMAND" }
 
+// No command gets around `change_album`, whose saves `run` makes a claim about.
+claim never uses store.transact except [change_album]
+
 // Exit codes. A mistake in the command line is 2.
 const refused: u8 = 1
 const storage_failed: u8 = 3

@@ -309,6 +309,14 @@ test "a question is answered while the tree is being copied" with scenarios {
   })
 }
 
+test "a change that's made while the tree is being copied isn't lost" with scenarios {
+  with_bulky_clue(() => {
+    (first, second) =
+      each(("album add zoo", "album withdraw 5"), ("album withdraw 5", "album add zoo"))
+    check_concurrent(first, second, reads: ["album list", "album verify"])
+  })
+}
+
 // The two dates contradict each other, so only the first to arrive may be kept.
 table Cousin | arguments: Str {
   early      | "album date wedding 1954"
