@@ -1,6 +1,7 @@
 // These tests run the real main on a simulated machine.
 import server/scenarios {
-  CommandResult, check_all_or_nothing, check_concurrent, read_file_bytes, run_command, write_file,
+  CommandResult, check_all_or_nothing, check_concurrent, main_host, read_file_bytes, run_command,
+  write_file,
 }
 
 // Runs a scene on an album that these commands have made.
@@ -33,6 +34,14 @@ test "photos are added and removed by name" with scenarios {
     expect output("list") == "Tante Zoë.jpg: any year\n"
     expect run_command("album add ' '").exit_code == 2
     expect run_command("album add 'a\tb'").exit_code == 2
+  })
+}
+
+test "two names are the same if they differ only in case, outer spaces or accents" with scenarios {
+  with_album(["add Zoë"], () => {
+    name = each("ZOË", " Zoë ", "Zoe\u{308}")
+    expect_refusal("add '{name}'", "there's already a photo named {name}")
+    expect output("add Zoe") == "added Zoe\n"
   })
 }
 
@@ -97,6 +106,16 @@ test "a contradictory clue is refused with its chain, and isn't kept" with scena
         by which beach is at least 5 years after wedding
         """,
     )
+    expect_refusal(
+      "date picnic 1957..",
+      """
+        refused: picnic is dated 1957 or later
+        It conflicts with this chain:
+          clue 2: beach is dated 1959 or earlier
+          clue 4: picnic is at least 3 years before beach
+        by which picnic is dated 1956 or earlier
+        """,
+    )
     expect output("clues") == clues
   })
 }
@@ -108,6 +127,7 @@ test "a clue that makes no sense is refused" with scenarios {
     expect_refusal("add zoo --note Ann", "a note belongs to a clue, so it needs years")
     expect_refusal("remove picnic", "picnic is still named in clues 3, 4")
     expect run_command("album date beach 1959..1950").exit_code == 2
+    expect run_command("album date beach 1959 --note 'a\tb'").exit_code == 2
   })
 }
 
@@ -138,6 +158,12 @@ test "a photo is shown with the chain that sets each end" with scenarios {
       clue 4: picnic is at least 3 years before beach
 
       """
+  })
+}
+
+test "a photo is shown with its clues that set neither end" with scenarios {
+  with_album(family + ["date picnic 1900.."], () => {
+    expect output("show picnic").ends_with("\nclue 5: picnic is dated 1900 or later\n")
   })
 }
 
@@ -242,6 +268,14 @@ test "a name can be removed and used again in one batch" with scenarios {
     input = "add typo 1800\nwithdraw 2\nremove typo\nwithdraw 1\nremove zoo\nadd zoo 1970\n"
     expect run_command("album batch", input: input).exit_code == 0
     expect output("during 0.. --no-clues") == "certain   zoo: 1970\n"
+  })
+}
+
+test "an album that can't be read isn't taken for a refusal" with scenarios {
+  with_album(family, () => {
+    main_host().edit_disk(disk => _ = disk.files.swap_remove("album/tree.1"))
+    result = run_command("album {each("list", "date beach 1956")}")
+    expect result.exit_code == 3 and result.stdout == ""
   })
 }
 

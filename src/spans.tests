@@ -10,6 +10,8 @@ test "anything else isn't a span" {
   expect parse(text) is none
 }
 
+expect parse("-1000000000") is none
+
 test "both ends of a period count as inside it" {
   fifties = Span { low: 1950, high: 1959 }
   expect verdict(fifties, fifties) == :certain
