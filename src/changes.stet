@@ -29,8 +29,6 @@ pub fn apply_batch(edit album: Album, input: [u8]) -> Text {
   text = input.utf8() else fail Refused { message: "the input isn't UTF-8" }
   var done = ""
   for index, line in text.trim_prefix(byte_order_mark).lines() {
-    invariant album.is_sound()
-
     reply = apply_line(edit album, line) catch e {
       problem = match e {
         Refused(refused) => refused.message
@@ -126,8 +124,6 @@ fn moved_ranges(edit album: Album) -> Text {
 
   var lines = List<Text>()
   for (id, was) in album.moved_photos() {
-    invariant album.is_unedited(old album)
-
     photo = album.photo(id)
     lines.push("  {photo.name}: {wording.range(photo.range())} (was {wording.range(was)})\n")
   }

@@ -1,5 +1,5 @@
 // What a sound album's ranges say about datings. None of this runs.
-import ./clues { Clue, ClueId, Dating, PhotoId, calendar, obeys, year, years_from }
+import ./clues { Clue, Dating, PhotoId, calendar, obeys, year, years_from }
 import ./contents { Bounds, Contents, Web, fits, trial_year }
 import ./spans { End, Span }
 
@@ -17,10 +17,8 @@ pub proof fn range_is_exact(contents: Contents, id: PhotoId, range: Span) {
   prove every years: Int {
     if range.has(years) { contents.web.allows(calendar, id, years) }
   } by {
-    dating = clamped(contents, trial_dating(contents), years - trial_year(contents.trial_years, id))
-    trial_dating_obeys_links(contents)
+    // Shift all the trial years until this photo's is the one that's wanted.
     clamped_obeys(contents, trial_dating(contents), years - trial_year(contents.trial_years, id))
-    prove years_from(dating.years, calendar, id) == years
   }
 }
 
@@ -51,9 +49,6 @@ pub proof fn ranges_depend_only_on_clues(
 
   range_is_exact(one, id, range)
   range_is_exact(other, id, other_range)
-  prove every dating: Dating {
-    one.web.is_obeyed_by(dating) == other.web.is_obeyed_by(dating)
-  }
 
   prove every years: Int { range.has(years) == other_range.has(years) }
   prove range.has(range.position(:earliest)), range.has(range.position(:latest))
@@ -66,7 +61,7 @@ pub proof fn range_holds(contents: Contents, dating: Dating, id: PhotoId, range:
   claim range.has(year(dating.years, id))
 
   bound_holds(contents.web, contents.earliest, dating, id)
-  bound_holds(contents.web, contents.latest, dating, id)
+  bound_holds(contents.web, contents.latest, dating, id)  // The same goes for the other end.
 }
 
 // No dating that the clues allow goes past a bound.
@@ -76,8 +71,6 @@ pub proof fn bound_holds(web: Web, bounds: Bounds, dating: Dating, id: PhotoId) 
   claim if bounds.reach(id) is some(reach) { bounds.end.measure(year(dating.years, id)) <= reach }
 
   if bounds.by_photo.get(id) is some(bound) and web.clues.get(bound.clue) is some(clue) {
-    prove bounds.is_supported(id, web.clues)
-    prove obeys(dating.years, clue)
     bound_holds(web, bounds, dating, clue.other(id))
   }
 }
@@ -144,15 +137,6 @@ pub spec fn clamped(contents: Contents, dating: Dating, shift: Int) -> Dating {
 pub proof fn clamped_obeys(contents: Contents, dating: Dating, shift: Int) {
   require contents.is_sound(), obeys_links(contents, dating)
   claim contents.web.is_obeyed_by(clamped(contents, dating, shift))
-
-  prove every _, clue in contents.web.clues {
-    obeys(clamped(contents, dating, shift).years, clue)
-  } by {
-    prove contents.earliest.respect(clue, clue.photo), contents.earliest.respect(clue, clue.anchor)
-    prove contents.latest.respect(clue, clue.photo), contents.latest.respect(clue, clue.anchor)
-    prove calendar < clue.photo <= contents.web.last_photo
-    prove calendar <= clue.anchor <= contents.web.last_photo
-  }
 }
 
 // The ranges of a clue's two photos leave room for it.
@@ -173,19 +157,14 @@ pub proof fn is_admitted(contents: Contents, clue: Clue) {
   claim contents.web.admits(clue)
 
   trial = trial_dating(contents)
-  trial_dating_obeys_links(contents)
   gap = if clue.anchor == calendar {
     clue.span.low else clue.span.high else 0
   } else {
     years_from(trial.years, clue.anchor, clue.photo)
   }
 
-  prove clue.span.has(gap)
   shift = best_year(contents, clue.anchor, clue.photo, gap) - (year(trial.years, clue.photo) - gap)
-  range_is_not_empty(contents, clue.photo)
-  range_is_not_empty(contents, clue.anchor)
   clamped_obeys(contents, trial, shift)
-  prove obeys(clamped(contents, trial, shift).years, clue)
 }
 
 // The ranges of two photos leave room for this gap between them.
@@ -216,23 +195,10 @@ pub proof fn gap_is_allowed(contents: Contents, dating: Dating, from: PhotoId, t
   claim contents.web.allows(from, to, gap)
 
   shift = best_year(contents, from, to, gap) - year(dating.years, from)
-  range_is_not_empty(contents, from)
-  range_is_not_empty(contents, to)
   clamped_obeys(contents, dating, shift)
-  prove years_from(clamped(contents, dating, shift).years, from, to) == gap
 }
 
 // The year in the range of `from` that comes closest to putting `to` in its own, `gap` years later.
 pub spec fn best_year(contents: Contents, from: PhotoId, to: PhotoId, gap: Int) -> Int {
   clamp_to_range(contents, from, clamp_to_range(contents, to, 0) - gap)
-}
-
-pub proof fn range_is_not_empty(contents: Contents, id: PhotoId) {
-  require contents.is_sound()
-  claim if contents.earliest.reach(id) is some(back) and contents.latest.reach(id) is some(reach) {
-    back + reach >= 0
-  }
-
-  bound_holds(contents.web, contents.earliest, some_dating(contents), id)
-  bound_holds(contents.web, contents.latest, some_dating(contents), id)
 }

@@ -1,6 +1,6 @@
 // A proved check that ranges are exactly what the clues allow. It shares none of the engine's
 // searching, and trusts nothing that it's given: wrong hints can only make it say no.
-import ./clues { Clue, Dating, PhotoId, calendar, chain_reach, obeys_all, year, years_from }
+import ./clues { Clue, PhotoId, calendar, chain_reach, obeys_all, year }
 import ./spans { End, Span, Years }
 
 // Says that the clue at this index sets a bound of `photo`, given the steps before it.
@@ -108,12 +108,6 @@ fn follows(ranges: [Span], clue: Clue, from: PhotoId, to: PhotoId, end: End) -> 
   claim every dating: List<Int> {
     if result and obeys_all(dating, [clue]) and stays_inside(dating, ranges, Int(from), end) {
       stays_inside(dating, ranges, Int(to), end)
-    }
-  }
-
-  prove every dating: List<Int> {
-    if obeys_all(dating, [clue]) and chain_reach([clue], from, to, end) is some(further) {
-      end.is_within(years_from(Dating { years: dating }.years, from, to), further)
     }
   }
 

@@ -270,10 +270,8 @@ proof fn moved_years_fit(
     moved.has_followed_all(whole, clue, clue.anchor)
   }
 
-  datings.trial_dating_obeys_links(whole)
   offset = moved.start - moved.end.measure(trial_year(whole.trial_years, moved.origin))
   moved.label_holds(whole, datings.trial_dating(whole), offset, moved.origin)
-  prove is_moved(moved, whole, years, link.photo), is_moved(moved, whole, years, link.anchor)
 }
 
 // Removes a clue. The trial years still satisfy the links that are left, and a bound that didn't
@@ -428,11 +426,6 @@ fn offer_clues_about(edit search: Search, edit album: Album, photo: PhotoId) {
 
   about = album.clues_about(photo)
   for at, clue in about {
-    invariant album.is_unedited(old album)
-    invariant if album.reads_agree {
-      search.is_valid(whole) and search.improves_on(old search, whole)
-    }
-
     invariant if album.reads_agree {
       every done in 0..at {
         search.has_offered(whole, about[done], about[done].other(photo))

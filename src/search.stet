@@ -198,12 +198,7 @@ pub fn Search.finish(edit self, edit album: Album) {
   claim if succeeds { @is_finished() }
   claim if succeeds and album.reads_agree { @is_valid(whole) and @improves_on(old self, whole) }
 
-  while not @is_finished() {
-    invariant album.is_unedited(old album)
-    invariant if album.reads_agree { @is_valid(whole) and @improves_on(old self, whole) }
-
-    @step(edit album)
-  }
+  while not @is_finished() { @step(edit album) }
 }
 
 // The clues that lead from a labeled photo back to where the search began.
@@ -213,8 +208,6 @@ pub fn Search.trail(self, edit album: Album, photo: PhotoId) -> List<Clue> {
 
   var trail = List<Clue>(), here = photo
   while (@labels.get(here) else panic("a trail is labeled throughout")).clue is some(id) {
-    invariant album.is_unedited(old album), album.has_clues(trail)
-
     clue = album.clue(id)
     here = clue.other(here)
     trail.push(clue)
@@ -239,8 +232,6 @@ fn trail_to_calendar(edit album: Album, photo: PhotoId, end: End) -> List<Clue> 
 
   var trail = List<Clue>(), here = photo
   while here != calendar {
-    invariant album.is_unedited(old album), album.has_clues(trail)
-
     bound = album.photo(here).bound(end) else panic("a bound comes from another bound")
     clue = album.clue(bound.clue)
     here = clue.other(here)

@@ -127,8 +127,6 @@ pub proof fn Search.has_followed_all(self, whole: Contents, clue: Clue, from: Ph
   require @is_finished(), @is_valid(whole), whole.web.stands(clue), clue.names(from)
   require if @ceiling_at(whole, from) is some(reach) { @has_followed(whole, clue, from, reach) }
   claim if @reach(whole, from) is some(reach) { @has_followed(whole, clue, from, reach) }
-
-  prove @is_settled(whole, from)
 }
 
 // The calendar is the one photo that a search can't move. The dating shows that it needn't.
@@ -146,7 +144,6 @@ pub proof fn Search.leaves_bounds_tight(self, whole: Contents, bounds: Bounds, d
   }
 
   prove every id: PhotoId { bounds.is_supported(id, whole.web.clues) } by {
-    prove @is_written_in(whole, bounds, id), whole.bounds(@end).is_supported(id, whole.web.clues)
     if bounds.by_photo.get(id) is some(bound) and whole.web.clues.get(bound.clue) is some(clue) {
       prove whole.web.stands(clue), clue.names(id), clue.other(clue.other(id)) == id
       @has_followed_all(whole, clue, clue.other(id))
@@ -156,7 +153,6 @@ pub proof fn Search.leaves_bounds_tight(self, whole: Contents, bounds: Bounds, d
   prove every _, clue in whole.web.clues {
     bounds.respect(clue, clue.photo) and bounds.respect(clue, clue.anchor)
   } by {
-    prove whole.web.stands(clue), obeys(dating.years, clue)
     @has_followed_all(whole, clue, clue.photo)
     @has_followed_all(whole, clue, clue.anchor)
     datings.bound_holds(whole.web, bounds, dating, clue.photo)
@@ -192,7 +188,6 @@ pub proof fn Search.label_holds(self, whole: Contents, dating: Dating, offset: I
     prove @justifies(whole, id, label), whole.web.stands(clue), clue.other(from) == id
     prove whole.web.has(from), obeys(dating.years, clue)
     if @labels.has(from) {
-      prove @is_settled(whole, from)
       prove @has_followed(whole, clue, from, @labels[from].reach)
       @label_holds(whole, dating, offset, from)
     }

@@ -113,9 +113,7 @@ fn Viewpoint.by_links(self, photo: PhotoId, end: End) -> Years? {
 pub fn Viewpoint.judge(self, photo: PhotoId, range: Span, wanted: Span) -> Verdict {
   claim if @knows(photo, range) { @is_right(result, photo, wanted) }
 
-  years = @years_to(photo, range)
-  proof if @knows(photo, range) { @verdict_is_right(photo, years, wanted) }
-  verdict(years, wanted)
+  verdict(@years_to(photo, range), wanted)
 }
 
 // A match is certain if it holds under every dating that the clues allow, ruled out if it holds

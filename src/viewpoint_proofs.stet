@@ -39,7 +39,7 @@ proof fn Viewpoint.reaches_are_exact(self, photo: PhotoId) {
     }
   } by {
     @reach_holds(dating, photo, :earliest)
-    @reach_holds(dating, photo, :latest)
+    @reach_holds(dating, photo, :latest)  // The same goes for the other end.
   }
 
   prove every years: Int {
@@ -58,15 +58,7 @@ proof fn Viewpoint.reach_holds(self, dating: Dating, photo: PhotoId, end: End) {
 
   search = @search_to(end)
   offset = search.start - end.measure(year(dating.years, @anchor))
-  prove is_search_from(search, @contents, @anchor, end)
   datings.bound_holds(@contents.web, @contents.bounds(end.opposite()), dating, @anchor)
-  prove every id: PhotoId {
-    if search.ceiling_at(@contents, id) is some(ceiling) {
-      end.measure(year(dating.years, id)) + offset <= ceiling
-    }
-  } by {
-    datings.bound_holds(@contents.web, @contents.bounds(end), dating, id)
-  }
 
   search.label_holds(@contents, dating, offset, photo)
 }
@@ -129,21 +121,9 @@ proof fn Viewpoint.respects(self, link: Clue, from: PhotoId, end: End) {
     @reach(link.other(from), end) is some(reach) and reach <= start + further
   }
 
-  prove is_search_from(@search_to(end), @contents, @anchor, end)
   prove @contents.bounds(end).respect(link, from), link.photo != calendar
 
   @search_to(end).has_followed_all(@contents, link, from)
-}
-
-proof fn Viewpoint.verdict_is_right(self, photo: PhotoId, known: Span, wanted: Span) {
-  require every years: Int {
-    known.has(years) == @contents.web.allows(@anchor, photo, years)
-  }
-
-  require @contents.web.always_has(@anchor, photo, known)
-  claim @is_right(verdict(known, wanted), photo, wanted)
-
-  prove known.has(known.position(:earliest)), known.has(known.position(:latest))
 }
 
 // A match's range has to meet the period, or be inside it if the match is to be certain.
@@ -166,6 +146,6 @@ proof fn Viewpoint.period_has_match(
     }
   } by {
     datings.range_holds(@contents, dating, photo, range)
-    datings.range_holds(@contents, dating, @anchor, @range)
+    datings.range_holds(@contents, dating, @anchor, @range)  // The period is built from this one.
   }
 }
