@@ -46,7 +46,7 @@ pub fn transact<E>(folder: Path, decide: fn(take Tree) -> List<Change> fails E) 
   // It only succeeds once the head is saved, and only saves that once the new nodes are synced.
   claim if succeeds { save_head returned _ and io.save returned _ }
   claim before save_head(_, _) { io.File.sync returned _ }
-  claim before read_head(_) { lock(shared: false) returned _ }
+  claim before read_head(_) { io.lock(shared: false) returned _ }
 
   _lock = lock(folder, shared: false)
   head = read_head(folder)
@@ -68,7 +68,7 @@ pub fn transact<E>(folder: Path, decide: fn(take Tree) -> List<Change> fails E) 
 // Copies the tree to the next generation's file once most of its own is waste, and removes the
 // files of earlier generations.
 pub fn reclaim_space(folder: Path, tolerated_waste: Size = tolerated_waste_bytes) {
-  claim before read_head(_) { lock(shared: false) returned _ }
+  claim before read_head(_) { io.lock(shared: false) returned _ }
 
   _lock = lock(folder, shared: false)
   var head = read_head(folder)
