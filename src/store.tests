@@ -97,3 +97,11 @@ test "a copy that doesn't fit on the disk is removed" {
   expect io.list_names("db") == ["head", "tree.1"]
   expect get("a") == "new"
 }
+
+test "a backup that's named like a tree is left alone" {
+  create("db")
+  io.save("db/tree.0", "precious")
+  put("a", "1")
+  reclaim_space("db")
+  expect io.list_names("db") == ["head", "tree.0", "tree.1"]
+}
