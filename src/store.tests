@@ -105,3 +105,19 @@ test "a backup that's named like a tree is left alone" {
   reclaim_space("db")
   expect io.list_names("db") == ["head", "tree.0", "tree.1"]
 }
+
+const pieces: List<Str> = ["", "0", "1", "2", "+", "-", ".bak"]
+
+test "the only files that are ever changed or removed are the store's own" {
+  name = "tree.{each(pieces)}{each(pieces)}{each(pieces)}"
+  if name == "tree.1" or name == "tree.2" { return }
+  create("db")
+  io.save("db/{name}", "precious")
+  for value in ["a", "b", "c"] {
+    put("a", value)
+    reclaim_space("db", tolerated_waste: 0)
+  }
+
+  expect io.exists("db/tree.3")
+  expect Fs.files.get("db/{name}") == copy "precious".bytes
+}
