@@ -107,7 +107,15 @@ fn lock(folder: Path, shared: Bool) -> io.Lock {
 
 fn tree_name(generation: Int) -> Text { "tree.{generation}" }
 
-fn generation_of(name: Str) -> Int? { (try name.strip_prefix("tree.")).parse_digits(10) }
+// A name that the store would never give, such as tree.001, is someone else's file.
+fn generation_of(name: Str) -> Int? {
+  generation = try (try name.strip_prefix("tree.")).parse_digits(10)
+  if generation >= empty_head.generation and name == tree_name(generation) {
+    generation
+  } else {
+    none
+  }
+}
 
 fn tree_path(folder: Path, generation: Int) -> Path { "{folder}/{tree_name(generation)}" }
 
