@@ -121,3 +121,17 @@ test "the only files that are ever changed or removed are the store's own" {
   expect io.exists("db/tree.3")
   expect Fs.files.get("db/{name}") == copy "precious".bytes
 }
+
+// Makes a store that's mostly waste, and returns how many bytes a copy of its tree takes.
+fn create_wasteful() -> Int {
+  create("db")
+  for letter in ["x", "y", "z"] { put("a", letter.repeat(20_000)) }
+  read_head("db").root?.subtree_bytes else panic("it has a key")
+}
+
+test "a copy that leaves no room for its head doesn't block the next change" {
+  Fs.free_bytes = create_wasteful()
+  expect reclaim_space("db", tolerated_waste: 0) fails io.Error { reason: :full, .. }
+  put("a", "small")
+  expect get("a") == "small"
+}
