@@ -135,3 +135,21 @@ test "a copy that leaves no room for its head doesn't block the next change" {
   put("a", "small")
   expect get("a") == "small"
 }
+
+test "however a reclaim ends, a change that had room before it has room after it" {
+  Fs.free_bytes = create_wasteful() + each(-1000, -1, 0, 1, 60, 1000)
+  changes_before_fault = each(0..20)
+  is_power_cut = each(true, false)
+  if is_power_cut {
+    Disk.power_loss_after = changes_before_fault
+  } else {
+    Fs.failing_changes = [changes_before_fault]
+  }
+
+  reclaim_space("db", tolerated_waste: 0) catch _ {}
+  Fs.failing_changes = []
+  if is_power_cut { Disk.restart(each(0..10)) }
+
+  put("a", "n".repeat(10_000))
+  expect get("a") == "n".repeat(10_000)
+}
