@@ -37,6 +37,6 @@
   ends of its range, or of its distance from the other photo. Where two chains are equally tight,
   which is cited can depend on the order in which clues were entered and withdrawn.
 - If old space can't be reclaimed after a change, the change still succeeds, with a warning, and the
-  next one tries again.
+  next one tries again. A change first removes what such a try left, in case it filled the disk.
 - In an album's folder, `head` and `tree.1`, `tree.2` and so on are the album's, and a tree that it
   isn't using may be removed. Files with other names are left alone.

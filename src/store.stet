@@ -43,14 +43,25 @@ pub fn snapshot(folder: Path) -> Tree {
 
 // Commits the changes that `decide` returns, all or none, while other runs wait.
 pub fn transact<E>(folder: Path, decide: fn(take Tree) -> List<Change> fails E) {
-  // It only succeeds once the head is saved, and only saves that once the new nodes are synced.
-  claim if succeeds { save_head returned _ and io.save returned _ }
-  claim before save_head(_, _) { io.File.sync returned _ }
+  claim if succeeds { commit returned _ }
   claim before read_head(_) { io.lock(shared: false) returned _ }
 
   _lock = lock(folder, shared: false)
   head = read_head(folder)
+
+  // This comes before any removal. If the head's tree can't be read, another may be all there is.
   changes = decide(open_tree(folder, head))
+
+  // A reclaim that was cut short leaves a second tree, which may have filled the disk. The change
+  // is worth trying even if that can't be removed, and `reclaim_space` will report it.
+  remove_other_trees(folder, head) catch _ {}
+  commit(folder, head, changes)
+}
+
+fn commit(folder: Path, head: Head, changes: [Change]) {
+  // It only succeeds once the head is saved, and only saves that once the new nodes are synced.
+  claim if succeeds { save_head returned _ and io.save returned _ }
+  claim before save_head(_, _) { io.File.sync returned _ }
 
   file = io.open_to_write(tree_path(folder, head.generation), create: false)
   start = head.end.round_up(block_bytes)
@@ -66,7 +77,7 @@ pub fn transact<E>(folder: Path, decide: fn(take Tree) -> List<Change> fails E) 
 }
 
 // Copies the tree to the next generation's file once most of its own is waste, and removes the
-// files of earlier generations.
+// files of other generations.
 pub fn reclaim_space(folder: Path, tolerated_waste: Size = tolerated_waste_bytes) {
   claim before read_head(_) { io.lock(shared: false) returned _ }
 
@@ -74,13 +85,20 @@ pub fn reclaim_space(folder: Path, tolerated_waste: Size = tolerated_waste_bytes
   var head = read_head(folder)
   live_bytes = head.root?.subtree_bytes else 0
   if head.end - live_bytes > max(live_bytes, tolerated_waste) { head = copy_tree(folder, head) }
+  remove_other_trees(folder, head)
+}
+
+// Leaves only this head's tree. The head is saved before an earlier tree is removed.
+fn remove_other_trees(folder: Path, head: Head) {
+  // This would be a copy that was never committed.
+  io.remove(tree_path(folder, head.generation + 1), durable: false)
 
   superseded = io.list_names(folder)
     .filter(name => generation_of(name) is some(generation) and generation < head.generation)
   if superseded.is_empty() { return }
 
-  // This commits the copy. If there wasn't one, the run that made the last was cut short, and the
-  // head that it saved may not be durable yet.
+  // This commits a copy that was just made. Otherwise the run that made the last was cut short, and
+  // the head that it saved may not be durable yet.
   save_head(folder, head)
   for name in superseded { io.remove("{folder}/{name}") }
 }

@@ -153,3 +153,21 @@ test "however a reclaim ends, a change that had room before it has room after it
   put("a", "n".repeat(10_000))
   expect get("a") == "n".repeat(10_000)
 }
+
+test "if the head's tree is missing, a change removes no other" {
+  _ = create_wasteful()
+  stale_head = io.read("db/head")
+  reclaim_space("db", tolerated_waste: 0)
+  io.save("db/head", stale_head)
+  expect put("a", "new") fails io.Error { reason: :missing, .. }
+  expect io.list_names("db") == ["head", "tree.2"]
+}
+
+test "an old tree that can't be removed doesn't block a change" {
+  _ = create_wasteful()
+  reclaim_space("db", tolerated_waste: 0)
+  io.make_folders("db/tree.1/stuck")
+  put("a", "new")
+  expect get("a") == "new"
+  expect reclaim_space("db") fails io.Error { reason: :not_empty, .. }
+}
