@@ -55,6 +55,12 @@ test "an album is only made by init, and only once" with scenarios {
   })
 }
 
+test "an album can be named with a final dot" with scenarios {
+  with_album(["add wedding"], () => {
+    expect run_command("album/. list") == CommandResult { stdout: "wedding: any year\n" }
+  })
+}
+
 test "whatever fails, init makes an album or can be run again" with scenarios {
   scenarios.run(main, autostart: false, () => {
     check_all_or_nothing("album init", reads: ["album list"])
