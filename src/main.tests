@@ -61,6 +61,17 @@ test "an album can be named with a final dot" with scenarios {
   })
 }
 
+test "every way of writing an album's path leads to the same album" with scenarios {
+  path = "{each("", "./", "album/../")}album{each("", "/", "//", "/.", "/./", "/./.")}"
+  with_bulky_clue(() => {
+    expect run_command("{path} init").exit_code == 1
+    result = run_command("{path} withdraw 5")
+    expect result.exit_code == 0 and result.stderr == ""
+    expect read_file_bytes("album/tree.1") is none
+    expect run_command("{path} clues") == CommandResult { stdout: output("clues") }
+  })
+}
+
 test "whatever fails, init makes an album or can be run again" with scenarios {
   scenarios.run(main, autostart: false, () => {
     check_all_or_nothing("album init", reads: ["album list"])
