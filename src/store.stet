@@ -24,7 +24,7 @@ pub type FolderError = no_store | not_empty
 
 pub fn create(folder: Path) {
   io.make_folders(folder)
-  _lock = io.lock("{folder}/")
+  _lock = lock(folder, shared: false)
   for entry in io.list(folder) {
     // An earlier try may have left these.
     is_empty_tree = entry.name == tree_name(empty_head.generation) and entry.stat.size == 0
@@ -44,7 +44,7 @@ pub fn snapshot(folder: Path) -> Tree {
 // Commits the changes that `decide` returns, all or none, while other runs wait.
 pub fn transact<E>(folder: Path, decide: fn(take Tree) -> List<Change> fails E) {
   claim if succeeds { commit returned _ }
-  claim before read_head(_) { io.lock(shared: false) returned _ }
+  claim before read_head(_) { io.Folder.lock(shared: false) returned _ }
 
   _lock = lock(folder, shared: false)
   head = read_head(folder)
@@ -79,7 +79,7 @@ fn commit(folder: Path, head: Head, changes: [Change]) {
 // Copies the tree to the next generation's file once most of its own is waste, and removes the
 // files of other generations.
 pub fn reclaim_space(folder: Path, tolerated_waste: Size = tolerated_waste_bytes) {
-  claim before read_head(_) { io.lock(shared: false) returned _ }
+  claim before read_head(_) { io.Folder.lock(shared: false) returned _ }
 
   _lock = lock(folder, shared: false)
   var head = read_head(folder)
@@ -118,9 +118,15 @@ fn copy_tree(folder: Path, head: Head) -> Head {
 }
 
 fn lock(folder: Path, shared: Bool) -> io.Lock {
-  io.lock("{folder}/", shared: shared) catch io.Error { reason: :missing, .. } {
+  opened = open_folder(folder, to_edit: not shared) catch io.Error { reason: :missing, .. } {
     fail FolderError.no_store
   }
+
+  opened.lock(shared: shared)
+}
+
+fn open_folder(folder: Path, to_edit: Bool) -> io.Folder {
+  if to_edit { io.Folder.open_to_edit(folder) } else { io.Folder.open_to_read(folder) }
 }
 
 fn tree_name(generation: Int) -> Text { "tree.{generation}" }
