@@ -72,6 +72,14 @@ test "every way of writing an album's path leads to the same album" with scenari
   })
 }
 
+test "a file that's named as the album is refused, and not called damage" with scenarios {
+  with_album([], () => {
+    write_file("photo.jpg", "a picture")
+    expect run_command("photo.jpg list")
+      == CommandResult { exit_code: 1, stderr: "circa: photo.jpg isn't a folder\n" }
+  })
+}
+
 test "whatever fails, init makes an album or can be run again" with scenarios {
   scenarios.run(main, autostart: false, () => {
     check_all_or_nothing("album init", reads: ["album list"])
