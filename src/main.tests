@@ -80,6 +80,18 @@ test "a file that's named as the album is refused, and not called damage" with s
   })
 }
 
+test "every kind of command refuses what isn't an album, and leaves it as it was" with scenarios {
+  path = each("shoebox", "shoebox/photo.jpg", "shoebox/photo.jpg/album")
+  command = each("init", "add zoo", "batch", "list")
+  with_album([], () => {
+    write_file("shoebox/photo.jpg", "a picture")
+    result = run_command("{path} {command}")
+    expect result.exit_code == 1 and result.stdout == ""
+    expect read_file_bytes("shoebox/photo.jpg") == copy "a picture".bytes
+    expect read_file_bytes("shoebox/head") is none
+  })
+}
+
 test "whatever fails, init makes an album or can be run again" with scenarios {
   scenarios.run(main, autostart: false, () => {
     check_all_or_nothing("album init", reads: ["album list"])
