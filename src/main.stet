@@ -82,6 +82,7 @@ fn main() -> u8 {
       Refused(refusal) => report(refused, refusal.message)
       FolderError(:no_store) => report(refused, "there's no album in {folder}; init starts one")
       FolderError(:not_empty) => report(refused, "{folder} isn't empty")
+      FolderError(:not_folder) => report(refused, "{folder} isn't a folder")
       Damaged(damage) => report(storage_failed, "the album is damaged: {damage.detail}")
       io.Error(error) => report(storage_failed, error.unquoted())
     }

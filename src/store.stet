@@ -20,10 +20,10 @@ Head is Bytes { is_saved = true }
 
 const empty_head = Head { generation: 1, end: 0, root: none }
 
-pub type FolderError = no_store | not_empty
+pub type FolderError = no_store | not_empty | not_folder
 
 pub fn create(folder: Path) {
-  io.make_folders(folder)
+  io.make_folders(folder) catch io.Error { reason: :not_folder, .. } { fail FolderError.not_folder }
   _lock = lock(folder, shared: false)
   for entry in io.list(folder) {
     // An earlier try may have left these.
@@ -118,8 +118,12 @@ fn copy_tree(folder: Path, head: Head) -> Head {
 }
 
 fn lock(folder: Path, shared: Bool) -> io.Lock {
-  opened = open_folder(folder, to_edit: not shared) catch io.Error { reason: :missing, .. } {
-    fail FolderError.no_store
+  opened = open_folder(folder, to_edit: not shared) catch e {
+    match e.reason {
+      :missing => fail FolderError.no_store
+      :not_folder => fail FolderError.not_folder
+      else => fail e
+    }
   }
 
   opened.lock(shared: shared)
