@@ -98,6 +98,12 @@ test "whatever fails, init makes an album or can be run again" with scenarios {
   })
 }
 
+test "of two cousins who start the same album at once, only one does" with scenarios {
+  scenarios.run(main, autostart: false, () => {
+    check_concurrent("album init", "album init", reads: ["album list"])
+  })
+}
+
 const family: List<Str> = [
   "add wedding 1950..1955 --note 'pencilled on the back'",
   "add picnic",
@@ -361,6 +367,16 @@ test "the space of a withdrawn clue is reclaimed" with scenarios {
     _ = output("withdraw 5")
     expect read_file_bytes("album/tree.1") is none
     expect read_file_bytes("album/tree.2") is some(contents) and contents.size < 4096
+  })
+}
+
+test "a change succeeds, with a warning, if space can't be reclaimed" with scenarios {
+  with_bulky_clue(() => {
+    main_host().edit_disk(disk => disk.files["album/tree.2/in the way"] = [])
+    result = run_command("album withdraw 5")
+    expect result.exit_code == 0 and result.stdout.starts_with("withdrew clue 5: ")
+    expect result.stderr.starts_with("circa: the change is saved, but old space wasn't reclaimed: ")
+    expect output("verify") == "verified 3 photos and 4 clues\n"
   })
 }
 

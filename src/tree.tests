@@ -74,3 +74,21 @@ test "a changed byte is reported" (position: u16) {
   io.save("tree", contents)
   expect Tree.new(io.open("tree"), root).entries([], [255]) fails Damaged { .. }
 }
+
+test "a copy has every entry, and no waste, however many pieces it's written in" {
+  count = each(0, 1, 1000, 3 * flush_bytes / 1000)
+  changes = List.filled_by(count, n => Change {
+    key: u32(n).be_bytes(),
+    value: List.filled(1000, u8(n % 256)),
+  })
+
+  original = empty_tree().changed(changes)
+  var out = Writer.new(io.open_to_write("copy"), 0)
+  root = original.write_copy(edit out)
+  var copied = Tree.new(io.open("copy"), root)
+  expect copied.entries([], [255]) == original.entries([], [255])
+  expect copied.count([], [255]) == count
+
+  // The store goes by this size when it decides whether to copy again.
+  expect (root?.subtree_bytes else 0) == copied.file.size()
+}
