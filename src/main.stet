@@ -47,6 +47,7 @@ fn run(folder: Path, command: Command, saved: ProofOnly<Saved?> = new_album()) {
 // Every change is saved here, and its reply is printed only after that.
 fn change_album<E>(folder: Path, saved: ProofOnly<Saved?>, change: fn(edit Album) -> Text fails E) {
   claim before io.with_stdout(_) { store.transact returned _ }
+  claim never uses Stdout except [io.with_stdout]
 
   var reply = ""
   store.transact(folder, (take stored) => {

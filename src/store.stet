@@ -62,6 +62,7 @@ fn commit(folder: Path, head: Head, changes: [Change]) {
   // It only succeeds once the head is saved, and only saves that once the new nodes are synced.
   claim if succeeds { save_head returned _ and io.save returned _ }
   claim before save_head(_, _) { io.File.sync returned _ }
+  claim before io.save(_, _, durable) { durable }
 
   file = io.open_to_write(tree_path(folder, head.generation), create: false)
   start = head.end.round_up(block_bytes)
