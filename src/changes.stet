@@ -8,8 +8,6 @@ import ./narrowing { Conflict }
 import ./spans { Span }
 import ./wording
 
-const byte_order_mark = "\u{feff}"
-
 pub data Refused { message: Text }
 
 // Makes a change in memory, and returns what to say once it's saved.
@@ -28,7 +26,7 @@ pub fn apply_batch(edit album: Album, input: [u8]) -> Text {
 
   text = input.utf8() else fail Refused { message: "the input isn't UTF-8" }
   var done = ""
-  for index, line in text.trim_prefix(byte_order_mark).lines() {
+  for index, line in text.lines() {
     reply = apply_line(edit album, line) catch e {
       problem = match e {
         Refused(refused) => refused.message
