@@ -29,13 +29,15 @@ pub spec fn Contents.is_sound(self) -> Bool {
     and @latest.are_tight(@web.clues)
 }
 
-// What a folder holds between commands. A new album is sound, and `main.run` saves no other kind.
-pub spec data Saved { contents: Contents } where contents.is_sound()
+// What a folder holds between commands.
+pub spec data Saved { contents: Contents }
 
+// A new album is sound, and `main.run` saves no other kind. So other values stand for nothing real,
+// and are taken as new albums.
 pub spec fn contents_of(saved: Saved?) -> Contents {
   claim result.is_sound()
 
-  saved?.contents else Contents.empty()
+  if saved is some(held) and held.contents.is_sound() { held.contents } else { Contents.empty() }
 }
 
 pub spec fn Contents.bounds(self, end: End) -> Bounds {
