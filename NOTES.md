@@ -7,6 +7,15 @@
 - **Which of two pictures from the same year came first?** A dating gives each picture a whole year,
   so "before" means "in an earlier year". Two pictures that must share a year are reported as
   certainly from the same year, and neither is listed as before the other.
+- **Should a question make sure that what it shows is durable?** A change that fails or is killed at its
+  very last step can show in answers, and then be undone by a power cut. Here questions write nothing,
+  so they work on a failing or read-only disk. The alternative is for each to sync the folder first.
+- **Will cousins change one album from several machines?** Here they take turns by a lock on the folder,
+  which on a network drive may only hold within one machine, so a change could be lost. The alternative
+  is a lock file that every user has to be able to write.
+- **How large must albums get?** A search cites each match's whole chain, so its output is quadratic in a
+  chain's length, unless it's given `--no-clues`. The alternative is to cite a clue and the photo that
+  it comes from. A batch can take quadratic time too, since it keeps every range exact after each line.
 
 ## Rules that must always hold
 1. A match is certain only if it holds under every dating that the clues allow, and no picture that
@@ -24,7 +33,8 @@
 
 ## Other rules
 - Two names are the same if they differ only in case, in spaces at either end, or in how an accent
-  was typed. A name can't be blank, and neither a name nor a note can have control characters.
+  was typed. Case follows Unicode's default rules, so Straße is STRASSE, but Işık isn't IŞIK. A name
+  can't be blank, and neither a name nor a note can have control characters or text direction marks.
 - A year or a number of years is a whole number of at most nine digits, and may be negative.
 - In a link, `..5 after` sets no lower limit, so it allows "before" too. "Up to five years after" is
   `0..5`.

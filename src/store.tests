@@ -51,6 +51,18 @@ test "a power cut leaves the old value or the new, and the new once it's acknowl
   expect get("b") == "later"
 }
 
+test "what a failed commit left showing is durable once an empty one has succeeded" {
+  create("db")
+  put("a", "old")
+  Fs.failing_changes = [each(0..12)]
+  put("a", "new") catch _ {}
+  Fs.failing_changes = []
+  seen = get("a")
+  transact("db", _ => [])
+  Disk.restart(each(0..10))
+  expect get("a") == seen
+}
+
 test "a changed byte in the head is reported" (position: u8) {
   create("db")
   put("a", "1")
