@@ -1,21 +1,7 @@
 # Notes
 
 ## Open questions about the spec
-- **Does a refused clue come back when the clue that it conflicted with is withdrawn?** "Had it never
-  been entered" could be read that way. Here a refused clue is never stored, so it has to be entered
-  again.
-- **Which of two pictures from the same year came first?** A dating gives each picture a whole year,
-  so "before" means "in an earlier year". Two pictures that must share a year are reported as
-  certainly from the same year, and neither is listed as before the other.
-- **Should a question make sure that what it shows is durable?** A change that fails or is killed at its
-  very last step can show in answers, and then be undone by a power cut. Here questions write nothing,
-  so they work on a failing or read-only disk. The alternative is for each to sync the folder first.
-- **Will cousins change one album from several machines?** Here they take turns by a lock on the folder,
-  which on a network drive may only hold within one machine, so a change could be lost. The alternative
-  is a lock file that every user has to be able to write.
-- **How large must albums get?** A search cites each match's whole chain, so its output is quadratic in a
-  chain's length, unless it's given `--no-clues`. The alternative is to cite a clue and the photo that
-  it comes from. A batch can take quadratic time too, since it keeps every range exact after each line.
+None.
 
 ## Rules that must always hold
 1. A match is certain only if it holds under every dating that the clues allow, and no picture that
@@ -30,22 +16,45 @@
 7. A change that was acknowledged is never lost, and one that was cut short is saved whole or not at
    all, whatever crashes and whoever else is using the album. Damage is reported, and never answered
    from.
+8. An answer without some sources is the one that the album would give had their clues never been
+   entered: nothing is called certain on their word, and no photo that could then match is left out.
+9. Asking never changes the album.
+10. Retracting a source removes all of its clues and no others, or, if it's cut short, none.
 
 ## Other rules
 - Two names are the same if they differ only in case, in spaces at either end, or in how an accent
   was typed. Case follows Unicode's default rules, so Straße is STRASSE, but Işık isn't IŞIK. A name
   can't be blank, and neither a name nor a note can have control characters or text direction marks.
+- Sources follow the rules for names, and a source may share a photo's name. Each clue keeps the
+  spelling that it was given. If `--from` is given twice, the last one counts, as with `--note`.
+- `add` is refused if it has a `--note` or a `--from` and no years. A batch's `--from` doesn't count.
+- `sources` takes each source's order and spelling from its lowest-numbered standing clue. Clues with
+  no source are counted last.
+- `--without`, `clues --from` and `retract` refuse a source that has no standing clue. Naming a source
+  twice in `--without` is the same as once.
+- In a batch, `credit` and `retract` see the earlier lines. The ranges that a `retract` moved are
+  printed with the rest, once, at the end.
 - A year or a number of years is a whole number of at most nine digits, and may be negative.
 - In a link, `..5 after` sets no lower limit, so it allows "before" too. "Up to five years after" is
   `0..5`.
 - A photo can't be linked to itself.
 - A clue that repeats another is kept too, so two cousins' clues can be withdrawn separately. A
   withdrawn clue's number isn't used again.
+- A refused clue is never stored. So it doesn't come back when what it conflicted with is withdrawn or
+  retracted, or when a question does without that.
+- "Before" means in an earlier year. Two photos that must share a year are certainly from the same
+  year, and neither is listed as before the other.
 - A photo with no dates is a possible match for every period.
 - Certain matches are listed first, and then by earliest year, latest year and order of entry.
 - A certain match cites just the clues that make it certain. A possible one cites those that set both
   ends of its range, or of its distance from the other photo. Where two chains are equally tight,
   which is cited can depend on the order in which clues were entered and withdrawn.
+- No question waits for a change or holds one up, with or without `--without`. It answers from the
+  last change that was saved. It doesn't sync, so it can show a change that hasn't been acknowledged,
+  and that a power cut could still undo.
+- An album is changed from one machine at a time.
+- Very long chains may be slow: a search cites each match's whole chain unless it's given `--no-clues`,
+  and a batch keeps every range exact after each line. Both can be quadratic in a chain's length.
 - If old space can't be reclaimed after a change, the change still succeeds, with a warning, and the
   next one tries again. A change first removes what such a try left, in case it filled the disk.
 - In an album's folder, `head` and `tree.1`, `tree.2` and so on are the album's, and a tree that it
