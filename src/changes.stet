@@ -3,7 +3,7 @@ import cli
 import shlex
 import ./album { Album, Refusal }
 import ./clues { ClueId, PhotoId, calendar }
-import ./commands { Command, Note }
+import ./commands { Batch, Command, Origin }
 import ./narrowing { Conflict }
 import ./spans { Span }
 import ./wording
@@ -15,19 +15,19 @@ pub fn apply(edit album: Album, command: Command) -> Text {
   proved require album.is_sound()
   claim if succeeds { album.is_sound() }
 
-  done = apply_one(edit album, command)
+  done = apply_one(edit album, command, none)
   done + moved_ranges(edit album)
 }
 
 // Like `apply`, for a command on each line. Words are quoted as in a shell, and # starts a comment.
-pub fn apply_batch(edit album: Album, input: [u8]) -> Text {
+pub fn apply_batch(edit album: Album, input: [u8], batch: Batch) -> Text {
   proved require album.is_sound()
   claim if succeeds { album.is_sound() }
 
   text = input.utf8() else fail Refused { message: "the input isn't UTF-8" }
   var done = ""
   for index, line in text.lines() {
-    reply = apply_line(edit album, line) catch e {
+    reply = apply_line(edit album, line, batch) catch e {
       problem = match e {
         Refused(refused) => refused.message
         Refusal(refusal) => wording.refusal(refusal)
@@ -44,7 +44,7 @@ pub fn apply_batch(edit album: Album, input: [u8]) -> Text {
   done + moved_ranges(edit album)
 }
 
-fn apply_line(edit album: Album, line: Str) -> Text {
+fn apply_line(edit album: Album, line: Str, batch: Batch) -> Text {
   proved require album.is_sound()
   claim if succeeds { album.is_sound() }
 
@@ -56,36 +56,41 @@ fn apply_line(edit album: Album, line: Str) -> Text {
     fail Refused { message: "a batch can only add, date, link, withdraw and remove" }
   }
 
-  apply_one(edit album, command)
+  apply_one(edit album, command, batch)
 }
 
-fn apply_one(edit album: Album, command: Command) -> Text {
+fn apply_one(edit album: Album, command: Command, batch: Batch?) -> Text {
   require command.kind() == :change
   proved require album.is_sound()
   claim if succeeds { album.is_sound() }
 
   match command {
-    :add(name, years, note) => {
+    :add(name, years, origin) => {
       photo = album.add_photo(name)
       typed = years else {
-        if note.note is not none {
+        if origin.note is not none {
           fail Refused { message: "a note belongs to a clue, so it needs years" }
+        }
+
+        if origin.source is not none {
+          fail Refused { message: "a source belongs to a clue, so it needs years" }
         }
 
         return "added {name}\n"
       }
 
-      "added {name}\n" + add_clue(edit album, photo, typed.span, calendar, note)
+      "added {name}\n" + add_clue(edit album, photo, typed.span, calendar, origin, batch)
     }
-    :date(name, years, note) => add_clue(edit album, album.find(name), years.span, calendar, note)
-    :link(name, years, side, other, note) => {
+    :date(name, years, origin) =>
+      add_clue(edit album, album.find(name), years.span, calendar, origin, batch)
+    :link(name, years, side, other, origin) => {
       (first, second) = (album.find(name), album.find(other))
       if first == second {
         fail Refused { message: "a link needs two different photos" }
       }
 
       span = if side is :after { years.span } else { years.span.negated() }
-      add_clue(edit album, first, span, second, note)
+      add_clue(edit album, first, span, second, origin, batch)
     }
     :withdraw(number) => {
       clue = narrowing.withdraw_clue(edit album, ClueId(number))
@@ -99,7 +104,14 @@ fn apply_one(edit album: Album, command: Command) -> Text {
   }
 }
 
-fn add_clue(edit album: Album, photo: PhotoId, span: Span, anchor: PhotoId, note: Note) -> Text {
+fn add_clue(
+  edit album: Album,
+  photo: PhotoId,
+  span: Span,
+  anchor: PhotoId,
+  origin: Origin,
+  batch: Batch?,
+) -> Text {
   proved require album.is_sound()
   claim if succeeds { album.is_sound() }
 
@@ -108,7 +120,8 @@ fn add_clue(edit album: Album, photo: PhotoId, span: Span, anchor: PhotoId, note
     photo,
     span,
     anchor,
-    note.note else "",
+    origin.note else "",
+    origin.source else batch?.source,
   ) catch Conflict(conflict) {
     fail Refused { message: wording.conflict(edit album, conflict) }
   }

@@ -10,7 +10,14 @@ pub type ClueId = distinct Int
 pub const calendar: PhotoId = 0
 
 // The year of `photo`, less the year of `anchor`, is in `span`.
-pub data Clue { id: ClueId, photo: PhotoId, anchor: PhotoId, span: Span, note: Text = "" }
+pub data Clue {
+  id: ClueId,
+  photo: PhotoId,
+  anchor: PhotoId,
+  span: Span,
+  note: Text = "",
+  source: Text? = none,
+}
 
 pub Clue is Bytes { is_saved = true }
 

@@ -6,17 +6,17 @@ pub type Command =
   // start an album in a new or empty folder
   | init
   // add a photo, and a clue to its years, such as 1950..1955
-  | add(name: Name, years: Typed?, Note)
+  | add(name: Name, years: Typed?, Origin)
   // add a clue to a photo's years
-  | date(name: Name, years: Typed, Note)
+  | date(name: Name, years: Typed, Origin)
   // add a clue such as: picnic 2..5 after wedding
-  | link(name: Name, years: Typed, side: Side, other: Name, Note)
+  | link(name: Name, years: Typed, side: Side, other: Name, Origin)
   // take back a clue, by its number
   | withdraw(clue: Int)
   // remove a photo that has no clues
   | remove(name: Name)
   // make the changes on standard input, one to a line, all or none
-  | batch
+  | batch(Batch)
   // print every photo's range
   | list
   // print every clue
@@ -38,11 +38,18 @@ pub Command is cli.Cli
 
 pub type Side = before | after
 
-pub data Note {
-  note: Line?,  // where the clue comes from
+pub data Origin {
+  source: Name?,  // who gives the clue
+  note: Line?,    // where the clue comes from
 }
 
-Note is cli.Cli { note as "--note TEXT" }
+Origin is cli.Cli { source as "--from SOURCE", note as "--note TEXT" }
+
+pub data Batch {
+  source: Name?,  // who gives each clue that has no --from of its own
+}
+
+Batch is cli.Cli { source as "--from SOURCE" }
 
 pub data Listing {
   certain: Bool,   // leave out the matches that are only possible
@@ -53,7 +60,7 @@ pub data Listing {
 Listing is cli.Cli
 
 type Line = Text where is_printable(it), "can't have control characters"
-type Name = Line where not it.is_blank(), "can't be blank"
+pub type Name = Line where not it.is_blank(), "can't be blank"
 
 fn is_printable(text: Str) -> Bool { not text.char_list().any(c => c.is_unsafe_to_print()) }
 
@@ -76,7 +83,7 @@ pub fn Command.kind(self) -> Kind {
   match self {
     :init => :creation
     :add(..) | :date(..) | :link(..) | :withdraw(..) | :remove(..) => :change
-    :batch => :batch
+    :batch(..) => :batch
     :list | :clues | :show(..) | :during(..) | :before(..) | :after(..) | :order(..) | :verify =>
       :question
   }

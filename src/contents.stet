@@ -145,7 +145,7 @@ pub spec fn Web.is_obeyed_by(self, dating: Dating) -> Bool {
   every _, clue in @clues { obeys(dating.years, clue) }
 }
 
-// Each of the other's clues is here too, whatever its number or its note.
+// Each of the other's clues is here too, whatever its number, its note or its source.
 pub spec fn Web.says_all_of(self, other: Web) -> Bool {
   every _, theirs in other.clues {
     any _, ours in @clues {

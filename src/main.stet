@@ -34,8 +34,9 @@ fn run(folder: Path, command: Command, saved: ProofOnly<Saved?> = new_album()) {
     :creation => store.create(folder)
     :change => change_album(folder, saved, (edit album) => changes.apply(edit album, command))
     :batch => {
+      :batch(batch) = command else panic("it's a batch")
       input = io.read_stdin()  // This comes first, so that slow input doesn't hold up other runs.
-      change_album(folder, saved, (edit album) => changes.apply_batch(edit album, input))
+      change_album(folder, saved, (edit album) => changes.apply_batch(edit album, input, batch))
     }
     :question => {
       var album = Album.open(store.snapshot(folder), saved)

@@ -1,4 +1,5 @@
 // These tests run the real main on a simulated machine.
+import codec
 import server/scenarios {
   CommandResult, check_all_or_nothing, check_concurrent, main_host, read_file_bytes, run_command,
   write_file,
@@ -415,4 +416,86 @@ table Cousin | arguments: Str {
 test "two cousins at once act as if one went after the other" with scenarios {
   (first, second) = (each(Cousin.all), each(Cousin.all))
   with_album(family, () => check_concurrent(first.arguments, second.arguments, reads: state))
+}
+
+const witnesses: List<Str> = [
+  "add wedding 1950..1955 --note 'pencilled on the back' --from 'Aunt May'",
+  "date wedding 1948..1962 --from Tom",
+  "add picnic",
+  "link picnic 2..5 after wedding --from tom",
+  "add harbour 1941..1944 --from 'the ship list'",
+  "add christening 1956..1958 --from 'Aunt May'",
+  "link christening 1.. after picnic",
+]
+
+test "a clue is printed with its source as it was spelled, before any note" with scenarios {
+  with_album(witnesses, () => {
+    expect output("date harbour 1940.. --from harbour")
+      == "clue 7: harbour is dated 1940 or later, says harbour\n"
+    expect_refusal(
+      "date picnic ..1951 --from Ann",
+      """
+        refused: picnic is dated 1951 or earlier
+        It conflicts with this chain:
+          clue 1: wedding is dated 1950 to 1955, says Aunt May (pencilled on the back)
+          clue 3: picnic is 2 to 5 years after wedding, says tom
+        by which picnic is dated 1952 or later
+        """,
+    )
+    expect output("withdraw 2") == "withdrew clue 2: wedding is dated 1948 to 1962, says Tom\n"
+  })
+}
+
+test "a source has to be a name, and to have a clue" with scenarios {
+  with_album([], () => {
+    expect_refusal("add zoo --from Ann", "a source belongs to a clue, so it needs years")
+    for command in ["add zoo 1950 --from", "batch --from"] {
+      for source in ["''", "' '", "'a\tb'"] {
+        expect run_command("album {command} {source}").exit_code == 2
+      }
+    }
+
+    expect run_command("album batch --from Ann", input: "add zoo --from Ann").exit_code == 1
+    expect output("list") == ""
+  })
+}
+
+test "a batch's source goes to each clue that it adds without one" with scenarios {
+  with_album(["add zoo 1960"], () => {
+    input = "add fair\nadd ball 1950\ndate fair 1940.. --from Tom\nlink fair 1 after zoo\n"
+    expect run_command("album batch --from Ann", input: input).exit_code == 0
+    expect output("clues") == """
+      clue 1: zoo is dated 1960
+      clue 2: ball is dated 1950, says Ann
+      clue 3: fair is dated 1940 or later, says Tom
+      clue 4: fair is 1 year after zoo, says Ann
+
+      """
+  })
+}
+
+// The files of an album that was saved before clues had sources, in base64.
+const old_head = "samWi4M2BCQfuC4BGXIBhVh5h6sCx4D5/PoZcgEbIkwMYgALGXIB"
+const old_tree = """
+  wR3rqwKUkXmgR4JwMS9qAgJBAFgphTYD3zDhoRbARPOCj3lj4wEZowdHd2VkZGluZ4KPeWPjARmeB0IBAgBJAYAA
+  AAAAAAABWCeFNgPfMOGhFsBE84KPeWPjAhmoB0ZwaWNuaWOCj3lj4wIZoAdBAgJJAYAAAAAAAAACSIAAAAAAAAAC
+  RwJwaWNuaWNIgAAAAAAAAAFIAndlZGRpbmdYL4XYXVmIxJenncCrAQABVXBlbmNpbGxlZCBvbiB0aGUgYmFja4LQ
+  JSCEGZ4HGaMHSQOAAAAAAAAAAVaF2F1ZiMSXp53AqwIBAkCC0CUghAIFSQOAAAAAAAAAAkuC0CUghBmeBxmjB1EE
+  gAAAAAAAB56AAAAAAAAAAUuC0CUghBmgBxmoB1EEgAAAAAAAB6CAAAAAAAAAAkuC0CUghBmeBxmjB1EFgAAAAAAA
+  B6OAAAAAAAAAAUuC0CUghBmgBxmoB1EFgAAAAAAAB6iAAAAAAAAAAg==
+  """
+
+test "an album from before there were sources opens, and its clues have none" with scenarios {
+  with_album([], () => {
+    write_file("album/head", codec.from_base64(old_head) else panic("it's base64"))
+    write_file("album/tree.1", codec.from_base64(old_tree) else panic("it's base64"))
+    _ = output("date picnic 1955 --from Tom")
+    expect output("clues") == """
+      clue 1: wedding is dated 1950 to 1955 (pencilled on the back)
+      clue 2: picnic is 2 to 5 years after wedding
+      clue 3: picnic is dated 1955, says Tom
+
+      """
+    expect output("verify") == "verified 2 photos and 3 clues\n"
+  })
 }

@@ -22,7 +22,14 @@ fn Conflict.new(clue: Clue, take chain: List<Clue>, end: End) -> Conflict {
 
 // Adds the clue that `photo` is `span` years after `anchor`, or fails with a Conflict and changes
 // nothing.
-pub fn add_clue(edit album: Album, photo: PhotoId, span: Span, anchor: PhotoId, note: Str) -> Clue {
+pub fn add_clue(
+  edit album: Album,
+  photo: PhotoId,
+  span: Span,
+  anchor: PhotoId,
+  note: Str,
+  source: Text? = none,
+) -> Clue {
   require photo != anchor, photo != calendar
   spec was = old album.contents
   proved require album.is_sound()
@@ -31,7 +38,10 @@ pub fn add_clue(edit album: Album, photo: PhotoId, span: Span, anchor: PhotoId, 
   // Just that clue is added, and every range is exactly what the clues then allow.
   claim if succeeds { album.is_sound() }
   claim if succeeds {
-    result.photo == photo and result.span == span and result.anchor == anchor
+    result.photo == photo
+      and result.span == span
+      and result.anchor == anchor
+      and result.source == source
   }
 
   claim if succeeds and album.reads_agree {
@@ -55,7 +65,7 @@ pub fn add_clue(edit album: Album, photo: PhotoId, span: Span, anchor: PhotoId, 
     was.web.all_stand(conflict.chain) and not was.web.admits(conflict.clue)
   }
 
-  clue = Clue { id: album.next_clue_id(), photo, anchor, span, note }
+  clue = Clue { id: album.next_clue_id(), photo, anchor, span, note, source }
 
   // A chain that conflicts with it either passes through the calendar, or is made of links alone.
   check_against_ranges(edit album, clue)

@@ -1,6 +1,7 @@
 // Reads a whole saved album, and checks that its parts agree with each other and with the clues.
 import ./album { Album, Photo, Window }
 import ./clues { Clue, ClueId, PhotoId, calendar }
+import ./commands { Name }
 import ./exactness { Hints, Step }
 import ./spans { End, Span, Years }
 import ./tree { Damaged }
@@ -16,6 +17,7 @@ pub fn verify(edit album: Album) -> Totals {
   for end in End.all { check_index(album, photos, end) }
   check_clue_lists(photos, clues)
   check_numbers(album, photos, clues)
+  check_sources(clues)
   check_trial_years(photos, clues)
   check_ranges(photos, clues)
   Totals { photos: photos.size, clues: clues.size }
@@ -59,6 +61,15 @@ fn check_numbers(album: Album, photos: Map<PhotoId, Photo>, clues: [Clue]) {
   if not photos.all((id, _) => calendar < id < album.next_photo_id())
       or not clues.all(clue => clue.id < album.next_clue_id()) {
     fail Damaged { detail: "a photo or a clue has a number that wasn't given out" }
+  }
+}
+
+// A source is kept only in its clues. If it weren't a name, no command could ask for it.
+fn check_sources(clues: [Clue]) {
+  for clue in clues {
+    if clue.source is some(source) and Name.of(source) is none {
+      fail Damaged { detail: "the source of clue {clue.id} isn't a name" }
+    }
   }
 }
 

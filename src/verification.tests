@@ -137,6 +137,14 @@ test "a number that would be given out again is reported" {
     == "a photo or a clue has a number that wasn't given out"
 }
 
+test "a source that isn't a name is reported" {
+  bad_source: Str? = "the source of clue 3 isn't a name"
+  (source, damage) = each(("", bad_source), (" ", bad_source), ("a\nb", bad_source), ("Tom", none))
+  var album = saved_album()
+  _ = add_clue(edit album, 4, Span { low: 1950 }, calendar, "", source)
+  expect damage_after(album.changes()) == damage
+}
+
 test "trial years that break a link are reported, even where the ranges don't depend on them" {
   var album = saved_album()
   _ = add_clue(edit album, 4, Span { low: 2, high: 5 }, 1, "")

@@ -53,8 +53,9 @@ pub fn statement(edit album: Album, photo: PhotoId, span: Span, anchor: PhotoId)
 pub fn clue(edit album: Album, given: Clue) -> Text {
   claim album.is_unedited(old album)
 
+  source = if given.source is some(name) { ", says {name}" } else { "" }
   note = if given.note.is_empty() { "" } else { " ({given.note})" }
-  "clue {given.id}: {statement(edit album, given.photo, given.span, given.anchor)}{note}"
+  "clue {given.id}: {statement(edit album, given.photo, given.span, given.anchor)}{source}{note}"
 }
 
 pub fn clue_numbers(ids: [ClueId]) -> Text {
