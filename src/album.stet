@@ -294,12 +294,33 @@ pub fn Album.store_clue(edit self, clue: Clue) {
   }
 
   @counters.last_clue = clue.id
-  @clues[clue.id] = clue
-  _ = @edited_clues.add(clue.id)
-  @contents =
-    proof_only(@contents.with_clues(@contents.web.clues.with_entry(clue.id, clue), clue.id))
+  @contents = proof_only(@contents.with_clues(@contents.web.clues, clue.id))
+  @put_clue(clue.id, clue)
   @set_listed(clue.photo, clue.id, true)
   if clue.anchor != calendar { @set_listed(clue.anchor, clue.id, true) }
+}
+
+// Sets or replaces a clue's source, and returns the clue as it then is.
+pub fn Album.credit(edit self, id: ClueId, source: Str) -> Clue {
+  spec was = old @contents
+  claim if succeeds and (old self).is_sound() { @is_sound() }
+
+  // Nothing else changes, in that clue or in the album.
+  claim if succeeds and @reads_agree {
+    was.web.clues.get(id) is some(clue)
+      and result == Clue { ..clue, source }
+      and identical(
+        @contents,
+        was.with_clues(was.web.clues.with_entry(id, result), was.web.last_clue),
+      )
+  }
+
+  claim if fails Refusal and @reads_agree { not was.web.clues.has(id) }
+
+  found = @find_clue(id) else fail Refusal.no_such_clue(id)
+  clue = Clue { ..found, source }
+  @put_clue(id, clue)
+  clue
 }
 
 // Only removes the clue. The module `narrowing` then replaces the bounds that rested on it.
@@ -323,6 +344,14 @@ pub fn Album.take_clue(edit self, id: ClueId) -> Clue {
   @set_listed(clue.photo, id, false)
   if clue.anchor != calendar { @set_listed(clue.anchor, id, false) }
   clue
+}
+
+fn Album.put_clue(edit self, id: ClueId, clue: Clue) {
+  @clues[id] = clue
+  _ = @edited_clues.add(id)
+  @contents = proof_only(
+    @contents.with_clues(@contents.web.clues.with_entry(id, clue), @contents.web.last_clue)
+  )
 }
 
 // Adds a clue to a photo's list, or takes it off.

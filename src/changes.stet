@@ -53,7 +53,9 @@ fn apply_line(edit album: Album, line: Str, batch: Batch) -> Text {
   if words.is_empty() { return "" }
   command = cli.parse<Command>("circa", words.map(word => word[..]))
   if command.kind() != :change {
-    fail Refused { message: "a batch can only add, date, link, withdraw and remove" }
+    fail Refused {
+      message: "a batch can only add, date, link, withdraw and remove, or credit a source",
+    }
   }
 
   apply_one(edit album, command, batch)
@@ -95,6 +97,10 @@ fn apply_one(edit album: Album, command: Command, batch: Batch?) -> Text {
     :withdraw(number) => {
       clue = narrowing.withdraw_clue(edit album, ClueId(number))
       "withdrew {wording.clue(edit album, clue)}\n"
+    }
+    :credit(number, source) => {
+      clue = album.credit(ClueId(number), source)
+      "{wording.clue(edit album, clue)}\n"
     }
     :remove(name) => {
       album.remove_photo(album.find(name))

@@ -13,6 +13,8 @@ pub type Command =
   | link(name: Name, years: Typed, side: Side, other: Name, Origin)
   // take back a clue, by its number
   | withdraw(clue: Int)
+  // set or replace a clue's source
+  | credit(clue: Int, source: Name)
   // remove a photo that has no clues
   | remove(name: Name)
   // make the changes on standard input, one to a line, all or none
@@ -82,7 +84,7 @@ pub type Kind = creation | change | batch | question
 pub fn Command.kind(self) -> Kind {
   match self {
     :init => :creation
-    :add(..) | :date(..) | :link(..) | :withdraw(..) | :remove(..) => :change
+    :add(..) | :date(..) | :link(..) | :withdraw(..) | :credit(..) | :remove(..) => :change
     :batch(..) => :batch
     :list | :clues | :show(..) | :during(..) | :before(..) | :after(..) | :order(..) | :verify =>
       :question

@@ -343,6 +343,7 @@ table Change | arguments: Str {
   add        | "album add zoo 1960"
   date       | "album date beach ..1956"
   withdraw   | "album withdraw 3"
+  credit     | "album credit 3 Tom"
 }
 
 test "whatever fails, a change is saved whole or not at all" with scenarios {
@@ -471,6 +472,36 @@ test "a batch's source goes to each clue that it adds without one" with scenario
       clue 4: fair is 1 year after zoo, says Ann
 
       """
+  })
+}
+
+test "crediting a clue changes only its source" with scenarios {
+  with_album(witnesses, () => {
+    ranges = output("list")
+    first = "clue 1: wedding is dated 1950 to 1955, says Ann (pencilled on the back)\n"
+    last = "clue 6: christening is at least 1 year after picnic, says ANN\n"
+    expect output("credit 1 Ann") == first and output("credit 6 ANN") == last
+    expect output("clues").starts_with(first) and output("clues").ends_with(last)
+    expect output("list") == ranges
+    expect output("verify") == "verified 4 photos and 6 clues\n"
+  })
+}
+
+test "only a standing clue can be credited, and only to a name" with scenarios {
+  with_album(witnesses + ["withdraw 2"], () => {
+    number = each(0, 2, 7)
+    expect_refusal("credit {number} Ann", "there's no clue {number}")
+    expect run_command("album credit 1 ' '").exit_code == 2
+  })
+}
+
+test "a credit in a batch sees the earlier lines" with scenarios {
+  with_album([], () => {
+    expect run_command("album batch --from Ann", input: "add zoo 1960\ncredit 1 Tom\n").exit_code
+      == 0
+    expect output("clues") == "clue 1: zoo is dated 1960, says Tom\n"
+    expect run_command("album batch", input: "withdraw 1\ncredit 1 Ann\n").stderr
+      == "circa: nothing is saved, because of line 2: there's no clue 1\n"
   })
 }
 
