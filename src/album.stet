@@ -3,8 +3,9 @@
 import bytes { Bytes }
 import io
 import unicode
-import ./clues { Clue, ClueId, PhotoId, calendar }
+import ./clues { Clue, ClueId, PhotoId, calendar, source_key }
 import ./contents { Contents, Depth, Saved, contents_of }
+import ./credits { Credits }
 import ./spans { End, Span, Years }
 import ./tree { Change, Damaged, Tree }
 
@@ -50,6 +51,7 @@ pub type Refusal =
   | no_such_photo(Text)
   | name_taken(Text)
   | no_such_clue(ClueId)
+  | no_such_source(Text)
   | still_has_clues(name: Text, clues: List<ClueId>)
 
 // A record that's listed as edited, and isn't in memory, has been removed.
@@ -65,6 +67,8 @@ pub type Album {
   edited_photos: Map<PhotoId, Span?> = Map(),  // Each one's saved range, or none if it's new.
   edited_clues: Set<ClueId> = Set(),
   edited_names: Map<List<u8>, PhotoId?> = Map(),
+  credits: Credits = Credits.new(),  // It has the edited clues, and the rest once they're read.
+  has_read_credits: Bool = false,
   saved: ProofOnly<Contents>,
   pub readonly contents: ProofOnly<Contents>,
   pub readonly reads_agree: ProofOnly<Bool>,
@@ -280,6 +284,23 @@ pub fn Album.clues_about(edit self, id: PhotoId) -> List<Clue> {
   found
 }
 
+// The standing clues of a source, by number. A source with none may be a typo, and is refused.
+pub fn Album.clues_from(edit self, source: Str) -> List<Clue> {
+  if not @has_read_credits { @read_credits() }
+  ids = @credits.clues_from(source_key(source))
+  if ids.is_empty() { fail Refusal.no_such_source(source) }
+  ids.map(id => @clue(id))
+}
+
+// No index of sources is saved, so this reads every clue.
+fn Album.read_credits(edit self) {
+  for clue in @saved_clues() {
+    if not @edited_clues.has(clue.id) { @credits.add(clue.id, clue) }
+  }
+
+  @has_read_credits = true
+}
+
 pub fn Album.next_clue_id(self) -> ClueId { @counters.last_clue + 1 }
 
 // Only stores the clue. The module `narrowing` checks it first, and follows it up.
@@ -337,6 +358,7 @@ pub fn Album.take_clue(edit self, id: ClueId) -> Clue {
   claim if fails Refusal and @reads_agree { not was.web.clues.has(id) }
 
   clue = @find_clue(id) else fail Refusal.no_such_clue(id)
+  @credits.remove(id, clue)
   _ = @clues.swap_remove(id)
   _ = @edited_clues.add(id)
   @contents =
@@ -347,6 +369,8 @@ pub fn Album.take_clue(edit self, id: ClueId) -> Clue {
 }
 
 fn Album.put_clue(edit self, id: ClueId, clue: Clue) {
+  if @clues.get(id) is some(replaced) { @credits.remove(id, replaced) }
+  @credits.add(id, clue)
   @clues[id] = clue
   _ = @edited_clues.add(id)
   @contents = proof_only(

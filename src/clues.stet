@@ -1,5 +1,6 @@
 // Clues, and what a chain of them implies.
 import bytes { Bytes }
+import unicode
 import ./spans { End, Span, Years }
 
 pub type PhotoId = distinct Int
@@ -20,6 +21,13 @@ pub data Clue {
 }
 
 pub Clue is Bytes { is_saved = true }
+
+// Two sources are the same if they have the same key, just as two photos' names are.
+pub type SourceKey = distinct Text
+
+pub fn source_key(source: Str) -> SourceKey { SourceKey(unicode.name_key(source)) }
+
+pub fn Clue.source_key(self) -> SourceKey? { source_key(try @source) }
 
 // A dating gives each photo a year, in the order of their ids.
 pub spec data Dating { years: List<Int> }

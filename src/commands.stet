@@ -22,7 +22,9 @@ pub type Command =
   // print every photo's range
   | list
   // print every clue
-  | clues
+  | clues(Selection)
+  // print each source, with how many clues it gives
+  | sources
   // print a photo's range, and the clues behind it
   | show(name: Name)
   // find the photos from a period
@@ -52,6 +54,12 @@ pub data Batch {
 }
 
 Batch is cli.Cli { source as "--from SOURCE" }
+
+pub data Selection {
+  source: Name?,  // print only this source's clues
+}
+
+Selection is cli.Cli { source as "--from SOURCE" }
 
 pub data Listing {
   certain: Bool,   // leave out the matches that are only possible
@@ -86,7 +94,14 @@ pub fn Command.kind(self) -> Kind {
     :init => :creation
     :add(..) | :date(..) | :link(..) | :withdraw(..) | :credit(..) | :remove(..) => :change
     :batch(..) => :batch
-    :list | :clues | :show(..) | :during(..) | :before(..) | :after(..) | :order(..) | :verify =>
-      :question
+    :list
+      | :clues(..)
+      | :sources
+      | :show(..)
+      | :during(..)
+      | :before(..)
+      | :after(..)
+      | :order(..)
+      | :verify => :question
   }
 }

@@ -505,6 +505,37 @@ test "a credit in a batch sees the earlier lines" with scenarios {
   })
 }
 
+test "sources take their order and spelling from their first standing clues" with scenarios {
+  with_album([], () => {
+    expect output("sources") == ""
+    for command in witnesses { _ = output(command) }
+    expect output("sources")
+      == "Aunt May: 2 clues\nTom: 2 clues\nthe ship list: 1 clue\n(no source): 1 clue\n"
+    for command in ["withdraw 1", "withdraw 2", "credit 4 'AUNT MAY'", "credit 6 Tom"] {
+      _ = output(command)
+    }
+
+    expect output("sources") == "tom: 2 clues\nAUNT MAY: 2 clues\n"
+  })
+}
+
+test "one source's clues are printed, however it's spelled" with scenarios {
+  with_album(witnesses + ["credit 6 Zoë", "credit 2 'ZOË '", "credit 4 Zoe"], () => {
+    expect output("clues --from '{each("zoë", " Zoë", "Zoe\u{308}")}'") == """
+      clue 2: wedding is dated 1948 to 1962, says ZOË\u{20}
+      clue 6: christening is at least 1 year after picnic, says Zoë
+
+      """
+  })
+}
+
+test "a source with no standing clue is refused" with scenarios {
+  with_album(witnesses + ["withdraw 4", "credit 1 Ann", "credit 5 Ann"], () => {
+    source = each("Mae", "the ship list", "Aunt May", "wedding", "(no source)")
+    expect_refusal("clues --from '{source}'", "there's no clue from {source}")
+  })
+}
+
 // The files of an album that was saved before clues had sources, in base64.
 const old_head = "samWi4M2BCQfuC4BGXIBhVh5h6sCx4D5/PoZcgEbIkwMYgALGXIB"
 const old_tree = """

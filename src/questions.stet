@@ -1,7 +1,7 @@
 // The commands that only read an album.
 import io
 import ./album { Album }
-import ./clues { ClueId, Evidence, PhotoId, calendar }
+import ./clues { ClueId, Evidence, PhotoId, SourceKey, calendar }
 import ./commands { Command, Listing }
 import ./planner { Plan }
 import ./spans { Span, Verdict }
@@ -20,7 +20,16 @@ pub fn answer(edit album: Album, command: Command, print: fn([u8]) fails io.Erro
   match command {
     :list =>
       album.each_saved_photo((_, photo) => print("{photo.name}: {wording.range(photo.range())}\n"))
-    :clues => for clue in album.saved_clues() { print("{wording.clue(edit album, clue)}\n") }
+    :clues(selection) => {
+      selected = if selection.source is some(source) {
+        album.clues_from(source)
+      } else {
+        album.saved_clues()
+      }
+
+      for clue in selected { print("{wording.clue(edit album, clue)}\n") }
+    }
+    :sources => list_sources(album, print)
     :show(name) => show(edit album, album.find(name), print)
     :during(years, listing) => list_matches(edit album, calendar, years.span, listing, print)
     :before(name, listing) => list_matches(edit album, album.find(name), earlier, listing, print)
@@ -33,6 +42,25 @@ pub fn answer(edit album: Album, command: Command, print: fn([u8]) fails io.Erro
     }
     else => panic("it isn't a question")
   }
+}
+
+data Tally { name: Text, clues: Int = 0 }
+
+fn Tally.line(self) -> Text { "{@name}: {@clues.with_noun("clue", "clues")}\n" }
+
+// Clues come by number, so each source takes its place and its spelling from its first.
+fn list_sources(album: Album, print: fn([u8]) fails io.Error) {
+  var tallies = Map<SourceKey, Tally>(), unsourced = Tally { name: "(no source)" }
+  for clue in album.saved_clues() {
+    if clue.source is some(name) {
+      tallies.get_or_insert(clues.source_key(name), Tally { name }).clues += 1
+    } else {
+      unsourced.clues += 1
+    }
+  }
+
+  for _, tally in tallies { print(tally.line()) }
+  if unsourced.clues > 0 { print(unsourced.line()) }
 }
 
 // Prints a photo's range, the chain that sets each end, and every clue that names the photo.

@@ -67,6 +67,7 @@ pub fn refusal(reason: Refusal) -> Text {
     :no_such_photo(name) => "there's no photo named {name}"
     :name_taken(name) => "there's already a photo named {name}"
     :no_such_clue(id) => "there's no clue {id}"
+    :no_such_source(source) => "there's no clue from {source}"
     :still_has_clues(name, ids) => "{name} is still named in {clue_numbers(ids)}"
   }
 }
