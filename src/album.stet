@@ -358,14 +358,29 @@ pub fn Album.take_clue(edit self, id: ClueId) -> Clue {
   claim if fails Refusal and @reads_agree { not was.web.clues.has(id) }
 
   clue = @find_clue(id) else fail Refusal.no_such_clue(id)
-  @credits.remove(id, clue)
-  _ = @clues.swap_remove(id)
-  _ = @edited_clues.add(id)
-  @contents =
-    proof_only(@contents.with_clues(@contents.web.clues.without(id), @contents.web.last_clue))
+  @drop_clue(id)
   @set_listed(clue.photo, id, false)
   if clue.anchor != calendar { @set_listed(clue.anchor, id, false) }
   clue
+}
+
+// Like `take_clue` for each of these, but it goes through each photo's list just once.
+pub fn Album.take_clues(edit self, taken: [Clue]) {
+  var ids = Set<ClueId>(), named = Set<PhotoId>()
+  for clue in taken {
+    @drop_clue(clue.id)
+    _ = ids.add(clue.id)
+    named.extend(clue.photos())
+  }
+
+  for photo in named { @unlist(photo, ids) }
+}
+
+fn Album.drop_clue(edit self, id: ClueId) {
+  if @clues.swap_remove(id) is some(dropped) { @credits.remove(id, dropped) }
+  _ = @edited_clues.add(id)
+  @contents =
+    proof_only(@contents.with_clues(@contents.web.clues.without(id), @contents.web.last_clue))
 }
 
 fn Album.put_clue(edit self, id: ClueId, clue: Clue) {
@@ -399,6 +414,14 @@ fn Album.set_listed(edit self, id: PhotoId, clue: ClueId, is_listed: Bool) {
 
   edit photo = @edit_photo(id)
   if is_listed { photo.clues.push(clue) } else { photo.clues.retain(other => other != clue) }
+  spec list = photo.clues
+  @contents = proof_only(@contents.with_list(id, list))
+}
+
+// Takes several clues off a photo's list.
+fn Album.unlist(edit self, id: PhotoId, clues: Set<ClueId>) {
+  edit photo = @edit_photo(id)
+  photo.clues.retain(clue => not clues.has(clue))
   spec list = photo.clues
   @contents = proof_only(@contents.with_list(id, list))
 }

@@ -2,7 +2,7 @@
 import cli
 import shlex
 import ./album { Album, Refusal }
-import ./clues { ClueId, PhotoId, calendar }
+import ./clues { Clue, ClueId, PhotoId, calendar }
 import ./commands { Batch, Command, Origin }
 import ./narrowing { Conflict }
 import ./spans { Span }
@@ -54,7 +54,7 @@ fn apply_line(edit album: Album, line: Str, batch: Batch) -> Text {
   command = cli.parse<Command>("circa", words.map(word => word[..]))
   if command.kind() != :change {
     fail Refused {
-      message: "a batch can only add, date, link, withdraw and remove, or credit a source",
+      message: "a batch can only add, date, link, withdraw and remove, or credit or retract a source",
     }
   }
 
@@ -96,7 +96,11 @@ fn apply_one(edit album: Album, command: Command, batch: Batch?) -> Text {
     }
     :withdraw(number) => {
       clue = narrowing.withdraw_clue(edit album, ClueId(number))
-      "withdrew {wording.clue(edit album, clue)}\n"
+      withdrawals(edit album, [clue])
+    }
+    :retract(source) => {
+      retracted = narrowing.retract(edit album, [source])
+      withdrawals(edit album, retracted)
     }
     :credit(number, source) => {
       clue = album.credit(ClueId(number), source)
@@ -133,6 +137,14 @@ fn add_clue(
   }
 
   "{wording.clue(edit album, clue)}\n"
+}
+
+fn withdrawals(edit album: Album, withdrawn: [Clue]) -> Text {
+  claim album.is_unedited(old album)
+
+  var lines = ""
+  for clue in withdrawn { lines.add("withdrew {wording.clue(edit album, clue)}\n") }
+  lines
 }
 
 // A line for each photo whose range isn't what it was when the album was opened.

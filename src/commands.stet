@@ -15,6 +15,8 @@ pub type Command =
   | withdraw(clue: Int)
   // set or replace a clue's source
   | credit(clue: Int, source: Name)
+  // take back all of a source's clues
+  | retract(source: Name)
   // remove a photo that has no clues
   | remove(name: Name)
   // make the changes on standard input, one to a line, all or none
@@ -92,7 +94,8 @@ pub type Kind = creation | change | batch | question
 pub fn Command.kind(self) -> Kind {
   match self {
     :init => :creation
-    :add(..) | :date(..) | :link(..) | :withdraw(..) | :credit(..) | :remove(..) => :change
+    :add(..) | :date(..) | :link(..) | :withdraw(..) | :credit(..) | :retract(..) | :remove(..) =>
+      :change
     :batch(..) => :batch
     :list
       | :clues(..)

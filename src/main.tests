@@ -532,8 +532,61 @@ test "one source's clues are printed, however it's spelled" with scenarios {
 test "a source with no standing clue is refused" with scenarios {
   with_album(witnesses + ["withdraw 4", "credit 1 Ann", "credit 5 Ann"], () => {
     source = each("Mae", "the ship list", "Aunt May", "wedding", "(no source)")
-    expect_refusal("clues --from '{source}'", "there's no clue from {source}")
+    for command in ["clues --from", "retract"] {
+      expect_refusal("{command} '{source}'", "there's no clue from {source}")
+    }
   })
+}
+
+test "a retraction prints its clues by number, and then each range that moved" with scenarios {
+  with_album(witnesses, () => {
+    expect output("retract 'AUNT MAY'") == """
+      withdrew clue 1: wedding is dated 1950 to 1955, says Aunt May (pencilled on the back)
+      withdrew clue 5: christening is dated 1956 to 1958, says Aunt May
+        wedding: 1948 to 1962 (was 1950 to 1955)
+        picnic: 1950 to 1967 (was 1952 to 1957)
+        christening: 1951 or later (was 1956 to 1958)
+
+      """
+    expect output("sources") == "Tom: 2 clues\nthe ship list: 1 clue\n(no source): 1 clue\n"
+    expect output("verify") == "verified 4 photos and 4 clues\n"
+  })
+}
+
+test "a retraction in a batch sees the earlier lines" with scenarios {
+  with_album(witnesses, () => {
+    input = """
+      credit 2 Ann
+      retract 'the ship list'
+      date harbour 1900
+      credit 1 TOM
+      withdraw 3
+      retract Tom
+      """
+    expect run_command("album batch --from Tom", input: input).stdout.lines()[5..] == [
+      "withdrew clue 1: wedding is dated 1950 to 1955, says TOM (pencilled on the back)",
+      "withdrew clue 7: harbour is dated 1900, says Tom",
+      "  wedding: 1948 to 1962 (was 1950 to 1955)",
+      "  picnic: 1957 or earlier (was 1952 to 1957)",
+      "  harbour: any year (was 1941 to 1944)",
+    ]
+    expect run_command("album batch", input: "retract Ann\nretract Ann\n") == CommandResult {
+      exit_code: 1,
+      stderr: "circa: nothing is saved, because of line 2: there's no clue from Ann\n",
+    }
+
+    expect output("sources") == "Ann: 1 clue\nAunt May: 1 clue\n(no source): 1 clue\n"
+  })
+}
+
+test "whatever fails, a source is retracted whole or not at all" with scenarios {
+  with_album(witnesses, () => check_all_or_nothing("album retract 'Aunt May'", reads: state))
+}
+
+test "a retraction and another cousin's change act as if one went after the other" with scenarios {
+  other = each("album date harbour 1942 --from Tom", "album credit 2 Ann", "album retract tom")
+  (first, second) = each(("album retract Tom", other), (other, "album retract Tom"))
+  with_album(witnesses, () => check_concurrent(first, second, reads: state))
 }
 
 // The files of an album that was saved before clues had sources, in base64.

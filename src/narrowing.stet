@@ -5,7 +5,7 @@
 part narrowing_proofs
 
 import ./album { Album, Bound, Refusal }
-import ./clues { Clue, ClueId, Dating, PhotoId, calendar, contradicts }
+import ./clues { Clue, ClueId, Dating, PhotoId, SourceKey, calendar, contradicts, source_key }
 import ./contents { Bounds, Contents, Web, fits, trial_year }
 import ./datings
 import ./search { Search, chain_by_ranges }
@@ -249,16 +249,33 @@ pub fn withdraw_clue(edit album: Album, id: ClueId) -> Clue {
   prove if album.reads_agree { album.contents.web.is_obeyed_by(datings.some_dating(was)) }
   prove if album.reads_agree { album.contents.web.is_satisfied_by(was.trial_years) }
   prove if album.reads_agree {
-    are_tight_but_for(was.earliest, album.contents.web, withdrawn)
+    are_tight_but_for(was.earliest, album.contents.web, [withdrawn])
   }
 
-  prove if album.reads_agree { are_tight_but_for(was.latest, album.contents.web, withdrawn) }
-  widen(edit album, withdrawn, :earliest)
-  widen(edit album, withdrawn, :latest)
+  prove if album.reads_agree {
+    are_tight_but_for(was.latest, album.contents.web, [withdrawn])
+  }
+
+  widen(edit album, [withdrawn], :earliest)
+  widen(edit album, [withdrawn], :latest)
   withdrawn
 }
 
-fn widen(edit album: Album, withdrawn: Clue, end: End) {
+// Removes every clue of these sources, and returns each source's by number. They all go before any
+// bound is worked out again, since one at a time could rework the same photos for each clue.
+pub fn retract(edit album: Album, sources: [Text]) -> List<Clue> {
+  var retracted = List<Clue>(), seen = Set<SourceKey>()
+  for source in sources {
+    if seen.add(source_key(source)) { retracted.append(album.clues_from(source)) }
+  }
+
+  album.take_clues(retracted)
+  widen(edit album, retracted, :earliest)
+  widen(edit album, retracted, :latest)
+  retracted
+}
+
+fn widen(edit album: Album, withdrawn: [Clue], end: End) {
   spec was = old album.contents
   proved require if album.reads_agree {
     was.web.is_well_formed()
@@ -299,7 +316,7 @@ fn widen(edit album: Album, withdrawn: Clue, end: End) {
 }
 
 // Returns the photos whose bounds it cleared.
-fn clear_bounds_resting_on(edit album: Album, withdrawn: Clue, end: End) -> List<PhotoId> {
+fn clear_bounds_resting_on(edit album: Album, withdrawn: [Clue], end: End) -> List<PhotoId> {
   spec was = old album.contents
   proved require if album.reads_agree {
     was.web.is_well_formed() and are_tight_but_for(was.bounds(end), was.web, withdrawn)
@@ -312,9 +329,9 @@ fn clear_bounds_resting_on(edit album: Album, withdrawn: Clue, end: End) -> List
       and are_cleared(album.contents.bounds(end), was.bounds(end), result)
   }
 
-  var cleared = List<PhotoId>(), suspects = withdrawn.photos().map(photo => (photo, withdrawn.id))
-  prove every id: PhotoId {
-    if id != calendar and withdrawn.names(id) { suspects.has((id, withdrawn.id)) }
+  var cleared = List<PhotoId>(), suspects = List<(PhotoId, ClueId)>()
+  for clue in withdrawn {
+    suspects.extend([(clue.photo, clue.id), (clue.anchor, clue.id)])
   }
 
   while suspects.pop() is some((photo, source)) {

@@ -2,7 +2,7 @@ import system { FakeDisk }
 import ./model { Model, photo_count }
 import ./shoebox { Layout, Shoebox }
 import ./store
-import ./stories { Event, Story }
+import ./stories { Event, Story, Witness }
 import ./verification
 
 with Fs, Disk, FileInfo, FileControl = FakeDisk.new()
@@ -93,6 +93,25 @@ test "after many withdrawals, the ranges are those of an album that never had th
   for n in 1..=shoebox.photos {
     expect story.album.range(PhotoId(n)) == never_had.range(PhotoId(n))
   }
+}
+
+test "after a retraction from a long history, each range is what the other clues allow" (
+  layout: Layout,
+  seed: u32,
+  witness: Witness,
+  is_saved: Bool,
+) {
+  var story = Story.long(layout, seed, 150)
+  if is_saved { _ = story.apply(:save) }
+  _ = story.apply(:retract(witness))
+  allowed = Model(story.standing, shoebox.photos)
+  for n in 1..=shoebox.photos {
+    expect story.album.range(PhotoId(n)) == allowed.years_from(0, n)
+  }
+
+  _ = story.apply(:save)
+  expect story.album.saved_clues() == story.standing
+  expect verification.verify(edit story.album).clues == story.standing.size
 }
 
 test "links can contradict each other with no date among them" {

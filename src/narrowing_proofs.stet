@@ -62,11 +62,12 @@ proof fn moved_years_fit(
   moved.label_holds(whole, datings.trial_dating(whole), offset, moved.origin)
 }
 
-// The bounds that the withdrawn clue set have lost their support, and all else is as it should be.
-spec fn are_tight_but_for(bounds: Bounds, web: Web, withdrawn: Clue) -> Bool {
+// The bounds that the withdrawn clues set have lost their support, and all else is as it should be.
+spec fn are_tight_but_for(bounds: Bounds, web: Web, withdrawn: [Clue]) -> Bool {
   bounds.respect_all(web.clues) and every id: PhotoId {
     bounds.is_supported(id, web.clues)
-      or (id != calendar and withdrawn.names(id) and bounds.by_photo.get(id)?.clue == withdrawn.id)
+      or (id != calendar
+        and any clue in withdrawn { clue.names(id) and bounds.by_photo.get(id)?.clue == clue.id })
   }
 }
 

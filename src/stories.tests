@@ -1,5 +1,5 @@
 // Generated histories of an album, for tests to compare with the model.
-import ./album { Album }
+import ./album { Album, Refusal }
 import ./clues { Clue, PhotoId }
 import ./model { Point, photo_count }
 import ./narrowing { Conflict }
@@ -23,7 +23,23 @@ pub fn Guess.span(self) -> Span {
   }
 }
 
-pub type Event = enter(Guess) | withdraw(choice: u8) | save
+// Ann and ANN are one source.
+pub type Witness = ann | loud_ann | bo | cy
+
+pub fn Witness.source(self) -> Text {
+  if self is :loud_ann { "ANN" } else { @name }
+}
+
+pub fn Witness.gave(self, clue: Clue) -> Bool {
+  clue.source?.lower_ascii() == @source().lower_ascii()
+}
+
+pub type Event =
+  | enter(Guess)
+  | withdraw(choice: u8)
+  | credit(choice: u8, Witness)
+  | retract(Witness)
+  | save
 
 // `standing` is the clues that the album should have.
 pub type Story { pub album: Album, pub standing: List<Clue> = [] }
@@ -47,6 +63,20 @@ pub fn Story.apply(edit self, event: Event) -> Conflict? {
       clue = @standing.remove(Int(choice) % @standing.size)
       expect narrowing.withdraw_clue(edit @album, clue.id) == clue
     }
+    :credit(choice, witness) => if not @standing.is_empty() {
+      edit clue = @standing[Int(choice) % @standing.size]
+      clue.source = witness.source()
+      expect @album.credit(clue.id, witness.source()) == clue
+    }
+    :retract(witness) => {
+      theirs = @standing.filter(clue => witness.gave(clue))
+      @standing.retain(clue => not witness.gave(clue))
+      if theirs.is_empty() {
+        expect narrowing.retract(edit @album, [witness.source()]) fails Refusal.no_such_source(_)
+      } else {
+        expect narrowing.retract(edit @album, [witness.source()]) == theirs
+      }
+    }
     :save => {
       changes = @album.changes()
       store.transact("album", _ => copy changes)
@@ -59,7 +89,9 @@ pub fn Story.apply(edit self, event: Event) -> Conflict? {
 
 // Returns the conflict, if the clue is refused.
 pub fn Story.enter(edit self, photo: PhotoId, span: Span, anchor: PhotoId) -> Conflict? {
-  clue = narrowing.add_clue(edit @album, photo, span, anchor, "") catch Conflict(conflict) {
+  // The witnesses take turns, and then comes a clue with no source.
+  source = Witness.all.get(Int(@album.next_clue_id()) % 5).map(witness => witness.source())
+  clue = narrowing.add_clue(edit @album, photo, span, anchor, "", source) catch Conflict(conflict) {
     return conflict
   }
 
