@@ -426,9 +426,20 @@ fn Album.unlist(edit self, id: PhotoId, clues: Set<ClueId>) {
   @contents = proof_only(@contents.with_list(id, list))
 }
 
-// Visits the photos as they were when the album was opened, in the order that they were added.
-pub fn Album.each_saved_photo<E>(self, visit: fn(PhotoId, Photo) fails E) {
-  @scan(:photos, (id, saved) => visit(PhotoId(decode_number(id)), decode<Photo>(saved)))
+// Visits the photos as they are now, in the order that they were added.
+pub fn Album.each_photo<E>(self, visit: fn(PhotoId, Photo) fails E) {
+  @scan(:photos, (number, saved) => {
+    id = PhotoId(decode_number(number))
+    if not @edited_photos.has(id) {
+      visit(id, decode<Photo>(saved))
+    } else if @photos.get(id) is some(photo) {
+      visit(id, photo)
+    }
+  })
+
+  for id, saved_range in @edited_photos {
+    if saved_range is none and @photos.get(id) is some(photo) { visit(id, photo) }
+  }
 }
 
 pub fn Album.saved_clues(self) -> List<Clue> {
@@ -458,16 +469,28 @@ pub data Window { end: End, first: Int, last: Int }
 
 pub spec fn Window.has(self, range: Span) -> Bool { @first <= range.position(@end) <= @last }
 
+// A range is none if the photo doesn't exist at that time.
+fn Window.holds(self, range: Span?) -> Bool {
+  range is some(span) and @first <= span.position(@end) <= @last
+}
+
 fn Window.keys(self) -> (List<u8>, List<u8>) {
   (key(index_of(@end), @first), key(index_of(@end), @last + 1))
 }
 
+// Counts the entries that the window would have if the edits were saved.
 pub fn Album.count_indexed(edit self, window: Window) -> Int {
   (from, to) = window.keys()
-  @tree.count(from, to)
+  var count = @tree.count(from, to)
+  for id, saved_range in @edited_photos {
+    count += Int(window.holds(@photos.get(id)?.range())) - Int(window.holds(saved_range))
+  }
+
+  count
 }
 
-// Visits saved photos with their ranges. An entry holds both ends, so no photo has to be read.
+// Visits those entries, in no set order. Each holds both ends of a range, so no photo has to be
+// read.
 pub fn Album.each_indexed<E>(self, window: Window, visit: fn(PhotoId, Span) fails E) {
   (from, to) = window.keys()
   @tree.scan(from, to, (found, value) => {
@@ -476,8 +499,13 @@ pub fn Album.each_indexed<E>(self, window: Window, visit: fn(PhotoId, Span) fail
       fail Damaged { detail: "an index entry is out of place" }
     }
 
-    visit(PhotoId(decode_number(found[from.size..])), range)
+    id = PhotoId(decode_number(found[from.size..]))
+    if not @edited_photos.has(id) { visit(id, range) }
   })
+
+  for id, _ in @edited_photos {
+    if @photos.get(id) is some(photo) and window.holds(photo.range()) { visit(id, photo.range()) }
+  }
 }
 
 // Visits a section's entries, with the prefix taken off each key.

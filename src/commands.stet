@@ -22,21 +22,21 @@ pub type Command =
   // make the changes on standard input, one to a line, all or none
   | batch(Batch)
   // print every photo's range
-  | list
+  | list(Doubts)
   // print every clue
   | clues(Selection)
   // print each source, with how many clues it gives
   | sources
   // print a photo's range, and the clues behind it
-  | show(name: Name)
+  | show(name: Name, Doubts)
   // find the photos from a period
-  | during(years: Typed, Listing)
+  | during(years: Typed, Listing, Doubts)
   // find the photos from an earlier year than this one
-  | before(name: Name, Listing)
+  | before(name: Name, Listing, Doubts)
   // find the photos from a later year than this one
-  | after(name: Name, Listing)
+  | after(name: Name, Listing, Doubts)
   // say which of two photos came first
-  | order(name: Name, other: Name)
+  | order(name: Name, other: Name, Doubts)
   // check the whole album's files, indexes and ranges
   | verify
 
@@ -71,6 +71,12 @@ pub data Listing {
 
 Listing is cli.Cli
 
+pub data Doubts {
+  sources: List<Name>,  // answer as if this source were retracted
+}
+
+Doubts is cli.Cli { sources as "--without SOURCE" }
+
 type Line = Text where is_printable(it), "can't have control characters"
 pub type Name = Line where not it.is_blank(), "can't be blank"
 
@@ -97,7 +103,7 @@ pub fn Command.kind(self) -> Kind {
     :add(..) | :date(..) | :link(..) | :withdraw(..) | :credit(..) | :retract(..) | :remove(..) =>
       :change
     :batch(..) => :batch
-    :list
+    :list(..)
       | :clues(..)
       | :sources
       | :show(..)
@@ -106,5 +112,18 @@ pub fn Command.kind(self) -> Kind {
       | :after(..)
       | :order(..)
       | :verify => :question
+  }
+}
+
+// The sources that a question does without.
+pub fn Command.doubted_sources(self) -> List<Text> {
+  match self {
+    :list(doubts)
+      | :show(_, doubts)
+      | :during(_, _, doubts)
+      | :before(_, _, doubts)
+      | :after(_, _, doubts)
+      | :order(_, _, doubts) => doubts.sources
+    else => []
   }
 }

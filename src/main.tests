@@ -529,10 +529,20 @@ test "one source's clues are printed, however it's spelled" with scenarios {
   })
 }
 
+const asked: List<Str> = [
+  "list",
+  "show picnic",
+  "during 1945..1949 --plan",
+  "during 1940..1958 --plan --certain --no-clues",
+  "before picnic --plan",
+  "after wedding --plan",
+  "order christening wedding",
+]
+
 test "a source with no standing clue is refused" with scenarios {
   with_album(witnesses + ["withdraw 4", "credit 1 Ann", "credit 5 Ann"], () => {
     source = each("Mae", "the ship list", "Aunt May", "wedding", "(no source)")
-    for command in ["clues --from", "retract"] {
+    for command in ["clues --from", "retract"] + asked.map(it => "{it} --without Tom --without") {
       expect_refusal("{command} '{source}'", "there's no clue from {source}")
     }
   })
@@ -587,6 +597,38 @@ test "a retraction and another cousin's change act as if one went after the othe
   other = each("album date harbour 1942 --from Tom", "album credit 2 Ann", "album retract tom")
   (first, second) = each(("album retract Tom", other), (other, "album retract Tom"))
   with_album(witnesses, () => check_concurrent(first, second, reads: state))
+}
+
+test "a question can do without some sources" with scenarios {
+  with_album(witnesses, () => {
+    expect output("during 1945..1949 --without 'aunt may' --plan") == """
+      plan: the index of earliest years leaves 2 photos to check, and the index of latest years would leave 3
+      possible  wedding: 1948 to 1962 (clue 2)
+
+      clue 2: wedding is dated 1948 to 1962, says Tom
+
+      """
+    expect output("list --without Tom --without 'The Ship List'") == """
+      wedding: 1950 to 1955
+      picnic: 1957 or earlier
+      harbour: any year
+      christening: 1956 to 1958
+
+      """
+    expect output("list --without Tom --without TOM") == output("list --without Tom")
+  })
+}
+
+test "a question without a source writes nothing, and is answered as after its retraction"
+    with scenarios {
+  source = each("'Aunt May'", "Tom", "'the ship list'")
+  with_album(witnesses, () => {
+    files = (read_file_bytes("album/head"), read_file_bytes("album/tree.1"))
+    answers = asked.map(question => output("{question} --without {source}"))
+    expect (read_file_bytes("album/head"), read_file_bytes("album/tree.1")) == files
+    _ = output("retract {source}")
+    expect asked.map(question => output(question)) == answers
+  })
 }
 
 // The files of an album that was saved before clues had sources, in base64.

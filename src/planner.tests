@@ -17,9 +17,11 @@ test "a search reads the smaller window, and finds what trying every year finds"
   events: List<Event>,
   question: Guess,
   sought: Sought,
+  is_saved: Bool,
 ) {
   var story = Story.new()
-  for event in events + [:save] { _ = story.apply(event) }
+  for event in events { _ = story.apply(event) }
+  if is_saved { _ = story.apply(:save) }
   allowed = Model(story.standing)
   period = question.span()
   wanted = Set.of(years_in(period))

@@ -3,6 +3,7 @@ import io
 import ./album { Album }
 import ./clues { ClueId, Evidence, PhotoId, SourceKey, calendar }
 import ./commands { Command, Listing }
+import ./narrowing
 import ./planner { Plan }
 import ./spans { Span, Verdict }
 import ./verification
@@ -17,9 +18,12 @@ pub fn answer(edit album: Album, command: Command, print: fn([u8]) fails io.Erro
   require command.kind() == :question
   proved require album.is_sound()
 
+  // This is only in memory, since a question's album is never saved.
+  _ = narrowing.retract(edit album, command.doubted_sources())
+
   match command {
-    :list =>
-      album.each_saved_photo((_, photo) => print("{photo.name}: {wording.range(photo.range())}\n"))
+    :list(_) =>
+      album.each_photo((_, photo) => print("{photo.name}: {wording.range(photo.range())}\n"))
     :clues(selection) => {
       selected = if selection.source is some(source) {
         album.clues_from(source)
@@ -30,11 +34,11 @@ pub fn answer(edit album: Album, command: Command, print: fn([u8]) fails io.Erro
       for clue in selected { print("{wording.clue(edit album, clue)}\n") }
     }
     :sources => list_sources(album, print)
-    :show(name) => show(edit album, album.find(name), print)
-    :during(years, listing) => list_matches(edit album, calendar, years.span, listing, print)
-    :before(name, listing) => list_matches(edit album, album.find(name), earlier, listing, print)
-    :after(name, listing) => list_matches(edit album, album.find(name), later, listing, print)
-    :order(name, other) => order(edit album, album.find(name), album.find(other), print)
+    :show(name, _) => show(edit album, album.find(name), print)
+    :during(years, listing, _) => list_matches(edit album, calendar, years.span, listing, print)
+    :before(name, listing, _) => list_matches(edit album, album.find(name), earlier, listing, print)
+    :after(name, listing, _) => list_matches(edit album, album.find(name), later, listing, print)
+    :order(name, other, _) => order(edit album, album.find(name), album.find(other), print)
     :verify => {
       totals = verification.verify(edit album)
       photos = totals.photos.with_noun("photo", "photos")

@@ -4,7 +4,8 @@ import system { FakeDisk }
 import ./clues { Clue }
 import ./model { Model }
 import ./shoebox { Layout }
-import ./stories { Story }
+import ./store
+import ./stories { Story, Witness }
 
 with Fs, Disk, FileInfo, FileControl = FakeDisk.new()
 
@@ -20,15 +21,24 @@ fn saved_story(layout: Layout, seed: u32, length: u8) -> Story {
 // cites.
 data Finding { words: Text, cited: List<Clue> }
 
-fn Story.ask(edit self, question: Str) -> List<Finding> {
-  var printed = List<u8>()
-  answer(
-    edit @album,
-    cli.parse<Command>("circa", question.words().list()),
-    it => printed.extend(it),
-  )
+// What's printed for a question about the album that's saved in a folder.
+fn reply(folder: Path, question: Str) -> Text {
+  var album = Album.open(store.snapshot(folder)), printed = List<u8>()
+  answer(edit album, cli.parse<Command>("circa", question.words().list()), it => printed.extend(it))
+  printed.utf8_lossy()
+}
+
+// Takes these witnesses' clues off the list of those that stand, but leaves them in the album.
+// Returns the options that ask a question without them.
+fn Story.doubt(edit self, witnesses: [Witness]) -> Text {
+  known = witnesses.filter(witness => @standing.any(clue => witness.gave(clue)))
+  @standing.retain(clue => not known.any(witness => witness.gave(clue)))
+  known.map(witness => "--without {witness.source()}").join(" ")
+}
+
+fn Story.ask(self, question: Str) -> List<Finding> {
   var findings = List<Finding>()
-  for line in printed.utf8_lossy().lines() {
+  for line in reply("album", question).lines() {
     if not (line.starts_with("certain") or line.starts_with("possible")) { continue }
     (said, citation) = line.cut_text(" (")
     numbers =
@@ -51,6 +61,16 @@ fn Model.says(self, photo: Photo, low: Int, high: Int, anchor: Size) -> Str? {
   if low <= first and last <= high { "certain   " } else { "possible  " }
 }
 
+type Doubted = nobody | one(Witness) | two(Witness, Witness)
+
+fn Doubted.witnesses(self) -> List<Witness> {
+  match self {
+    :nobody => []
+    :one(witness) => [witness]
+    :two(first, second) => [first, second]
+  }
+}
+
 type Search = during | before | after
 
 test "a search lists what the model does, in order, with clues that are enough by themselves" (
@@ -60,8 +80,10 @@ test "a search lists what the model does, in order, with clues that are enough b
   search: Search,
   other: Photo,
   listing: Listing,
+  doubted: Doubted,
 ) {
   var story = saved_story(layout, seed, length)
+  without = story.doubt(doubted.witnesses())
   allowed = Model(story.standing, shoebox.photos)
   (question, anchor, low, high) = match search {
     :during => ("during {1890 + other}..{1900 + other}", 0, 1890 + other, 1900 + other)
@@ -79,7 +101,8 @@ test "a search lists what the model does, in order, with clues that are enough b
 
   expected.sort()
   certain = if listing.certain { "--certain" } else { "" }
-  found = story.ask("{question} {certain} {if listing.no_clues { "--no-clues" } else { "" }}")
+  found =
+    story.ask("{question} {without} {certain} {if listing.no_clues { "--no-clues" } else { "" }}")
   expect found.map(it => it.words) == expected.map(((said, _, _, photo)) => "{said}p{photo}")
   if listing.no_clues { return }
   for at, (said, _, _, photo) in expected {
@@ -92,8 +115,10 @@ test "two photos are given just the orders that the model allows" (
   seed: u32,
   length: u8,
   other: Photo,
+  doubted: Doubted,
 ) {
   var story = saved_story(layout, seed, length)
+  without = story.doubt(doubted.witnesses())
   allowed = Model(story.standing, shoebox.photos)
   for photo in 1..=shoebox.photos {
     orders = [
@@ -105,6 +130,34 @@ test "two photos are given just the orders that the model allows" (
     expected = orders.filter_map(
       ((low, high, words)) => "{try allowed.says(photo, low, high, other)}{words}"
     )
-    expect story.ask("order p{photo} p{other}").map(it => it.words) == expected
+    expect story.ask("order p{photo} p{other} {without}").map(it => it.words) == expected
+  }
+}
+
+test "an answer without some sources is that of an album that never had their clues" (
+  layout: Layout,
+  seed: u32,
+  length: u8,
+  other: Photo,
+  doubted: List<Witness>,
+) {
+  var story = saved_story(layout, seed, length)
+  without = story.doubt(doubted)
+  store.create("never")
+  store.transact("never", (take stored) => {
+    var album = Album.open(stored)
+    for n in 1..=shoebox.photos { _ = album.add_photo("p{n}") }
+    for clue in story.standing {
+      _ = narrowing.add_clue(edit album, clue.photo, clue.span, clue.anchor, "")
+    }
+
+    album.changes()
+  })
+
+  expect reply("album", "list {without}") == reply("never", "list")
+  for search in ["during {1890 + other}..{1900 + other}", "before p{other}", "after p{other}"] {
+    for options in ["--plan --no-clues", "--plan --no-clues --certain"] {
+      expect reply("album", "{search} {options} {without}") == reply("never", "{search} {options}")
+    }
   }
 }

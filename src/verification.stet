@@ -10,7 +10,7 @@ pub data Totals { photos: Size, clues: Size }
 
 pub fn verify(edit album: Album) -> Totals {
   var photos = Map<PhotoId, Photo>()
-  album.each_saved_photo((id, photo) => photos[id] = photo)
+  album.each_photo((id, photo) => photos[id] = photo)
   clues = album.saved_clues()
 
   check_names(edit album, photos)
