@@ -1,5 +1,6 @@
 // These tests run the real main on a simulated machine.
 import codec
+import sim
 import server/scenarios {
   CommandResult, check_all_or_nothing, check_concurrent, main_host, read_file_bytes, run_command,
   write_file,
@@ -628,6 +629,65 @@ test "a question without a source writes nothing, and is answered as after its r
     expect (read_file_bytes("album/head"), read_file_bytes("album/tree.1")) == files
     _ = output("retract {source}")
     expect asked.map(question => output(question)) == answers
+  })
+}
+
+// Pauses one command before its nth file operation, and meanwhile runs the others, which mustn't
+// wait for it. Returns its result and theirs, which are none if it had no such operation.
+fn interrupt(command: Str, n: Int, others: [Str]) -> (CommandResult, List<Text>?) {
+  sim.pause_at_file_operation(
+    n,
+    1m,
+    () => run_command("album {command}"),
+    _ => {
+      start = Clock.monotonic()
+      outputs = others.map(other => output(other))
+      expect Clock.monotonic() - start < 30s
+      outputs
+    },
+  )
+}
+
+test "a question doesn't wait for a change, wherever that has got to" with scenarios {
+  n = each(1..=120)
+  with_bulky_clue(() => {
+    _ = output("credit 3 Tom")
+    question = "list --without Tom"
+    before = output(question)
+    (result, answers) = interrupt("withdraw 5", n, [question])
+    expect result.exit_code == 0
+    if answers is some([answer]) { expect answer == before or answer == output(question) }
+    if n == 120 { expect answers is none }  // So no operation was left out.
+  })
+}
+
+test "a question doesn't hold up a change, even one that removes its tree" with scenarios {
+  n = each(1..=30)
+  with_bulky_clue(() => {
+    _ = output("credit 3 Tom")
+    question = "list --without Tom"
+    before = output(question)
+    expect read_file_bytes("album/tree.2") is not none  // The credit left enough waste for a copy.
+    (result, replies) = interrupt(question, n, ["withdraw 5"])
+    expect result == CommandResult { stdout: before }
+      or result == CommandResult { stdout: output(question) }
+    expect (replies is none) == (read_file_bytes("album/tree.2") is not none)
+    if n == 30 { expect replies is none }
+  })
+}
+
+test "an album that's begun during a question isn't taken for a damaged one" with scenarios {
+  n = each(1..=20)
+  scenarios.run(main, autostart: false, () => {
+    main_host().edit_disk(disk => disk.folders["album"] = true)
+    (result, replies) = interrupt("list", n, ["init", "add zoo"])
+    expect result == CommandResult { stdout: "zoo: any year\n" }
+      or result == CommandResult {
+        exit_code: 1,
+        stderr: "circa: there's no album in album; init starts one\n",
+      }
+
+    if n == 20 { expect replies is none }
   })
 }
 

@@ -24,7 +24,7 @@ pub type FolderError = no_store | not_empty | not_folder
 
 pub fn create(folder: Path) {
   io.make_folders(folder) catch io.Error { reason: :not_folder, .. } { fail FolderError.not_folder }
-  _lock = lock(folder, shared: false)
+  _lock = lock(folder)
   for entry in io.list(folder) {
     // An earlier try may have left these.
     is_empty_tree = entry.name == tree_name(empty_head.generation) and entry.stat.size == 0
@@ -35,10 +35,20 @@ pub fn create(folder: Path) {
   save_head(folder, empty_head)
 }
 
-// Returns the tree as it is now. It doesn't see later changes, and doesn't hold them up.
+// Returns the tree as it is now, which later changes leave as it is. It takes no lock, so it
+// neither waits for a change nor holds one up.
 pub fn snapshot(folder: Path) -> Tree {
-  _lock = lock(folder, shared: true)
-  open_tree(folder, read_head(folder))
+  _ = io.Folder.open_to_read(folder) catch e { fail_to_open(e) }
+  var head = read_head(folder)
+  loop {
+    return open_tree(folder, head) catch e {
+      // A reclaim may have replaced the tree since the head was read.
+      latest = read_head(folder)
+      if latest.generation == head.generation { fail e }
+      head = latest
+      continue
+    }
+  }
 }
 
 // Commits the changes that `decide` returns, all or none, while other runs wait.
@@ -46,7 +56,7 @@ pub fn transact<E>(folder: Path, decide: fn(take Tree) -> List<Change> fails E) 
   claim if succeeds { commit returned _ }
   claim before read_head(_) { io.Folder.lock(shared: false) returned _ }
 
-  _lock = lock(folder, shared: false)
+  _lock = lock(folder)
   head = read_head(folder)
 
   // This comes before any removal. If the head's tree can't be read, another may be all there is.
@@ -82,7 +92,7 @@ fn commit(folder: Path, head: Head, changes: [Change]) {
 pub fn reclaim_space(folder: Path, tolerated_waste: Size = tolerated_waste_bytes) {
   claim before read_head(_) { io.Folder.lock(shared: false) returned _ }
 
-  _lock = lock(folder, shared: false)
+  _lock = lock(folder)
   var head = read_head(folder)
   live_bytes = head.root?.subtree_bytes else 0
   if head.end - live_bytes > max(live_bytes, tolerated_waste) { head = copy_tree(folder, head) }
@@ -118,20 +128,17 @@ fn copy_tree(folder: Path, head: Head) -> Head {
   Head { generation, end: out.written_to, root }
 }
 
-fn lock(folder: Path, shared: Bool) -> io.Lock {
-  opened = open_folder(folder, to_edit: not shared) catch e {
-    match e.reason {
-      :missing => fail FolderError.no_store
-      :not_folder => fail FolderError.not_folder
-      else => fail e
-    }
-  }
-
-  opened.lock(shared: shared)
+fn lock(folder: Path) -> io.Lock {
+  opened = io.Folder.open_to_edit(folder) catch e { fail_to_open(e) }
+  opened.lock(shared: false)
 }
 
-fn open_folder(folder: Path, to_edit: Bool) -> io.Folder {
-  if to_edit { io.Folder.open_to_edit(folder) } else { io.Folder.open_to_read(folder) }
+fn fail_to_open(error: io.Error) -> never {
+  match error.reason {
+    :missing => fail FolderError.no_store
+    :not_folder => fail FolderError.not_folder
+    else => fail error
+  }
 }
 
 fn tree_name(generation: Int) -> Text { "tree.{generation}" }
@@ -159,7 +166,11 @@ fn save_head(folder: Path, head: Head) {
 
 fn read_head(folder: Path) -> Head {
   saved = io.read("{folder}/head") catch io.Error { reason: :missing, .. } {
-    if io.list(folder).any(entry => generation_of(entry.name) is not none and entry.stat.size > 0) {
+    has_nodes =
+      io.list(folder).any(entry => generation_of(entry.name) is not none and entry.stat.size > 0)
+
+    // The head is looked for again, since another run may just have begun the album and changed it.
+    if has_nodes and not io.exists("{folder}/head") {
       fail Damaged { detail: "its head is missing" }
     }
 

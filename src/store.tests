@@ -20,6 +20,17 @@ test "a snapshot has the commits before it, and none after it" {
   expect get("a") == "2"
 }
 
+test "a snapshot doesn't wait for a commit that's under way" {
+  create("db")
+  put("a", "1")
+  transact("db", _ => {
+    expect get("a") == "1"
+    [Change { key: copy "a".bytes, value: none }]
+  })
+
+  expect get("a") is none
+}
+
 test "a store is only made in an empty folder, and only used once it's made" {
   expect get("a") fails FolderError.no_store
   io.make_folders("db")
