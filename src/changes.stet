@@ -3,7 +3,7 @@ import cli
 import shlex
 import ./album { Album, Refusal }
 import ./clues { Clue, ClueId, PhotoId, calendar }
-import ./commands { Batch, Command, Origin }
+import ./commands { Batch, Change, Command, Origin }
 import ./narrowing { Conflict }
 import ./spans { Span }
 import ./wording
@@ -11,11 +11,11 @@ import ./wording
 pub data Refused { message: Text }
 
 // Makes a change in memory, and returns what to say once it's saved.
-pub fn apply(edit album: Album, command: Command) -> Text {
+pub fn apply(edit album: Album, change: Change) -> Text {
   proved require album.is_sound()
   claim if succeeds { album.is_sound() }
 
-  done = apply_one(edit album, command, none)
+  done = apply_one(edit album, change, none)
   done + moved_ranges(edit album)
 }
 
@@ -51,22 +51,22 @@ fn apply_line(edit album: Album, line: Str, batch: Batch) -> Text {
   words = shlex.split(line, skip_comments: true)
     else fail Refused { message: "a quote is left open" }
   if words.is_empty() { return "" }
-  command = cli.parse<Command>("circa", words.map(word => word[..]))
-  if command.kind() != :change {
+  arguments = words.map(word => word[..])
+  change = cli.parse<Change>("circa", arguments) catch _ {
+    _ = cli.parse<Command>("circa", arguments)  // If it's no command at all, this says why.
     fail Refused {
       message: "a batch can only add, date, link, withdraw and remove, or credit or retract a source",
     }
   }
 
-  apply_one(edit album, command, batch)
+  apply_one(edit album, change, batch)
 }
 
-fn apply_one(edit album: Album, command: Command, batch: Batch?) -> Text {
-  require command.kind() == :change
+fn apply_one(edit album: Album, change: Change, batch: Batch?) -> Text {
   proved require album.is_sound()
   claim if succeeds { album.is_sound() }
 
-  match command {
+  match change {
     :add(name, years, origin) => {
       photo = album.add_photo(name)
       typed = years else {
@@ -110,7 +110,6 @@ fn apply_one(edit album: Album, command: Command, batch: Batch?) -> Text {
       album.remove_photo(album.find(name))
       "removed {name}\n"
     }
-    else => panic("it isn't a change")
   }
 }
 

@@ -42,6 +42,19 @@ pub type Command =
 
 pub Command is cli.Cli
 
+// The commands that a batch can have. Its lines are read as this and not as a Command, since
+// reading each takes time in proportion to the size of the type.
+pub type Change =
+  | add(name: Name, years: Typed?, Origin)
+  | date(name: Name, years: Typed, Origin)
+  | link(name: Name, years: Typed, side: Side, other: Name, Origin)
+  | withdraw(clue: Int)
+  | credit(clue: Int, source: Name)
+  | retract(source: Name)
+  | remove(name: Name)
+
+pub Change is cli.Cli
+
 pub type Side = before | after
 
 pub data Origin {
@@ -95,14 +108,19 @@ pub Typed is Shown, FromText {
   fn read(text: Str) -> Typed? { Typed { span: try spans.parse(text) } }
 }
 
-pub type Kind = creation | change | batch | question
+pub type Kind = creation | change(Change) | batch(Batch) | question
 
 pub fn Command.kind(self) -> Kind {
   match self {
     :init => :creation
-    :add(..) | :date(..) | :link(..) | :withdraw(..) | :credit(..) | :retract(..) | :remove(..) =>
-      :change
-    :batch(..) => :batch
+    :add(name, years, origin) => :change(:add(name, years, origin))
+    :date(name, years, origin) => :change(:date(name, years, origin))
+    :link(name, years, side, other, origin) => :change(:link(name, years, side, other, origin))
+    :withdraw(clue) => :change(:withdraw(clue))
+    :credit(clue, source) => :change(:credit(clue, source))
+    :retract(source) => :change(:retract(source))
+    :remove(name) => :change(:remove(name))
+    :batch(batch) => :batch(batch)
     :list(..)
       | :clues(..)
       | :sources

@@ -32,9 +32,9 @@ fn run(folder: Path, command: Command, saved: ProofOnly<Saved?> = new_album()) {
 
   match command.kind() {
     :creation => store.create(folder)
-    :change => change_album(folder, saved, (edit album) => changes.apply(edit album, command))
-    :batch => {
-      :batch(batch) = command else panic("it's a batch")
+    :change(change) =>
+      change_album(folder, saved, (edit album) => changes.apply(edit album, change))
+    :batch(batch) => {
       input = io.read_stdin()  // This comes first, so that slow input doesn't hold up other runs.
       change_album(folder, saved, (edit album) => changes.apply_batch(edit album, input, batch))
     }

@@ -293,6 +293,7 @@ table BadLine   | line: Str          | problem: Str {
   contradiction | "date zoo 1961"    | "refused: zoo is dated 1961"
   withdrawn     | "withdraw 1"       | "there's no clue 1"
   question      | "list"             | "a batch can only add, date, link, withdraw and remove"
+  nested_batch  | "batch --from Tom" | "a batch can only add, date, link, withdraw and remove"
   open_quote    | "add Ann's"        | "a quote is left open"
   bad_years     | "date zoo soon"    | "YEARS must be like 1950"
 }

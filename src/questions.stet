@@ -15,7 +15,7 @@ const same_year = Span.exactly(0)
 const later = Span { low: 1 }
 
 pub fn answer(edit album: Album, command: Command, print: fn([u8]) fails io.Error) {
-  require command.kind() == :question
+  require command.kind() is :question
   proved require album.is_sound()
 
   // This is only in memory, since a question's album is never saved.
