@@ -3,7 +3,7 @@
 import bytes { Bytes }
 import io
 import unicode
-import ./clues { Clue, ClueId, PhotoId, calendar, source_key }
+import ./clues { Clue, ClueId, PhotoId, SourceKey, calendar, has_number, source_key }
 import ./contents { Contents, Depth, Saved, contents_of }
 import ./credits { Credits }
 import ./spans { End, Span, Years }
@@ -89,6 +89,15 @@ pub type Album {
     every id: ClueId {
       (if @clues.has(id) or @edited_clues.has(id) { @contents.web.clues.get(id) == @clues.get(id) })
         and (@edited_clues.has(id) or @contents.web.clues.get(id) == @saved.web.clues.get(id))
+    }
+  }
+  // The credits are exact, for the clues that they cover.
+  claim if @reads_agree {
+    every source: SourceKey {
+      every id: ClueId {
+        @credits.has(source, id)
+          == (@contents.web.is_from(id, source) and (@has_read_credits or @edited_clues.has(id)))
+      }
     }
   }
 
@@ -270,6 +279,16 @@ pub fn Album.clues_about(edit self, id: PhotoId) -> List<Clue> {
   }
 
   ids = copy @photo(id).clues
+  @clues_numbered(ids)
+}
+
+fn Album.clues_numbered(edit self, ids: [ClueId]) -> List<Clue> {
+  claim @is_unedited(old self)
+  claim if succeeds and @reads_agree {
+    result.size == ids.size
+      and every at in 0..ids.size { @contents.web.clues.get(ids[at]) == result[at] }
+  }
+
   var found = List<Clue>()
   found.reserve(ids.size)
   for at, clue in ids {
@@ -286,15 +305,47 @@ pub fn Album.clues_about(edit self, id: PhotoId) -> List<Clue> {
 
 // The standing clues of a source, by number. A source with none may be a typo, and is refused.
 pub fn Album.clues_from(edit self, source: Str) -> List<Clue> {
+  spec web = old @contents.web
+  claim @is_unedited(old self)
+  claim if succeeds and @reads_agree and web.is_well_formed() {
+    web.all_stand(result) and every id: ClueId {
+      has_number(result, id) == web.is_from(id, source_key(source))
+    }
+  }
+
+  claim if succeeds and @reads_agree { web.has_source(source) }
+  claim if fails Refusal and @reads_agree { not web.has_source(source) }
+
   if not @has_read_credits { @read_credits() }
   ids = @credits.clues_from(source_key(source))
   if ids.is_empty() { fail Refusal.no_such_source(source) }
-  ids.map(id => @clue(id))
+  @clues_numbered(ids)
 }
 
 // No index of sources is saved, so this reads every clue.
 fn Album.read_credits(edit self) {
-  for clue in @saved_clues() {
+  claim @is_unedited(old self)
+  claim if succeeds { @has_read_credits }
+
+  all = @saved_clues()
+  @reads_agree = proof_only(
+    @reads_agree and @saved.web.all_stand(all) and every id: ClueId {
+      if @saved.web.clues.has(id) { has_number(all, id) }
+    }
+  )
+  for at, clue in all {
+    invariant if @reads_agree {
+      every source: SourceKey {
+        every id: ClueId {
+          @credits.has(source, id)
+            == ((old @credits).has(source, id)
+              or (not @edited_clues.has(id)
+                and has_number(all[..at], id)
+                and @saved.web.is_from(id, source)))
+        }
+      }
+    }
+
     if not @edited_clues.has(clue.id) { @credits.add(clue.id, clue) }
   }
 
@@ -307,6 +358,7 @@ pub fn Album.next_clue_id(self) -> ClueId { @counters.last_clue + 1 }
 pub fn Album.store_clue(edit self, clue: Clue) {
   require clue.id == @next_clue_id(), clue.photo != clue.anchor
   spec was = old @contents
+  proved require if @reads_agree { not was.web.clues.has(clue.id) }
   claim if @reads_agree { old @reads_agree }
   claim if succeeds and @reads_agree and was.web.is_well_formed() {
     identical(@contents, Contents { ..was, web: @contents.web })
@@ -340,7 +392,8 @@ pub fn Album.credit(edit self, id: ClueId, source: Str) -> Clue {
 
   found = @find_clue(id) else fail Refusal.no_such_clue(id)
   clue = Clue { ..found, source }
-  @put_clue(id, clue)
+  proof if @reads_agree and was.is_sound() { was.is_sound_with_source(id, found, clue) }
+  @put_clue(id, clue, replaced: found)
   clue
 }
 
@@ -358,7 +411,7 @@ pub fn Album.take_clue(edit self, id: ClueId) -> Clue {
   claim if fails Refusal and @reads_agree { not was.web.clues.has(id) }
 
   clue = @find_clue(id) else fail Refusal.no_such_clue(id)
-  @drop_clue(id)
+  @drop_clue(id, clue)
   @set_listed(clue.photo, id, false)
   if clue.anchor != calendar { @set_listed(clue.anchor, id, false) }
   clue
@@ -366,25 +419,87 @@ pub fn Album.take_clue(edit self, id: ClueId) -> Clue {
 
 // Like `take_clue` for each of these, but it goes through each photo's list just once.
 pub fn Album.take_clues(edit self, taken: [Clue]) {
+  spec was = old @contents
+  proved require if @reads_agree { was.web.is_well_formed() and was.web.all_stand(taken) }
+  claim if @reads_agree { old @reads_agree }
+  claim if succeeds and @reads_agree {
+    identical(@contents, Contents { ..was, web: @contents.web })
+      and @contents.web.is_well_formed()
+      and every id: ClueId {
+        @contents.web.clues.get(id)
+          == if has_number(taken, id) { none } else { was.web.clues.get(id) }
+      }
+  }
+
   var ids = Set<ClueId>(), named = Set<PhotoId>()
-  for clue in taken {
-    @drop_clue(clue.id)
+  for at, clue in taken {
+    invariant if @reads_agree {
+      old @reads_agree
+        and identical(@contents, was.with_clues(@contents.web.clues, was.web.last_clue))
+    }
+
+    invariant every id: ClueId { ids.has(id) == has_number(taken[..at], id) }
+    invariant if @reads_agree {
+      every id: ClueId {
+        @contents.web.clues.get(id) == if ids.has(id) { none } else { was.web.clues.get(id) }
+      }
+    }
+
+    invariant if @reads_agree {
+      every photo: PhotoId {
+        every id: ClueId {
+          if ids.has(id) and was.web.is_listed(photo, id) { named.has(photo) }
+        }
+      }
+    }
+
+    @drop_clue(clue.id, clue)
     _ = ids.add(clue.id)
     named.extend(clue.photos())
   }
 
-  for photo in named { @unlist(photo, ids) }
+  spec dropped = self
+  for photo in named {
+    invariant if @reads_agree {
+      dropped.reads_agree and @contents.is_same_but_for_lists(dropped.contents)
+    }
+
+    invariant if @reads_agree {
+      every other: PhotoId {
+        every id: ClueId {
+          @contents.web.is_listed(other, id)
+            == (was.web.is_listed(other, id) and not (ids.has(id) and not _rest.has(other)))
+        }
+      }
+    }
+
+    @unlist(photo, ids)
+  }
 }
 
-fn Album.drop_clue(edit self, id: ClueId) {
-  if @clues.swap_remove(id) is some(dropped) { @credits.remove(id, dropped) }
+fn Album.drop_clue(edit self, id: ClueId, clue: Clue) {
+  spec was = old @contents
+  proved require if @reads_agree and @contents.web.clues.has(id) {
+    @contents.web.clues.get(id) == clue
+  }
+
+  claim @reads_agree == old @reads_agree
+  claim identical(@contents, was.with_clues(was.web.clues.without(id), was.web.last_clue))
+
+  @credits.remove(id, clue)
+  _ = @clues.swap_remove(id)
   _ = @edited_clues.add(id)
   @contents =
     proof_only(@contents.with_clues(@contents.web.clues.without(id), @contents.web.last_clue))
 }
 
-fn Album.put_clue(edit self, id: ClueId, clue: Clue) {
-  if @clues.get(id) is some(replaced) { @credits.remove(id, replaced) }
+fn Album.put_clue(edit self, id: ClueId, clue: Clue, replaced: Clue? = none) {
+  spec was = old @contents
+  proved require if @reads_agree { was.web.clues.get(id) == replaced }
+  claim @reads_agree == old @reads_agree
+  claim identical(@contents, was.with_clues(was.web.clues.with_entry(id, clue), was.web.last_clue))
+
+  if replaced is some(earlier) { @credits.remove(id, earlier) }
   @credits.add(id, clue)
   @clues[id] = clue
   _ = @edited_clues.add(id)
@@ -420,6 +535,18 @@ fn Album.set_listed(edit self, id: PhotoId, clue: ClueId, is_listed: Bool) {
 
 // Takes several clues off a photo's list.
 fn Album.unlist(edit self, id: PhotoId, clues: Set<ClueId>) {
+  spec was = old @contents
+  claim if @reads_agree { old @reads_agree }
+  claim if succeeds and @reads_agree { @contents.is_same_but_for_lists(was) }
+  claim if succeeds and @reads_agree {
+    every photo: PhotoId {
+      every clue: ClueId {
+        @contents.web.is_listed(photo, clue)
+          == (was.web.is_listed(photo, clue) and not (photo == id and clues.has(clue)))
+      }
+    }
+  }
+
   edit photo = @edit_photo(id)
   photo.clues.retain(clue => not clues.has(clue))
   spec list = photo.clues

@@ -29,6 +29,10 @@ pub fn source_key(source: Str) -> SourceKey { SourceKey(unicode.name_key(source)
 
 pub fn Clue.source_key(self) -> SourceKey? { source_key(try @source) }
 
+pub spec fn has_number(clues: [Clue], id: ClueId) -> Bool {
+  any clue in clues { clue.id == id }
+}
+
 // A dating gives each photo a year, in the order of their ids.
 pub spec data Dating { years: List<Int> }
 

@@ -3,7 +3,7 @@
 // `is_sound` lists the facts that each change has to keep, which are each about one photo or one
 // clue. The module `datings` proves that they make every range exact.
 import ./album { Bound, Photo }
-import ./clues { Clue, ClueId, Dating, PhotoId, calendar, obeys }
+import ./clues { Clue, ClueId, Dating, PhotoId, SourceKey, calendar, obeys, source_key }
 import ./spans { End, Span, Years }
 
 pub spec data Contents {
@@ -27,6 +27,14 @@ pub spec fn Contents.is_sound(self) -> Bool {
     and @web.is_satisfied_by(@trial_years)
     and @earliest.are_tight(@web.clues)
     and @latest.are_tight(@web.clues)
+}
+
+// Soundness doesn't depend on a clue's source.
+pub proof fn Contents.is_sound_with_source(self, id: ClueId, clue: Clue, credited: Clue) {
+  require @is_sound(),
+    @web.clues.get(id) == clue,
+    credited == Clue { ..clue, source: credited.source }
+  claim @with_clues(@web.clues.with_entry(id, credited), @web.last_clue).is_sound()
 }
 
 // What a folder holds between commands.
@@ -56,6 +64,12 @@ pub spec fn Contents.with_bounds(self, end: End, bounds: Bounds) -> Contents {
 
 pub spec fn Contents.is_same_but_for(self, end: End, other: Contents) -> Bool {
   identical(self, other.with_bounds(end, @bounds(end)))
+}
+
+// It has the same photos, though their lists of clues may differ.
+pub spec fn Contents.is_same_but_for_lists(self, other: Contents) -> Bool {
+  identical(self, Contents { ..other, web: Web { ..other.web, lists: @web.lists } })
+    and every id: PhotoId { @web.lists.has(id) == other.web.lists.has(id) }
 }
 
 pub spec fn Contents.with_trial_year(self, id: PhotoId, year: Years) -> Contents {
@@ -155,6 +169,26 @@ pub spec fn Web.says_all_of(self, other: Web) -> Bool {
 }
 
 pub spec fn Web.stands(self, clue: Clue) -> Bool { @clues.get(clue.id) == clue }
+
+// The clue with this number stands, and is from this source.
+pub spec fn Web.is_from(self, id: ClueId, source: SourceKey) -> Bool {
+  @clues.get(id) is some(clue) and clue.source_key() == source
+}
+
+pub spec fn Web.is_from_any(self, id: ClueId, sources: [Text]) -> Bool {
+  any source in sources { @is_from(id, source_key(source)) }
+}
+
+pub spec fn Web.has_source(self, source: Str) -> Bool {
+  any id: ClueId { @is_from(id, source_key(source)) }
+}
+
+// It has none of these sources' clues, and otherwise just the clues of `whole`.
+pub spec fn Web.is_without(self, sources: [Text], whole: Web) -> Bool {
+  every id: ClueId {
+    @clues.get(id) == if whole.is_from_any(id, sources) { none } else { whole.clues.get(id) }
+  }
+}
 
 pub spec fn Web.all_stand(self, chain: [Clue]) -> Bool {
   every clue in chain { @stands(clue) }

@@ -10,11 +10,24 @@ pub spec fn Credits.has(self, source: SourceKey, id: ClueId) -> Bool {
 }
 
 pub fn Credits.add(edit self, id: ClueId, clue: Clue) {
+  claim every key: SourceKey {
+    every other: ClueId {
+      @has(key, other) == ((old self).has(key, other) or (other == id and clue.source_key() == key))
+    }
+  }
+
   source = clue.source_key() else return
   _ = @by_source.get_or_insert(source, Set()).add(id)
 }
 
 pub fn Credits.remove(edit self, id: ClueId, clue: Clue) {
+  claim every key: SourceKey {
+    every other: ClueId {
+      @has(key, other)
+        == ((old self).has(key, other) and not (other == id and clue.source_key() == key))
+    }
+  }
+
   source = clue.source_key() else return
   if edit @by_source.get(source) is some(ids) { _ = ids.swap_remove(id) }
 }

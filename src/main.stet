@@ -38,11 +38,16 @@ fn run(folder: Path, command: Command, saved: ProofOnly<Saved?> = new_album()) {
       input = io.read_stdin()  // This comes first, so that slow input doesn't hold up other runs.
       change_album(folder, saved, (edit album) => changes.apply_batch(edit album, input, batch))
     }
-    :question => {
-      var album = Album.open(store.snapshot(folder), saved)
-      io.with_stdout(print => questions.answer(edit album, command, print))
-    }
+    :question => ask(folder, saved, command)
   }
+}
+
+fn ask(folder: Path, saved: ProofOnly<Saved?>, question: Command) {
+  // Asking changes no file, and takes no lock.
+  claim never uses files except [files.read]
+
+  var album = Album.open(store.snapshot(folder), saved)
+  io.with_stdout(print => questions.answer(edit album, question, print))
 }
 
 // Every change is saved here, and its reply is printed only after that.

@@ -5,7 +5,9 @@
 part narrowing_proofs
 
 import ./album { Album, Bound, Refusal }
-import ./clues { Clue, ClueId, Dating, PhotoId, SourceKey, calendar, contradicts, source_key }
+import ./clues {
+  Clue, ClueId, Dating, PhotoId, SourceKey, calendar, contradicts, has_number, source_key,
+}
 import ./contents { Bounds, Contents, Web, fits, trial_year }
 import ./datings
 import ./search { Search, chain_by_ranges }
@@ -264,12 +266,57 @@ pub fn withdraw_clue(edit album: Album, id: ClueId) -> Clue {
 // Removes every clue of these sources, and returns each source's by number. They all go before any
 // bound is worked out again, since one at a time could rework the same photos for each clue.
 pub fn retract(edit album: Album, sources: [Text]) -> List<Clue> {
+  spec was = old album.contents
+  proved require album.is_sound()
+  claim if album.reads_agree { old album.reads_agree }
+
+  // All of their clues are gone, and no others, and every range is exactly what the rest allow.
+  claim if succeeds { album.is_sound() }
+  claim if succeeds and album.reads_agree { album.contents.web.is_without(sources, was.web) }
+  claim if succeeds and album.reads_agree {
+    was.web.all_stand(result)
+      and every id: ClueId { has_number(result, id) == was.web.is_from_any(id, sources) }
+  }
+
+  // It's refused just when a source has no clue, and then nothing changes.
+  claim if succeeds and album.reads_agree {
+    every source in sources { was.web.has_source(source) }
+  }
+
+  claim if fails Refusal(_) { album.is_unedited(old album) }
+  claim if fails Refusal and album.reads_agree {
+    any source in sources { not was.web.has_source(source) }
+  }
+
   var retracted = List<Clue>(), seen = Set<SourceKey>()
-  for source in sources {
+  for at, source in sources {
+    invariant album.is_unedited(old album)
+    invariant every key: SourceKey {
+      seen.has(key) == any done in 0..at { source_key(sources[done]) == key }
+    }
+
+    invariant if album.reads_agree {
+      every done in 0..at { was.web.has_source(sources[done]) }
+    }
+
+    invariant if album.reads_agree { was.web.all_stand(retracted) }
+    invariant if album.reads_agree {
+      every id: ClueId {
+        has_number(retracted, id) == was.web.is_from_any(id, sources[..at])
+      }
+    }
+
     if seen.add(source_key(source)) { retracted.append(album.clues_from(source)) }
   }
 
   album.take_clues(retracted)
+  prove if album.reads_agree { album.contents.web.is_obeyed_by(datings.some_dating(was)) }
+  prove if album.reads_agree { album.contents.web.is_satisfied_by(was.trial_years) }
+  prove if album.reads_agree {
+    are_tight_but_for(was.earliest, album.contents.web, retracted)
+  }
+
+  prove if album.reads_agree { are_tight_but_for(was.latest, album.contents.web, retracted) }
   widen(edit album, retracted, :earliest)
   widen(edit album, retracted, :latest)
   retracted
@@ -330,8 +377,13 @@ fn clear_bounds_resting_on(edit album: Album, withdrawn: [Clue], end: End) -> Li
   }
 
   var cleared = List<PhotoId>(), suspects = List<(PhotoId, ClueId)>()
-  for clue in withdrawn {
-    suspects.extend([(clue.photo, clue.id), (clue.anchor, clue.id)])
+  for at, clue in withdrawn {
+    invariant every done in withdrawn[..at] {
+      suspects.has((done.photo, done.id)) and suspects.has((done.anchor, done.id))
+    }
+
+    suspects.push((clue.photo, clue.id))
+    suspects.push((clue.anchor, clue.id))
   }
 
   while suspects.pop() is some((photo, source)) {

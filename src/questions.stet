@@ -18,8 +18,21 @@ pub fn answer(edit album: Album, command: Command, print: fn([u8]) fails io.Erro
   require command.kind() is :question
   proved require album.is_sound()
 
+  // It's answered from an album that has all but the doubted sources' clues, and exact ranges.
+  claim before print_answer(asked, _, _) {
+    asked.is_sound()
+      and if asked.reads_agree {
+        asked.contents.web.is_without(command.doubted_sources(), (old album).contents.web)
+      }
+  }
+
   // This is only in memory, since a question's album is never saved.
   _ = narrowing.retract(edit album, command.doubted_sources())
+  print_answer(edit album, command, print)
+}
+
+fn print_answer(edit album: Album, command: Command, print: fn([u8]) fails io.Error) {
+  proved require album.is_sound()
 
   match command {
     :list(_) =>
