@@ -477,6 +477,38 @@ test "a batch's source goes to each clue that it adds without one" with scenario
   })
 }
 
+test "a batch prints each clue with the source that it had on that line" with scenarios {
+  with_album([], () => {
+    input = """
+      add wedding 1950..1955 --note 'pencilled on the back'
+      date wedding 1948..1962 --from Tom
+      add picnic
+      link picnic 2..5 after wedding --from tom
+      add harbour 1941..1944
+      add christening 1956..1958
+      credit 4 'the ship list'
+      """
+    expect run_command("album batch --from 'Aunt May'", input: input).stdout == """
+      added wedding
+      clue 1: wedding is dated 1950 to 1955, says Aunt May (pencilled on the back)
+      clue 2: wedding is dated 1948 to 1962, says Tom
+      added picnic
+      clue 3: picnic is 2 to 5 years after wedding, says tom
+      added harbour
+      clue 4: harbour is dated 1941 to 1944, says Aunt May
+      added christening
+      clue 5: christening is dated 1956 to 1958, says Aunt May
+      clue 4: harbour is dated 1941 to 1944, says the ship list
+
+      """
+    expect output("link christening 1.. after picnic") == """
+      clue 6: christening is at least 1 year after picnic
+        picnic: 1952 to 1957 (was 1952 to 1960)
+
+      """
+  })
+}
+
 test "crediting a clue changes only its source" with scenarios {
   with_album(witnesses, () => {
     ranges = output("list")
