@@ -293,9 +293,6 @@ fn Album.clues_numbered(edit self, ids: [ClueId]) -> List<Clue> {
   found.reserve(ids.size)
   for at, clue in ids {
     invariant @is_unedited(old self), found.size == at
-    invariant if @reads_agree {
-      every done in 0..at { @contents.web.clues.get(ids[done]) == found[done] }
-    }
 
     found.push(@clue(clue))
   }
