@@ -1,7 +1,11 @@
 # Notes
 
 ## Open questions about the spec
-None.
+- **Is the same clue from another source a repeat?** The ticket on repeats compares years, photos and
+  note, and doesn't mention sources. But if Tom's clue were dropped as a repeat of Aunt May's, doing
+  without her or retracting her would lose his word too, against rules 8 and 10. So here it's a new clue.
+  The same goes if just one of the two has a source, since the other may be anyone's, and can be credited
+  to them later. The alternative is one clue with several sources.
 
 ## Rules that must always hold
 1. A match is certain only if it holds under every dating that the clues allow, and no picture that
@@ -20,6 +24,8 @@ None.
    entered: nothing is called certain on their word, and no photo that could then match is left out.
 9. Asking never changes the album.
 10. Retracting a source removes all of its clues and no others, or, if it's cut short, none.
+11. Running the same `date` or `link` command twice leaves the same clues and ranges as running it once.
+12. A clue with different years, photos or note is never taken for a repeat.
 
 ## Other rules
 - Two names are the same if they differ only in case, in spaces at either end, or in how an accent
@@ -38,8 +44,14 @@ None.
 - In a link, `..5 after` sets no lower limit, so it allows "before" too. "Up to five years after" is
   `0..5`.
 - A photo can't be linked to itself.
-- A clue that repeats another is kept too, so two cousins' clues can be withdrawn separately. A
-  withdrawn clue's number isn't used again.
+- A `date` or a `link` that repeats a standing clue adds nothing and uses no number. It succeeds, and
+  prints `already have` and that clue. In a batch it sees the earlier lines, and the batch goes on.
+- A repeat gives the same years to the same photo, or between the same two, whichever way round it's
+  typed. It has exactly the same note, and an empty note is none. It has the same source, or none both
+  times. A batch's `--from` counts, and a standing clue's source is the one that it has now.
+- Twins that an album already has, or that `credit` makes, keep their own numbers. A further repeat
+  prints the lowest-numbered.
+- A withdrawn clue's number isn't used again. If the clue is entered again, it gets a new one.
 - A refused clue is never stored. So it doesn't come back when what it conflicted with is withdrawn or
   retracted, or when a question does without that.
 - "Before" means in an earlier year. Two photos that must share a year are certainly from the same
