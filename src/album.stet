@@ -349,6 +349,24 @@ fn Album.read_credits(edit self) {
   @has_read_credits = true
 }
 
+// The lowest-numbered standing clue that this one would repeat.
+pub fn Album.find_original(edit self, typed: Clue) -> Clue? {
+  claim @is_unedited(old self)
+
+  gist = typed.gist()
+  @clues_about(@photo_with_fewer_clues(typed))
+    .filter(clue => clue.gist() == gist)
+    .min_by(clue => clue.id)
+}
+
+fn Album.photo_with_fewer_clues(edit self, clue: Clue) -> PhotoId {
+  claim @is_unedited(old self)
+
+  if clue.anchor == calendar { return clue.photo }
+  count = @photo(clue.photo).clues.size
+  if count <= @photo(clue.anchor).clues.size { clue.photo } else { clue.anchor }
+}
+
 pub fn Album.next_clue_id(self) -> ClueId { @counters.last_clue + 1 }
 
 // Only stores the clue. The module `narrowing` checks it first, and follows it up.

@@ -124,7 +124,7 @@ fn add_clue(
   proved require album.is_sound()
   claim if succeeds { album.is_sound() }
 
-  clue = narrowing.add_clue(
+  outcome = narrowing.enter_clue(
     edit album,
     photo,
     span,
@@ -135,7 +135,10 @@ fn add_clue(
     fail Refused { message: wording.conflict(edit album, conflict) }
   }
 
-  "{wording.clue(edit album, clue)}\n"
+  match outcome {
+    :added(clue) => "{wording.clue(edit album, clue)}\n"
+    :repeat_of(clue) => "already have {wording.clue(edit album, clue)}\n"
+  }
 }
 
 fn withdrawals(edit album: Album, withdrawn: [Clue]) -> Text {

@@ -29,6 +29,20 @@ pub fn source_key(source: Str) -> SourceKey { SourceKey(unicode.name_key(source)
 
 pub fn Clue.source_key(self) -> SourceKey? { source_key(try @source) }
 
+// What a clue has in common with its repeats. The source is part of it, since each source's word
+// has to stand when another's is retracted.
+pub data Gist { photo: PhotoId, anchor: PhotoId, span: Span, note: Text, source: SourceKey? }
+
+pub fn Clue.gist(self) -> Gist {
+  (photo, span, anchor) = if @anchor < @photo {
+    (@photo, @span, @anchor)
+  } else {
+    (@anchor, @span.negated(), @photo)
+  }
+
+  Gist { photo, anchor, span, note: @note, source: @source_key() }
+}
+
 pub spec fn has_number(clues: [Clue], id: ClueId) -> Bool {
   any clue in clues { clue.id == id }
 }

@@ -22,6 +22,26 @@ fn Conflict.new(clue: Clue, take chain: List<Clue>, end: End) -> Conflict {
   Conflict { clue, chain, end }
 }
 
+pub type Outcome = added(Clue) | repeat_of(Clue)
+
+// Like `add_clue`, unless the album already has that clue.
+pub fn enter_clue(
+  edit album: Album,
+  photo: PhotoId,
+  span: Span,
+  anchor: PhotoId,
+  note: Str,
+  source: Text?,
+) -> Outcome {
+  require photo != anchor, photo != calendar
+  proved require album.is_sound()
+  claim if succeeds { album.is_sound() }
+
+  typed = Clue { id: album.next_clue_id(), photo, anchor, span, note, source }
+  if album.find_original(typed) is some(original) { return :repeat_of(original) }
+  :added(add_clue(edit album, photo, span, anchor, note, source))
+}
+
 // Adds the clue that `photo` is `span` years after `anchor`, or fails with a Conflict and changes
 // nothing.
 pub fn add_clue(

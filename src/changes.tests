@@ -1,0 +1,83 @@
+import system { FakeDisk }
+import ./commands { Origin, Side, Typed }
+import ./model { Model }
+import ./stories { Story, Witness }
+
+with Fs, Disk, FileInfo, FileControl = FakeDisk.new()
+
+// There are so few of each that clues often repeat, or differ in just one way. Every span has 0 in
+// it, so no clue is refused.
+type Picture = Int where 1 <= it <= 3
+const years: List<Span> = [Span { low: 0 }, Span { high: 0 }, Span { low: -1, high: 1 }]
+
+// It's a date if both pictures are the same.
+data Typing { photo: Picture, other: Picture, span: u8, side: Side, has_note: Bool, by: Witness? }
+
+type Step =
+  | enter(Typing)
+  | again(choice: u8)
+  | withdraw(choice: u8)
+  | credit(choice: u8, Witness)
+  | retract(Witness)
+  | save
+
+fn Typing.change(self) -> Change {
+  typed = Typed { span: years[Int(@span) % years.size] }
+  origin = Origin { source: @by?.source(), note: if @has_note { "a note" } else { none } }
+  if @photo == @other { return :date("p{@photo}", typed, origin) }
+  :link("p{@photo}", typed, @side, "p{@other}", origin)
+}
+
+fn Typing.clue(self, id: ClueId) -> Clue {
+  span = years[Int(@span) % years.size]
+  Clue {
+    id,
+    photo: PhotoId(@photo),
+    anchor: if @photo == @other { calendar } else { PhotoId(@other) },
+    span: if @photo != @other and @side is :before { span.negated() } else { span },
+    note: if @has_note { "a note" } else { "" },
+    source: @by?.source(),
+  }
+}
+
+// The plain model of a repeat: the two clues allow just the same years.
+fn is_repeat(one: Clue, other: Clue) -> Bool {
+  one.note == other.note
+    and one.source?.lower_ascii() == other.source?.lower_ascii()
+    and Model([one], 3) == Model([other], 3)
+}
+
+fn expect_entry(edit story: Story, typing: Typing) {
+  typed = typing.clue(story.album.next_clue_id())
+  before = story.album.changes()
+  reply = apply_one(edit story.album, typing.change(), none)
+  if story.standing.first_where(clue => is_repeat(clue, typed)) is some(original) {
+    expect reply == "already have {wording.clue(edit story.album, original)}\n"
+    expect story.album.changes() == before
+  } else {
+    expect reply == "{wording.clue(edit story.album, typed)}\n"
+    story.standing.push(typed)
+  }
+}
+
+test "after any history, just the repeats of standing clues are noticed" (steps: List<Step>) {
+  var story = Story.new(3), typings = List<Typing>()
+  for step in steps + [:save] {
+    match step {
+      :enter(typing) => {
+        expect_entry(edit story, typing)
+        typings.push(typing)
+      }
+      :again(choice) => if not typings.is_empty() {
+        expect_entry(edit story, typings[Int(choice) % typings.size])
+      }
+      :withdraw(choice) => _ = story.apply(:withdraw(choice))
+      :credit(choice, witness) => _ = story.apply(:credit(choice, witness))
+      :retract(witness) => _ = story.apply(:retract(witness))
+      :save => _ = story.apply(:save)
+    }
+  }
+
+  expect story.album.saved_clues() == story.standing
+  for typing in typings { expect_entry(edit story, typing) }
+}
