@@ -6,6 +6,7 @@ import unicode
 import ./clues { Clue, ClueId, PhotoId, SourceKey, calendar, has_number, source_key }
 import ./contents { Contents, Depth, Saved, contents_of }
 import ./credits { Credits }
+import ./repeats { Repeats }
 import ./spans { End, Span, Years }
 import ./tree { Change, Damaged, Tree }
 
@@ -69,6 +70,7 @@ pub type Album {
   edited_names: Map<List<u8>, PhotoId?> = Map(),
   credits: Credits = Credits.new(),  // It has the edited clues, and the rest once they're read.
   has_read_credits: Bool = false,
+  repeats: Repeats = Repeats.new(),
   saved: ProofOnly<Contents>,
   pub readonly contents: ProofOnly<Contents>,
   pub readonly reads_agree: ProofOnly<Bool>,
@@ -349,14 +351,25 @@ fn Album.read_credits(edit self) {
   @has_read_credits = true
 }
 
+// Going through this many clues is cheaper than keeping an index of them.
+pub const few_clues = 16
+
 // The lowest-numbered standing clue that this one would repeat.
 pub fn Album.find_original(edit self, typed: Clue) -> Clue? {
   claim @is_unedited(old self)
 
   gist = typed.gist()
-  @clues_about(@photo_with_fewer_clues(typed))
-    .filter(clue => clue.gist() == gist)
-    .min_by(clue => clue.id)
+  photo = @photo_with_fewer_clues(typed)
+  if not @repeats.covers(photo) {
+    about = @clues_about(photo)
+    if about.size <= few_clues {
+      return about.filter(clue => clue.gist() == gist).min_by(clue => clue.id)
+    }
+
+    @repeats.cover(photo, about)
+  }
+
+  @clue(try @repeats.lowest(gist))
 }
 
 fn Album.photo_with_fewer_clues(edit self, clue: Clue) -> PhotoId {
@@ -502,6 +515,7 @@ fn Album.drop_clue(edit self, id: ClueId, clue: Clue) {
   claim identical(@contents, was.with_clues(was.web.clues.without(id), was.web.last_clue))
 
   @credits.remove(id, clue)
+  @repeats.remove(id, clue)
   _ = @clues.swap_remove(id)
   _ = @edited_clues.add(id)
   @contents =
@@ -514,8 +528,13 @@ fn Album.put_clue(edit self, id: ClueId, clue: Clue, replaced: Clue? = none) {
   claim @reads_agree == old @reads_agree
   claim identical(@contents, was.with_clues(was.web.clues.with_entry(id, clue), was.web.last_clue))
 
-  if replaced is some(earlier) { @credits.remove(id, earlier) }
+  if replaced is some(earlier) {
+    @credits.remove(id, earlier)
+    @repeats.remove(id, earlier)
+  }
+
   @credits.add(id, clue)
+  @repeats.add(id, clue)
   @clues[id] = clue
   _ = @edited_clues.add(id)
   @contents = proof_only(

@@ -1,4 +1,5 @@
 import system { FakeDisk }
+import ./album { few_clues }
 import ./commands { Origin, Side, Typed }
 import ./model { Model }
 import ./stories { Story, Witness }
@@ -8,6 +9,7 @@ with Fs, Disk, FileInfo, FileControl = FakeDisk.new()
 // There are so few of each that clues often repeat, or differ in just one way. Every span has 0 in
 // it, so no clue is refused.
 type Picture = Int where 1 <= it <= 3
+type Crowded = Int where 0 <= it <= 3
 const years: List<Span> = [Span { low: 0 }, Span { high: 0 }, Span { low: -1, high: 1 }]
 
 // It's a date if both pictures are the same.
@@ -60,8 +62,19 @@ fn expect_entry(edit story: Story, typing: Typing) {
   }
 }
 
-test "after any history, just the repeats of standing clues are noticed" (steps: List<Step>) {
+// Gives a photo enough clues to be indexed. They aren't the story's, so no step chooses them.
+fn crowd(edit album: Album, photo: PhotoId) {
+  for _ in 0..few_clues {
+    _ = narrowing.add_clue(edit album, photo, Span {}, calendar, "filler")
+  }
+}
+
+test "after any history, just the repeats of standing clues are noticed" (
+  crowded_photos: Crowded,
+  steps: List<Step>,
+) {
   var story = Story.new(3), typings = List<Typing>()
+  for n in 1..=crowded_photos { crowd(edit story.album, PhotoId(n)) }
   for step in steps + [:save] {
     match step {
       :enter(typing) => {
@@ -78,6 +91,6 @@ test "after any history, just the repeats of standing clues are noticed" (steps:
     }
   }
 
-  expect story.album.saved_clues() == story.standing
+  expect story.album.saved_clues().filter(clue => clue.note != "filler") == story.standing
   for typing in typings { expect_entry(edit story, typing) }
 }
