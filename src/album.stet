@@ -3,7 +3,7 @@
 import bytes { Bytes }
 import io
 import unicode
-import ./clues { Clue, ClueId, PhotoId, SourceKey, calendar, has_number, source_key }
+import ./clues { Clue, ClueId, Gist, PhotoId, SourceKey, calendar, has_number, source_key }
 import ./contents { Contents, Depth, Saved, contents_of }
 import ./credits { Credits }
 import ./repeats { Repeats }
@@ -99,6 +99,17 @@ pub type Album {
       every id: ClueId {
         @credits.has(source, id)
           == (@contents.web.is_from(id, source) and (@has_read_credits or @edited_clues.has(id)))
+      }
+    }
+  }
+  // So are the repeats.
+  claim if @reads_agree {
+    every gist: Gist {
+      every id: ClueId {
+        @repeats.has(gist, id)
+          == (@contents.web.clues.get(id) is some(clue)
+            and clue.has_gist(gist)
+            and @repeats.covers(clue))
       }
     }
   }
@@ -356,16 +367,15 @@ pub const few_clues = 16
 
 // The lowest-numbered standing clue that this one would repeat.
 pub fn Album.find_original(edit self, typed: Clue) -> Clue? {
+  proved require @is_sound(), typed.photo != typed.anchor
   claim @is_unedited(old self)
+  claim if succeeds and @reads_agree { @contents.web.is_original(result, typed) }
 
   gist = typed.gist()
   photo = @photo_with_fewer_clues(typed)
-  if not @repeats.covers(photo) {
+  if not @repeats.photos.has(photo) {
     about = @clues_about(photo)
-    if about.size <= few_clues {
-      return about.filter(clue => clue.gist() == gist).min_by(clue => clue.id)
-    }
-
+    if about.size <= few_clues { return repeats.lowest_among(about, gist) }
     @repeats.cover(photo, about)
   }
 
@@ -374,6 +384,7 @@ pub fn Album.find_original(edit self, typed: Clue) -> Clue? {
 
 fn Album.photo_with_fewer_clues(edit self, clue: Clue) -> PhotoId {
   claim @is_unedited(old self)
+  claim if succeeds { clue.names(result) }
 
   if clue.anchor == calendar { return clue.photo }
   count = @photo(clue.photo).clues.size

@@ -29,11 +29,34 @@ pub fn source_key(source: Str) -> SourceKey { SourceKey(unicode.name_key(source)
 
 pub fn Clue.source_key(self) -> SourceKey? { source_key(try @source) }
 
-// What a clue has in common with its repeats. The source is part of it, since each source's word
-// has to stand when another's is retracted.
+// The source has to match too, since each source's word has to stand when another's is retracted.
+pub spec fn Clue.repeats(self, other: Clue) -> Bool {
+  @note == other.note
+    and @source_key() == other.source_key()
+    and ((@photo == other.photo and @anchor == other.anchor and @span == other.span)
+      or (@photo == other.anchor
+        and @anchor == other.photo
+        and @span.reach(:earliest) == other.span.reach(:latest)
+        and @span.reach(:latest) == other.span.reach(:earliest)))
+}
+
+// What a clue has in common with its repeats, and with no other clue.
 pub data Gist { photo: PhotoId, anchor: PhotoId, span: Span, note: Text, source: SourceKey? }
 
+pub spec fn Clue.has_gist(self, gist: Gist) -> Bool {
+  gist.note == @note
+    and gist.source == @source_key()
+    and gist.photo == max(@photo, @anchor)
+    and gist.anchor == min(@photo, @anchor)
+    and gist.span == if @anchor < @photo { @span } else { @span.negated() }
+}
+
 pub fn Clue.gist(self) -> Gist {
+  claim every gist: Gist { @has_gist(gist) == (gist == result) }
+  claim every other: Clue {
+    if @photo != @anchor { other.has_gist(result) == @repeats(other) }
+  }
+
   (photo, span, anchor) = if @anchor < @photo {
     (@photo, @span, @anchor)
   } else {

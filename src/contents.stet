@@ -170,6 +170,14 @@ pub spec fn Web.says_all_of(self, other: Web) -> Bool {
 
 pub spec fn Web.stands(self, clue: Clue) -> Bool { @clues.get(clue.id) == clue }
 
+// It's the lowest-numbered standing clue that `typed` repeats, or none if `typed` repeats none.
+pub spec fn Web.is_original(self, original: Clue?, typed: Clue) -> Bool {
+  (if original is some(found) { @stands(found) and typed.repeats(found) })
+    and every _, clue in @clues {
+      if typed.repeats(clue) { original is some(found) and found.id <= clue.id }
+    }
+}
+
 // The clue with this number stands, and is from this source.
 pub spec fn Web.is_from(self, id: ClueId, source: SourceKey) -> Bool {
   @clues.get(id) is some(clue) and clue.source_key() == source

@@ -34,8 +34,34 @@ pub fn enter_clue(
   source: Text?,
 ) -> Outcome {
   require photo != anchor, photo != calendar
+  spec was = old album.contents
+  spec entered = Clue { id: 0, photo, anchor, span, note, source }
   proved require album.is_sound()
+  claim if album.reads_agree { old album.reads_agree }
   claim if succeeds { album.is_sound() }
+
+  // A repeat changes nothing, and is answered with the lowest-numbered clue that it repeats.
+  claim if succeeds and result is :repeat_of(original) and album.reads_agree {
+    album.is_unedited(old album) and was.web.is_original(original, entered)
+  }
+
+  // Nothing is lost by that: every dating that the album allows obeys what was typed.
+  claim if succeeds and result is :repeat_of(_) and album.reads_agree {
+    was.web.always_has(anchor, photo, span)
+  }
+
+  // Only a clue that repeats none is added or refused. One that's added then stands as it was
+  // typed, so entering it again is a repeat.
+  claim if succeeds and result is :added(added) and album.reads_agree {
+    was.web.is_original(none, entered)
+      and added == Clue { ..entered, id: added.id }
+      and not was.web.clues.has(added.id)
+      and identical(album.contents.web.clues, was.web.clues.with_entry(added.id, added))
+  }
+
+  claim if fails Conflict(_) and album.reads_agree {
+    album.is_unedited(old album) and was.web.is_original(none, entered)
+  }
 
   typed = Clue { id: album.next_clue_id(), photo, anchor, span, note, source }
   if album.find_original(typed) is some(original) { return :repeat_of(original) }
@@ -63,6 +89,7 @@ pub fn add_clue(
     result.photo == photo
       and result.span == span
       and result.anchor == anchor
+      and result.note == note
       and result.source == source
   }
 
