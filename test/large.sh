@@ -3,7 +3,7 @@
 set -eu
 
 # Prints a web of 50,000 photos and 100,000 links, which all fit one hidden dating. Photo n has clue
-# n. With an argument, the first 500 have no date.
+# n, and the notes keep any link from being a repeat. With an argument, the first 500 have no date.
 web() {
   awk -v undated="${1:-}" 'function below(n) { return int(rand() * n) }
     BEGIN {
@@ -15,7 +15,7 @@ web() {
       }
       for (k = 0; k < 2 * n; k++) {
         a = 1 + below(n); b = 1 + (a + below(n - 1)) % n; gap = year[a] - year[b]
-        print "link p" a, (gap - below(6)) ".." (gap + below(6)), "after p" b
+        print "link p" a, (gap - below(6)) ".." (gap + below(6)), "after p" b, "--note", k
       }
     }'
 }
