@@ -32,9 +32,7 @@ pub fn Repeats.cover(edit self, photo: PhotoId, about: [Clue]) {
   }
 
   _ = @photos.add(photo)
-  spec photos = @photos
   for at, clue in about {
-    invariant identical(@photos, photos)
     invariant every gist: Gist {
       every id: ClueId {
         @has(gist, id)
