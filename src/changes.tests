@@ -94,3 +94,14 @@ test "after any history, just the repeats of standing clues are noticed" (
   expect story.album.saved_clues().filter(clue => clue.note != "filler") == story.standing
   for typing in typings { expect_entry(edit story, typing) }
 }
+
+test "a crowded photo's clue that's credited is then repeated by its new source alone" {
+  var story = Story.new(3)
+  crowd(edit story.album, 1)
+  anns = Typing { photo: 1, other: 1, span: 0, side: :after, has_note: false, by: :ann }
+  for _ in 0..2 { expect_entry(edit story, anns) }  // The second makes the index.
+  _ = story.apply(:credit(0, :bo))
+  expect_entry(edit story, Typing { ..anns, by: :bo })
+  expect_entry(edit story, anns)
+  expect story.standing.size == 2
+}
