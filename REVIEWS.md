@@ -80,3 +80,41 @@ seq 2 2 40000 | sed 's/^/withdraw /' | circa a batch > /dev/null
   lock, one album inside another, and piping `list` into `batch`.
 
 I didn't try power cuts, a full disk under the album, several user accounts or a network drive.
+
+## 2027-01-07, of 1342cd6
+A second review of the same code, which looked where the first didn't. I found no new bug. The three
+above are still open.
+
+### Known gaps that could hurt, for the owner to decide
+- **A batch's clue numbers can point at the wrong clue.** In an album whose only clue is `date w 1950`,
+  take the batch `date w 1950`, `date p 1960`, `date q 1970`, `credit 3 Tom`. The repeat uses no number,
+  so Tom is credited with q's date and not p's. Also, a refused batch's chain gives numbers to the batch's
+  own unsaved clues, and doesn't mark them. Later clues take those numbers, so withdrawing the clue that
+  the refusal named removes an unrelated one.
+- **A second `--from` silently replaces the first,** though `--without` adds up.
+  `date w 1950 --from May --from Tom` records only Tom, so `retract Tom` loses May's word too. And
+  `clues --from Mae --from Tom` passes over the typo.
+- **Losing the small `head` file loses the whole album.** The damage is reported, but no command gets
+  anything back from the intact tree. `stet doc io.save` says that on FAT or exFAT, as on most USB sticks,
+  a power cut during a save can lose that file. I removed it by hand. README.md doesn't warn of such disks.
+- **A Turkish source in capitals is another source.** After `date w 1950..1955 --from Işık` and
+  `date w 1951 --from IŞIK`, `list --without Işık` still dates w to 1951.
+- **Two more ways for a batch to drop text, with exit 0.** `add scans\1950\a.jpg` adds "scans1950a.jpg".
+  A file whose lines end in CR alone, and whose first is a `#` comment, adds nothing and prints nothing.
+
+### Tried, and found right
+- About 2,000 runs of a batch, a retraction with a reclaim, and a question, in each of which `strace`
+  failed one file call or killed the program there. The faults included a full disk, I/O errors, stale
+  handles and no locks. The change was always whole or absent, exit 0 meant saved, and the next one worked.
+- 30 histories of 30 batches, with thousands of photos, names and notes longer than a tree's node, mass
+  removals and reclaims, against an independent model. I compared ranges, moved ranges, the searches'
+  matches and order, the counts of `during --plan`, and `--without`. Six ran on the release build.
+- Albums written by the programs of 2496d93, 51b6a3a and 1922257, and then changed by old and new in turn.
+- README.md's times and memory for a million photos. A photo with 1.5 million clues, a 200 MB note, and
+  loads of a dozen other shapes. Looking for repeats added a fifth at most to a load of distinct clues.
+- 60 writers at once: none of 2,400 changes was lost, and none took a second.
+- Names and values that look like options, odd paths, `..` after a symbolic link, an album's files as
+  symbolic links, a backup copied over an idle album, a limit on file size, and non-blocking pipes.
+- A change and a reclaim under `umask 077`, run as root, keep the files' owner, group and mode.
+
+I didn't try a real power cut, a second user's account, or a real network or FAT drive.
