@@ -194,3 +194,20 @@ test "an old tree that can't be removed doesn't block a change" {
   expect get("a") == "new"
   expect reclaim_space("db") fails io.Error { reason: :not_empty, .. }
 }
+
+test "a commit leaves alone the store that's put in its folder's place meanwhile" {
+  create("db")
+  put("wedding", "1")
+  io.rename("db", "later")
+  create("db")
+  transact("db", _ => {
+    io.rename("db", "old")
+    io.rename("later", "db")
+    put("harbour", "2")
+    [Change { key: copy "scan".bytes, value: copy "3".bytes }]
+  })
+
+  expect get("wedding") == "1" and get("harbour") == "2" and get("scan") is none
+  var moved = snapshot("old")
+  expect moved.get("scan") == copy "3".bytes
+}
