@@ -21,6 +21,30 @@ Options is cli.Cli { album as "ALBUM", command as "COMMAND" }
 // No command gets around `change_album`, whose saves `run` makes a claim about.
 claim never uses store.transact except [change_album]
 
+// Every file is reached through the open folder, and none by a path, which may lead elsewhere by then.
+claim never uses files except [
+  io.make_folders,
+  io.read_stdin,
+  io.Folder.open_to_edit,
+  io.Folder.open_to_read,
+  io.Folder.create_new,
+  io.Folder.exists,
+  io.Folder.list,
+  io.Folder.list_names,
+  io.Folder.lock,
+  io.Folder.open,
+  io.Folder.open_to_write,
+  io.Folder.read,
+  io.Folder.remove,
+  io.Folder.save,
+  io.Folder.sync,
+  io.File.read_exact,
+  io.File.resize,
+  io.File.size,
+  io.File.sync,
+  io.File.write_at,
+]
+
 // Exit codes. A mistake in the command line is 2.
 const refused: u8 = 1
 const storage_failed: u8 = 3
@@ -29,6 +53,9 @@ const storage_failed: u8 = 3
 fn run(folder: Path, command: Command, saved: ProofOnly<Saved?> = new_album()) {
   // Whatever the command, a sound album is only replaced by a sound one.
   claim before Album.changes(changed) { changed.is_sound() }
+
+  // The path may come to name another album, so a command opens its folder just once.
+  claim io.Folder.open_to_edit.calls.size + io.Folder.open_to_read.calls.size <= 1
 
   match command.kind() {
     :creation => store.create(folder)

@@ -1,5 +1,7 @@
 // These tests run the real main on a simulated machine.
 import codec
+import file_details
+import io
 import sim
 import server/scenarios {
   CommandResult, check_all_or_nothing, check_concurrent, main_host, read_file_bytes, run_command,
@@ -856,6 +858,83 @@ test "an album that's begun during a question isn't taken for a damaged one" wit
       }
 
     if n == 20 { expect replies is none }
+  })
+}
+
+// The name and contents of each file in a folder.
+fn files_in(folder: Path) -> List<(Text, List<u8>)> {
+  main_host().run_function(
+    () => io.list_names(folder).map(name => (copy name, io.read("{folder}/{name}")))
+  )
+}
+
+type Swap = moved | deleted | repointed
+
+// Makes the album `spare`, and a link `current` to the other, and returns the name that `swap` gives
+// to the spare.
+fn Swap.prepare(self) -> Text {
+  expect run_command("spare init").exit_code == 0
+  expect run_command("spare add harbour 1941").exit_code == 0
+  main_host().run_function(() => file_details.make_symlink("album", "current"))
+  if self is :repointed { "current" } else { "album" }
+}
+
+// Puts the spare in the album's place. The album is then `old`, unless it's deleted.
+fn Swap.swap(self) {
+  main_host().run_function(() => {
+    if self is :deleted { io.remove_tree("album") } else { io.rename("album", "old") }
+    if self is :repointed {
+      io.remove("current")
+      file_details.make_symlink("spare", "current")
+    } else {
+      io.rename("spare", "album")
+    }
+  })
+}
+
+test "wherever a change has got to, an album that's put in its place is left as it is"
+    with scenarios {
+  set_time_limit(120s)
+  (swap, n) = (each(Swap.all), each(1..=120))
+  with_bulky_clue(() => {
+    name = swap.prepare()
+    spare_files = files_in("spare")
+    (result, swapped) =
+      sim.pause_at_file_operation(n, 1m, () => run_command("{name} withdraw 5"), _ => swap.swap())
+    if n == 120 { expect swapped is none }
+    if swapped is none { return }
+
+    expect files_in(if swap is :repointed { "spare" } else { "album" }) == spare_files
+    if swap is :deleted { return }
+    clue_count = if result.exit_code == 0 { 4 } else { 5 }
+    expect run_command("old verify").stdout == "verified 3 photos and {clue_count} clues\n"
+  })
+}
+
+test "a question is answered from one album, even if another is put in its place" with scenarios {
+  (swap, n) = (each(Swap.moved, Swap.repointed), each(1..=30))
+  with_album(["add wedding 1950"], () => {
+    name = swap.prepare()
+    (result, swapped) =
+      sim.pause_at_file_operation(n, 1m, () => run_command("{name} list"), _ => swap.swap())
+    expect result == CommandResult { stdout: "wedding: 1950\n" }
+      or result == CommandResult { stdout: "harbour: 1941\n" }
+    if n == 30 { expect swapped is none }
+  })
+}
+
+test "a batch that's waiting for input keeps to the album that it began on" with scenarios {
+  swap = each(Swap.all)
+  with_album(["add wedding 1950"], () => {
+    name = swap.prepare()
+    batch = scenarios.start_command("{name} batch")
+    batch.type_text("withdraw 1\n")
+    scenarios.wait(1s)
+    swap.swap()
+    batch.close_input()
+    expect batch.wait_for_exit(1m) == if swap is :deleted { 1 } else { 0 }
+    expect run_command("{name} list").stdout == "harbour: 1941\n"
+    if swap is not :deleted { expect run_command("old list").stdout == "wedding: any year\n" }
   })
 }
 
