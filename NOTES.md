@@ -26,6 +26,8 @@
 10. Retracting a source removes all of its clues and no others, or, if it's cut short, none.
 11. Running the same `date` or `link` command twice leaves the same clues and ranges as running it once.
 12. A clue with different years, photos or note is never taken for a repeat.
+13. A change to one album never harms another that's put in its place. Whenever the folder is moved,
+    deleted or replaced, a running change is saved whole in one album, or fails having saved nothing.
 
 ## Other rules
 - Two names are the same if they differ only in case, in spaces at either end, or in how an accent
@@ -65,9 +67,12 @@
   last change that was saved. It doesn't sync, so it can show a change that hasn't been acknowledged,
   and that a power cut could still undo.
 - An album is changed from one machine at a time.
+- A command keeps to the folder that its path named when it began, wherever that's moved. So does a batch
+  that's still waiting for its input.
 - Very long chains may be slow: a search cites each match's whole chain unless it's given `--no-clues`,
   and a batch keeps every range exact after each line. Both can be quadratic in a chain's length.
 - If old space can't be reclaimed after a change, the change still succeeds, with a warning, and the
   next one tries again. A change first removes what such a try left, in case it filled the disk.
 - In an album's folder, `head` and `tree.1`, `tree.2` and so on are the album's, and a tree that it
-  isn't using may be removed. Files with other names are left alone.
+  isn't using may be removed. Files with other names are left alone. The folder may be a symbolic link,
+  but those files may not, since they could then be another album's (exit 3).

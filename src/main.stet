@@ -21,7 +21,8 @@ Options is cli.Cli { album as "ALBUM", command as "COMMAND" }
 // No command gets around `change_album`, whose saves `run` makes a claim about.
 claim never uses store.transact except [change_album]
 
-// Every file is reached through the open folder, and none by a path, which may lead elsewhere by then.
+// Every file is reached through the open folder, and none by a path, which may lead elsewhere by
+// then.
 claim never uses files except [
   io.make_folders,
   io.read_stdin,
@@ -50,7 +51,7 @@ const refused: u8 = 1
 const storage_failed: u8 = 3
 
 // `saved` stands for what the folder holds, and is only for proofs (see `Album.open`).
-fn run(folder: Path, command: Command, saved: ProofOnly<Saved?> = new_album()) {
+fn run(path: Path, command: Command, saved: ProofOnly<Saved?> = new_album()) {
   // Whatever the command, a sound album is only replaced by a sound one.
   claim before Album.changes(changed) { changed.is_sound() }
 
@@ -58,27 +59,33 @@ fn run(folder: Path, command: Command, saved: ProofOnly<Saved?> = new_album()) {
   claim io.Folder.open_to_edit.calls.size + io.Folder.open_to_read.calls.size <= 1
 
   match command.kind() {
-    :creation => store.create(folder)
+    :creation => store.create(path)
     :change(change) =>
-      change_album(folder, saved, (edit album) => changes.apply(edit album, change))
+      change_album(store.open(path), saved, (edit album) => changes.apply(edit album, change))
     :batch(batch) => {
-      input = io.read_stdin()  // This comes first, so that slow input doesn't hold up other runs.
+      // However slow the input is, the batch keeps to this album, and doesn't hold up other runs.
+      folder = store.open(path)
+      input = io.read_stdin()
       change_album(folder, saved, (edit album) => changes.apply_batch(edit album, input, batch))
     }
-    :question => ask(folder, saved, command)
+    :question => ask(path, saved, command)
   }
 }
 
-fn ask(folder: Path, saved: ProofOnly<Saved?>, question: Command) {
+fn ask(path: Path, saved: ProofOnly<Saved?>, question: Command) {
   // Asking changes no file, and takes no lock.
   claim never uses files except [files.read]
 
-  var album = Album.open(store.snapshot(folder), saved)
+  var album = Album.open(store.snapshot(path), saved)
   io.with_stdout(print => questions.answer(edit album, question, print))
 }
 
 // Every change is saved here, and its reply is printed only after that.
-fn change_album<E>(folder: Path, saved: ProofOnly<Saved?>, change: fn(edit Album) -> Text fails E) {
+fn change_album<E>(
+  folder: io.Folder,
+  saved: ProofOnly<Saved?>,
+  change: fn(edit Album) -> Text fails E,
+) {
   claim before io.with_stdout(_) { store.transact returned _ }
   claim never uses Stdout except [io.with_stdout]
 
@@ -117,6 +124,8 @@ fn main() -> u8 {
       FolderError(:no_store) => report(refused, "there's no album in {folder}; init starts one")
       FolderError(:not_empty) => report(refused, "{folder} isn't empty")
       FolderError(:not_folder) => report(refused, "{folder} isn't a folder")
+      FolderError(:gone) =>
+        report(refused, "nothing is saved, because {folder} was deleted or replaced")
       Damaged(damage) => report(storage_failed, "the album is damaged: {damage.detail}")
       io.Error(error) => report(storage_failed, error.unquoted())
     }

@@ -863,15 +863,14 @@ test "an album that's begun during a question isn't taken for a damaged one" wit
 
 // The name and contents of each file in a folder.
 fn files_in(folder: Path) -> List<(Text, List<u8>)> {
-  main_host().run_function(
-    () => io.list_names(folder).map(name => (copy name, io.read("{folder}/{name}")))
-  )
+  main_host()
+    .run_function(() => io.list_names(folder).map(name => (copy name, io.read("{folder}/{name}"))))
 }
 
 type Swap = moved | deleted | repointed
 
-// Makes the album `spare`, and a link `current` to the other, and returns the name that `swap` gives
-// to the spare.
+// Makes the album `spare`, and a link `current` to the other, and returns the name that `swap`
+// gives to the spare.
 fn Swap.prepare(self) -> Text {
   expect run_command("spare init").exit_code == 0
   expect run_command("spare add harbour 1941").exit_code == 0
@@ -934,7 +933,9 @@ test "a batch that's waiting for input keeps to the album that it began on" with
     batch.close_input()
     expect batch.wait_for_exit(1m) == if swap is :deleted { 1 } else { 0 }
     expect run_command("{name} list").stdout == "harbour: 1941\n"
-    if swap is not :deleted { expect run_command("old list").stdout == "wedding: any year\n" }
+    if swap is not :deleted {
+      expect run_command("old list").stdout == "wedding: any year\n"
+    }
   })
 }
 

@@ -144,7 +144,7 @@ test "an answer without some sources is that of an album that never had their cl
   var story = saved_story(layout, seed, length)
   without = story.doubt(doubted)
   store.create("never")
-  store.transact("never", (take stored) => {
+  store.transact(store.open("never"), (take stored) => {
     var album = Album.open(stored)
     for n in 1..=shoebox.photos { _ = album.add_photo("p{n}") }
     for clue in story.standing {

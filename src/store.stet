@@ -2,6 +2,9 @@
 //
 // The nodes are in tree.N, which only grows. The file `head` names the root, and replacing it is
 // what commits a change. Whatever is past the head's end was left by a change that didn't commit.
+//
+// The folder may be moved or replaced at any time, so it's opened once, and its files are reached
+// through that. They're then in the same folder as each other, and as the lock.
 import bytes { Bytes }
 import crc
 import file_trees
@@ -20,25 +23,31 @@ Head is Bytes { is_saved = true }
 
 const empty_head = Head { generation: 1, end: 0, root: none }
 
-pub type FolderError = no_store | not_empty | not_folder
+pub type FolderError = no_store | not_empty | not_folder | gone
 
-pub fn create(folder: Path) {
-  io.make_folders(folder) catch io.Error { reason: :not_folder, .. } { fail FolderError.not_folder }
-  _lock = lock(folder)
-  for entry in io.list(folder) {
+// Opens a store's folder, for `transact` and `reclaim_space`.
+pub fn open(path: Path) -> io.Folder {
+  io.Folder.open_to_edit(path) catch e { fail_to_open(e) }
+}
+
+pub fn create(path: Path) {
+  io.make_folders(path) catch io.Error { reason: :not_folder, .. } { fail FolderError.not_folder }
+  folder = open(path)
+  _lock = folder.lock(shared: false)
+  for entry in folder.list() {
     // An earlier try may have left these.
     is_empty_tree = entry.name == tree_name(empty_head.generation) and entry.stat.size == 0
     if not (is_empty_tree or file_trees.is_unfinished(entry.name)) { fail FolderError.not_empty }
   }
 
-  _ = io.open_to_write(tree_path(folder, empty_head.generation))
+  _ = folder.open_to_write(tree_name(empty_head.generation))
   save_head(folder, empty_head)
 }
 
 // Returns the tree as it is now, which later changes leave as it is. It takes no lock, so it
 // neither waits for a change nor holds one up.
-pub fn snapshot(folder: Path) -> Tree {
-  _ = io.Folder.open_to_read(folder) catch e { fail_to_open(e) }
+pub fn snapshot(path: Path) -> Tree {
+  folder = io.Folder.open_to_read(path) catch e { fail_to_open(e) }
   var head = read_head(folder)
   loop {
     return open_tree(folder, head) catch e {
@@ -52,11 +61,11 @@ pub fn snapshot(folder: Path) -> Tree {
 }
 
 // Commits the changes that `decide` returns, all or none, while other runs wait.
-pub fn transact<E>(folder: Path, decide: fn(take Tree) -> List<Change> fails E) {
+pub fn transact<E>(folder: io.Folder, decide: fn(take Tree) -> List<Change> fails E) {
   claim if succeeds { commit returned _ }
   claim before read_head(_) { io.Folder.lock(shared: false) returned _ }
 
-  _lock = lock(folder)
+  _lock = folder.lock(shared: false)
   head = read_head(folder)
 
   // This comes before any removal. If the head's tree can't be read, another may be all there is.
@@ -68,13 +77,13 @@ pub fn transact<E>(folder: Path, decide: fn(take Tree) -> List<Change> fails E) 
   commit(folder, head, changes)
 }
 
-fn commit(folder: Path, head: Head, changes: [Change]) {
+fn commit(folder: io.Folder, head: Head, changes: [Change]) {
   // It only succeeds once the head is saved, and only saves that once the new nodes are synced.
-  claim if succeeds { save_head returned _ and io.save returned _ }
+  claim if succeeds { save_head returned _ and io.Folder.save returned _ }
   claim before save_head(_, _) { io.File.sync returned _ }
-  claim before io.save(_, _, durable) { durable }
+  claim before io.Folder.save(durable: durable) { durable }
 
-  file = io.open_to_write(tree_path(folder, head.generation), create: false)
+  file = folder.open_to_write(tree_name(head.generation), create: false)
   start = head.end.round_up(block_bytes)
 
   // Space whose sync has failed can stay unsaved even when it's written again, so it's cut off.
@@ -89,10 +98,10 @@ fn commit(folder: Path, head: Head, changes: [Change]) {
 
 // Copies the tree to the next generation's file once most of its own is waste, and removes the
 // files of other generations.
-pub fn reclaim_space(folder: Path, tolerated_waste: Size = tolerated_waste_bytes) {
+pub fn reclaim_space(folder: io.Folder, tolerated_waste: Size = tolerated_waste_bytes) {
   claim before read_head(_) { io.Folder.lock(shared: false) returned _ }
 
-  _lock = lock(folder)
+  _lock = folder.lock(shared: false)
   var head = read_head(folder)
   live_bytes = head.root?.subtree_bytes else 0
   if head.end - live_bytes > max(live_bytes, tolerated_waste) { head = copy_tree(folder, head) }
@@ -100,37 +109,32 @@ pub fn reclaim_space(folder: Path, tolerated_waste: Size = tolerated_waste_bytes
 }
 
 // Leaves only this head's tree. The head is saved before an earlier tree is removed.
-fn remove_other_trees(folder: Path, head: Head) {
+fn remove_other_trees(folder: io.Folder, head: Head) {
   // This would be a copy that was never committed.
-  io.remove(tree_path(folder, head.generation + 1), durable: false)
+  folder.remove(tree_name(head.generation + 1), durable: false)
 
-  superseded = io.list_names(folder)
+  superseded = folder.list_names()
     .filter(name => generation_of(name) is some(generation) and generation < head.generation)
   if superseded.is_empty() { return }
 
   // This commits a copy that was just made. Otherwise the run that made the last was cut short, and
   // the head that it saved may not be durable yet.
   save_head(folder, head)
-  for name in superseded { io.remove("{folder}/{name}") }
+  for name in superseded { folder.remove(name) }
 }
 
-fn copy_tree(folder: Path, head: Head) -> Head {
+fn copy_tree(folder: io.Folder, head: Head) -> Head {
   generation = head.generation + 1
-  path = tree_path(folder, generation)
-  io.remove(path)  // An earlier try may have left it.
-  var out = tree.Writer.new(io.create_new(path, replacing: tree_path(folder, head.generation)), 0)
+  name = tree_name(generation)
+  folder.remove(name)  // An earlier try may have left it.
+  var out = tree.Writer.new(folder.create_new(name, replacing: tree_name(head.generation)), 0)
   root = open_tree(folder, head).write_copy(edit out) catch e {
-    io.remove(path)  // The disk may be full, and then the album needs the room.
+    folder.remove(name)  // The disk may be full, and then the album needs the room.
     fail e
   }
 
-  io.sync_parent(path)
+  folder.sync()
   Head { generation, end: out.written_to, root }
-}
-
-fn lock(folder: Path) -> io.Lock {
-  opened = io.Folder.open_to_edit(folder) catch e { fail_to_open(e) }
-  opened.lock(shared: false)
 }
 
 fn fail_to_open(error: io.Error) -> never {
@@ -153,26 +157,22 @@ fn generation_of(name: Str) -> Int? {
   }
 }
 
-fn tree_path(folder: Path, generation: Int) -> Path { "{folder}/{tree_name(generation)}" }
-
-fn open_tree(folder: Path, head: Head) -> Tree {
-  Tree.new(io.open(tree_path(folder, head.generation)), head.root)
+fn open_tree(folder: io.Folder, head: Head) -> Tree {
+  Tree.new(folder.open(tree_name(head.generation)), head.root)
 }
 
-fn save_head(folder: Path, head: Head) {
+fn save_head(folder: io.Folder, head: Head) {
   encoded = bytes.encode(head)
-  io.save("{folder}/head", concat([crc.crc32c(0, encoded).be_bytes(), encoded]))
+  folder.save("head", concat([crc.crc32c(0, encoded).be_bytes(), encoded]))
 }
 
-fn read_head(folder: Path) -> Head {
-  saved = io.read("{folder}/head") catch io.Error { reason: :missing, .. } {
-    has_nodes =
-      io.list(folder).any(entry => generation_of(entry.name) is not none and entry.stat.size > 0)
+fn read_head(folder: io.Folder) -> Head {
+  saved = folder.read("head") catch io.Error { reason: :missing, .. } {
+    entries = folder.list() catch io.Error { reason: :missing, .. } { fail FolderError.gone }
+    has_nodes = entries.any(entry => generation_of(entry.name) is not none and entry.stat.size > 0)
 
     // The head is looked for again, since another run may just have begun the album and changed it.
-    if has_nodes and not io.exists("{folder}/head") {
-      fail Damaged { detail: "its head is missing" }
-    }
+    if has_nodes and not folder.exists("head") { fail Damaged { detail: "its head is missing" } }
 
     fail FolderError.no_store
   }

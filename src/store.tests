@@ -3,7 +3,7 @@ import system { FakeDisk }
 with Fs, Disk, FileInfo, FileControl = FakeDisk.new()
 
 fn put(key: Str, value: Str) {
-  transact("db", _ => [Change { key: copy key.bytes, value: copy value.bytes }])
+  transact(open("db"), _ => [Change { key: copy key.bytes, value: copy value.bytes }])
 }
 
 fn get(key: Str) -> Text? {
@@ -23,7 +23,7 @@ test "a snapshot has the commits before it, and none after it" {
 test "a snapshot doesn't wait for a commit that's under way" {
   create("db")
   put("a", "1")
-  transact("db", _ => {
+  transact(open("db"), _ => {
     expect get("a") == "1"
     [Change { key: copy "a".bytes, value: none }]
   })
@@ -69,7 +69,7 @@ test "what a failed commit left showing is durable once an empty one has succeed
   put("a", "new") catch _ {}
   Fs.failing_changes = []
   seen = get("a")
-  transact("db", _ => [])
+  transact(open("db"), _ => [])
   Disk.restart(each(0..10))
   expect get("a") == seen
 }
@@ -89,7 +89,7 @@ test "the folder stays small, and a snapshot outlives its file" {
   var earlier = snapshot("db")
   for n in 0..30 {
     put("a", "{n}")
-    reclaim_space("db", tolerated_waste: 20_000)
+    reclaim_space(open("db"), tolerated_waste: 20_000)
     expect io.list_names("db").size == 2
     expect io.list("db").sum(entry => Int(entry.stat.size)) < 21_000
   }
@@ -103,10 +103,10 @@ test "a power cut while space is reclaimed loses nothing, and the next try finis
   put("a", "old")
   put("a", "new")
   Disk.power_loss_after = each(0..20)
-  reclaim_space("db", tolerated_waste: 0) catch _ {}
+  reclaim_space(open("db"), tolerated_waste: 0) catch _ {}
   Disk.restart(each(0..10))
   expect get("a") == "new"
-  reclaim_space("db", tolerated_waste: 0)
+  reclaim_space(open("db"), tolerated_waste: 0)
   expect get("a") == "new"
   expect io.list_names("db").filter(name => name.starts_with("tree")) == ["tree.2"]
 }
@@ -116,7 +116,7 @@ test "a copy that doesn't fit on the disk is removed" {
   put("a", "old")
   put("a", "new")
   Fs.free_bytes = 5
-  expect reclaim_space("db", tolerated_waste: 0) fails io.Error { reason: :full, .. }
+  expect reclaim_space(open("db"), tolerated_waste: 0) fails io.Error { reason: :full, .. }
   expect io.list_names("db") == ["head", "tree.1"]
   expect get("a") == "new"
 }
@@ -125,7 +125,7 @@ test "a backup that's named like a tree is left alone" {
   create("db")
   io.save("db/tree.0", "precious")
   put("a", "1")
-  reclaim_space("db")
+  reclaim_space(open("db"))
   expect io.list_names("db") == ["head", "tree.0", "tree.1"]
 }
 
@@ -138,7 +138,7 @@ test "the only files that are ever changed or removed are the store's own" {
   io.save("db/{name}", "precious")
   for value in ["a", "b", "c"] {
     put("a", value)
-    reclaim_space("db", tolerated_waste: 0)
+    reclaim_space(open("db"), tolerated_waste: 0)
   }
 
   expect io.exists("db/tree.3")
@@ -149,12 +149,12 @@ test "the only files that are ever changed or removed are the store's own" {
 fn create_wasteful() -> Int {
   create("db")
   for letter in ["x", "y", "z"] { put("a", letter.repeat(20_000)) }
-  read_head("db").root?.subtree_bytes else panic("it has a key")
+  read_head(open("db")).root?.subtree_bytes else panic("it has a key")
 }
 
 test "a copy that leaves no room for its head doesn't block the next change" {
   Fs.free_bytes = create_wasteful()
-  expect reclaim_space("db", tolerated_waste: 0) fails io.Error { reason: :full, .. }
+  expect reclaim_space(open("db"), tolerated_waste: 0) fails io.Error { reason: :full, .. }
   put("a", "small")
   expect get("a") == "small"
 }
@@ -169,7 +169,7 @@ test "however a reclaim ends, a change that had room before it has room after it
     Fs.failing_changes = [changes_before_fault]
   }
 
-  reclaim_space("db", tolerated_waste: 0) catch _ {}
+  reclaim_space(open("db"), tolerated_waste: 0) catch _ {}
   Fs.failing_changes = []
   if is_power_cut { Disk.restart(each(0..10)) }
 
@@ -180,7 +180,7 @@ test "however a reclaim ends, a change that had room before it has room after it
 test "if the head's tree is missing, a change removes no other" {
   _ = create_wasteful()
   stale_head = io.read("db/head")
-  reclaim_space("db", tolerated_waste: 0)
+  reclaim_space(open("db"), tolerated_waste: 0)
   io.save("db/head", stale_head)
   expect put("a", "new") fails io.Error { reason: :missing, .. }
   expect io.list_names("db") == ["head", "tree.2"]
@@ -188,11 +188,11 @@ test "if the head's tree is missing, a change removes no other" {
 
 test "an old tree that can't be removed doesn't block a change" {
   _ = create_wasteful()
-  reclaim_space("db", tolerated_waste: 0)
+  reclaim_space(open("db"), tolerated_waste: 0)
   io.make_folders("db/tree.1/stuck")
   put("a", "new")
   expect get("a") == "new"
-  expect reclaim_space("db") fails io.Error { reason: :not_empty, .. }
+  expect reclaim_space(open("db")) fails io.Error { reason: :not_empty, .. }
 }
 
 test "a commit leaves alone the store that's put in its folder's place meanwhile" {
@@ -200,7 +200,7 @@ test "a commit leaves alone the store that's put in its folder's place meanwhile
   put("wedding", "1")
   io.rename("db", "later")
   create("db")
-  transact("db", _ => {
+  transact(open("db"), _ => {
     io.rename("db", "old")
     io.rename("later", "db")
     put("harbour", "2")

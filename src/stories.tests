@@ -79,7 +79,7 @@ pub fn Story.apply(edit self, event: Event) -> Conflict? {
     }
     :save => {
       changes = @album.changes()
-      store.transact("album", _ => copy changes)
+      store.transact(store.open("album"), _ => copy changes)
       @album = Album.open(store.snapshot("album"))
     }
   }

@@ -51,7 +51,7 @@ fn saved_album() -> Album {
 
 // Saves these changes, and returns what `verify` then finds wrong.
 fn damage_after(changes: [Change]) -> Text? {
-  store.transact("album", _ => copy changes)
+  store.transact(store.open("album"), _ => copy changes)
   var album = Album.open(store.snapshot("album"))
   _ = verify(edit album) catch Damaged(damage) { return damage.detail }
   none

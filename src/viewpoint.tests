@@ -91,7 +91,7 @@ test "a match isn't called certain from an index entry that's out of date" {
 
   // The keys of the two indexes begin with 4 and 5.
   changes = story.album.changes().filter(change => change.key[0] < 4)
-  store.transact("album", _ => copy changes)
+  store.transact(store.open("album"), _ => copy changes)
   var album = Album.open(store.snapshot("album"))
   view = Viewpoint.new(edit album, calendar)
   expect view.find(edit album, Span.exactly(1950), :certain_only) fails Damaged {
