@@ -211,3 +211,15 @@ test "a commit leaves alone the store that's put in its folder's place meanwhile
   var moved = snapshot("old")
   expect moved.get("scan") == copy "3".bytes
 }
+
+test "a commit leaves alone a backup whose files are copied in meanwhile" {
+  create("backup")
+  transact(open("backup"), _ => [Change { key: copy "wedding".bytes, value: copy "1".bytes }])
+  create("db")
+  expect transact(open("db"), _ => {
+    for name in ["tree.1", "head"] { io.copy_file("backup/{name}", "db/{name}") }
+    [Change { key: copy "scan".bytes, value: copy "2".bytes }]
+  }) fails FolderError.gone
+
+  expect get("wedding") == "1" and get("scan") is none
+}
