@@ -872,8 +872,10 @@ type Swap = moved | deleted | repointed
 // Makes the album `spare`, and a link `current` to the other, and returns the name that `swap`
 // gives to the spare.
 fn Swap.prepare(self) -> Text {
-  expect run_command("spare init").exit_code == 0
-  expect run_command("spare add harbour 1941").exit_code == 0
+  for command in ["init", "add harbour", "date harbour 1941"] {
+    expect run_command("spare {command}").exit_code == 0
+  }
+
   main_host().run_function(() => file_details.make_symlink("album", "current"))
   if self is :repointed { "current" } else { "album" }
 }
@@ -907,6 +909,32 @@ test "wherever a change has got to, an album that's put in its place is left as 
     if swap is :deleted { return }
     clue_count = if result.exit_code == 0 { 4 } else { 5 }
     expect run_command("old verify").stdout == "verified 3 photos and {clue_count} clues\n"
+  })
+}
+
+// Once the nodes are written, only the head's save is left, which can't keep such a copy out.
+test "files that take an album's names before a change is written lose nothing" with scenarios {
+  (source, n) = (each("spare", "album"), each(1..=40))
+  with_album(["add wedding 1950"], () => {
+    _ = Swap.moved.prepare()
+    (had, restored) = (files_in("album"), files_in("./{source}"))
+    listed = run_command("{source} list").stdout
+    (result, is_restored) = sim.pause_at_file_operation(
+      n,
+      1m,
+      () => run_command("album add zoo"),
+      _ => {
+        if files_in("album") != had { return false }
+        main_host().run_function(() => {
+          for (name, contents) in restored { io.save("album/{name}", contents) }
+        })
+
+        true
+      },
+    )
+    if n == 40 { expect is_restored != true }
+    if is_restored != true { return }
+    expect output("list") == if result.exit_code == 0 { listed + "zoo: any year\n" } else { listed }
   })
 }
 

@@ -223,3 +223,43 @@ test "a commit leaves alone a backup whose files are copied in meanwhile" {
 
   expect get("wedding") == "1" and get("scan") is none
 }
+
+fn create_at_generation(path: Path, generation: Int) {
+  create(path)
+  folder = open(path)
+  for n in 1..=generation {
+    transact(folder, _ => [Change { key: copy folder.name.bytes, value: copy "{n}".bytes }])
+    reclaim_space(folder, tolerated_waste: 0)
+  }
+
+  expect read_head(folder).generation == generation
+}
+
+type Restore = over_files | by_renames | after_emptying
+
+test "however a backup's files are copied in while a commit is decided, they're left as they are" {
+  (restore, generation, backup_generation) = (each(Restore.all), each(1..=2), each(1..=3))
+  create_at_generation("db", generation)
+  create_at_generation("backup", backup_generation)
+  names = io.list_names("backup")
+  expect transact(open("db"), _ => {
+    if restore is :after_emptying {
+      for name in io.list_names("db") { io.remove("db/{name}") }
+    }
+
+    for name in names {
+      contents = io.read("backup/{name}")
+      if restore is :over_files {
+        file = io.open_to_write("db/{name}")
+        file.resize(0)
+        file.add(contents)
+      } else {
+        io.save("db/{name}", contents)
+      }
+    }
+
+    [Change { key: copy "scan".bytes, value: [] }]
+  }) fails FolderError.gone
+
+  for name in names { expect io.read("db/{name}") == io.read("backup/{name}") }
+}
