@@ -68,7 +68,8 @@
   and that a power cut could still undo.
 - An album is changed from one machine at a time.
 - A command keeps to the folder that its path named when it began, wherever that's moved. So does a batch
-  that's still waiting for its input.
+  that's still waiting for its input. If the folder is deleted, or other files are copied over its own, a
+  running change fails. But a copy over its files goes unnoticed if it comes just as the change is written.
 - Very long chains may be slow: a search cites each match's whole chain unless it's given `--no-clues`,
   and a batch keeps every range exact after each line. Both can be quadratic in a chain's length.
 - If old space can't be reclaimed after a change, the change still succeeds, with a warning, and the

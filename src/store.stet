@@ -70,6 +70,7 @@ pub fn transact<E>(folder: io.Folder, decide: fn(take Tree) -> List<Change> fail
 
   // This comes before any removal. If the head's tree can't be read, another may be all there is.
   changes = decide(open_tree(folder, head))
+  check_unreplaced(folder, head)
 
   // A reclaim that was cut short leaves a second tree, which may have filled the disk. The change
   // is worth trying even if that can't be removed, and `reclaim_space` will report it.
@@ -84,6 +85,7 @@ fn commit(folder: io.Folder, head: Head, changes: [Change]) {
   claim before io.Folder.save(durable: durable) { durable }
 
   file = folder.open_to_write(tree_name(head.generation), create: false)
+  check_unreplaced(folder, head)  // If this file is replaced from now on, its sync fails.
   start = head.end.round_up(block_bytes)
 
   // Space whose sync has failed can stay unsaved even when it's written again, so it's cut off.
@@ -134,7 +136,14 @@ fn copy_tree(folder: io.Folder, head: Head) -> Head {
   }
 
   folder.sync()
+  check_unreplaced(folder, head)
   Head { generation, end: out.written_to, root }
+}
+
+// The lock doesn't keep out another program that copies a backup's files in, or deletes these. So
+// the head is read again after anything slow.
+fn check_unreplaced(folder: io.Folder, head: Head) {
+  if read_head(folder) != head { fail FolderError.gone }
 }
 
 fn fail_to_open(error: io.Error) -> never {
