@@ -967,6 +967,28 @@ test "a batch that's waiting for input keeps to the album that it began on" with
   })
 }
 
+// Does what `cp -al album twin` does.
+fn link_twin() {
+  main_host().run_function(() => {
+    io.make_folders("twin")
+    for name in io.list_names("album") {
+      file_details.make_hard_link("album/{name}", "twin/{name}")
+    }
+
+    io.sync("twin")
+  })
+}
+
+test "a hard-linked copy is an album of its own" with scenarios {
+  with_album(["add wedding"], () => {
+    link_twin()
+    _ = output("add picnic")
+    expect run_command("twin add harbour") == CommandResult { stdout: "added harbour\n" }
+    expect output("list") == "wedding: any year\npicnic: any year\n"
+    expect run_command("twin list").stdout == "wedding: any year\nharbour: any year\n"
+  })
+}
+
 // The files of an album that was saved before clues had sources, in base64.
 const old_head = "samWi4M2BCQfuC4BGXIBhVh5h6sCx4D5/PoZcgEbIkwMYgALGXIB"
 const old_tree = """
