@@ -989,6 +989,50 @@ test "a hard-linked copy is an album of its own" with scenarios {
   })
 }
 
+const both_albums: List<Text> = ["album list", "album verify", "twin list", "twin verify"]
+
+test "hard-linked copies can be changed at the same time" with scenarios {
+  with_album(["add wedding"], () => {
+    link_twin()
+    check_concurrent("album add picnic", "twin add harbour", reads: both_albums)
+  })
+}
+
+test "whatever fails, a change to a hard-linked copy is whole or absent, in that copy alone"
+    with scenarios {
+  layout: List<Text> = ["twin/head", "twin/tree.1", "twin/tree.2"]
+  with_album(["add wedding"], () => {
+    link_twin()
+    original = files_in("album")
+    check_all_or_nothing("twin add harbour", reads: both_albums, ignored_files: layout)
+    expect files_in("album") == original
+  })
+}
+
+test "a hard-linked copy that's made and changed during a change is an album of its own"
+    with scenarios {
+  n = each(1..=60)
+  with_album(["add wedding"], () => {
+    (result, twin_list) = sim.pause_at_file_operation(
+      n,
+      1m,
+      () => run_command("album add picnic"),
+      _ => {
+        link_twin()
+        expect run_command("twin add harbour") == CommandResult { stdout: "added harbour\n" }
+        run_command("twin list").stdout
+      },
+    )
+    expect result == CommandResult { stdout: "added picnic\n" }
+    expect output("list") == "wedding: any year\npicnic: any year\n"
+    if n == 60 { expect twin_list is none }
+    if twin_list is some(listed) {
+      expect listed.ends_with("harbour: any year\n")
+      expect run_command("twin list").stdout == listed
+    }
+  })
+}
+
 // The files of an album that was saved before clues had sources, in base64.
 const old_head = "samWi4M2BCQfuC4BGXIBhVh5h6sCx4D5/PoZcgEbIkwMYgALGXIB"
 const old_tree = """

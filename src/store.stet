@@ -7,6 +7,7 @@
 // through that. They're then in the same folder as each other, and as the lock.
 import bytes { Bytes }
 import crc
+import file_details
 import file_trees
 import io
 import ./tree { Change, Damaged, Pointer, Tree }
@@ -84,6 +85,10 @@ fn commit(folder: io.Folder, head: Head, changes: [Change]) {
   claim before save_head(_, _) { io.File.sync returned _ }
   claim before io.Folder.save(durable: durable) { durable }
 
+  // A file with a second name may be another album's too, so it's never written.
+  claim before io.File.write_at { has_own_file() }
+  claim before io.File.resize { has_own_file() }
+
   file = folder.open_to_write(tree_name(head.generation), create: false)
   check_unreplaced(folder, head)  // If this file is replaced from now on, its sync fails.
   start = head.end.round_up(block_bytes)
@@ -96,6 +101,11 @@ fn commit(folder: io.Folder, head: Head, changes: [Change]) {
   // allow(slow-guard): one pass per commit is cheap, and unsorted changes would spoil the tree.
   root = open_tree(folder, head).write_changed(changes, edit out)
   save_head(folder, Head { ..head, end: out.written_to, root })
+}
+
+spec fn has_own_file() -> Bool {
+  io.Folder.create_new returned _
+    or (last file_details.metadata_of returned found and found.links <= 1)
 }
 
 // Copies the tree to the next generation's file once most of its own is waste, and removes the

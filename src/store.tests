@@ -1,3 +1,4 @@
+import file_details
 import system { FakeDisk }
 
 with Fs, Disk, FileInfo, FileControl = FakeDisk.new()
@@ -262,4 +263,39 @@ test "however a backup's files are copied in while a commit is decided, they're 
   }) fails FolderError.gone
 
   for name in names { expect io.read("db/{name}") == io.read("backup/{name}") }
+}
+
+// Each step chooses one of the stores so far.
+type CopyStep = link(choice: u8) | set(choice: u8, value: u8) | reclaim(choice: u8)
+type CopySteps = List<CopyStep> where it.size <= 12
+
+test "however stores are hard-linked and changed, each has just its own commits" (
+  steps: CopySteps,
+) {
+  create("db0")
+  var values: List<u8?> = [none]
+  for step in steps {
+    (:link(choice) | :set(choice, _) | :reclaim(choice)) = step
+    chosen = Int(choice) % values.size
+    match step {
+      :link(_) => {
+        io.make_folders("db{values.size}")
+        for name in io.list_names("db{chosen}") {
+          file_details.make_hard_link("db{chosen}/{name}", "db{values.size}/{name}")
+        }
+
+        values.push(values[chosen])
+      }
+      :set(_, value) => {
+        transact(open("db{chosen}"), _ => [Change { key: [0], value: [value] }])
+        values[chosen] = value
+      }
+      :reclaim(_) => reclaim_space(open("db{chosen}"), tolerated_waste: 0)
+    }
+
+    for at, value in values {
+      var stored = snapshot("db{at}")
+      expect stored.get([0]) == value.map(byte => List.filled(1, byte))
+    }
+  }
 }
