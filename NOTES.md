@@ -26,8 +26,8 @@
 10. Retracting a source removes all of its clues and no others, or, if it's cut short, none.
 11. Running the same `date` or `link` command twice leaves the same clues and ranges as running it once.
 12. A clue with different years, photos or note is never taken for a repeat.
-13. A change to one album never harms another that's put in its place. Whenever the folder is moved,
-    deleted or replaced, a running change is saved whole in one album, or fails having saved nothing.
+13. A change to one album never harms another, be it a copy or a replacement. Whenever the folder is
+    moved, deleted or replaced, a running change is saved whole in one album, or fails having saved nothing.
 
 ## Other rules
 - Two names are the same if they differ only in case, in spaces at either end, or in how an accent
@@ -72,6 +72,8 @@
   running change fails. But a copy over its files goes unnoticed if it comes just as the change is written.
 - Very long chains may be slow: a search cites each match's whole chain unless it's given `--no-clues`,
   and a batch keeps every range exact after each line. Both can be quadratic in a chain's length.
+- A hard-linked copy is a separate album. A change to an album that shares its tree first copies the whole
+  tree, and fails if there's no room for that.
 - If old space can't be reclaimed after a change, the change still succeeds, with a warning, and the
   next one tries again. A change first removes what such a try left, in case it filled the disk.
 - In an album's folder, `head` and `tree.1`, `tree.2` and so on are the album's, and a tree that it

@@ -1,5 +1,6 @@
 // circa ALBUM COMMAND
 import cli
+import file_details
 import io
 import ./album { Album, Refusal, new_album }
 import ./changes { Refused }
@@ -44,6 +45,7 @@ claim never uses files except [
   io.File.size,
   io.File.sync,
   io.File.write_at,
+  file_details.metadata_of,
 ]
 
 // Exit codes. A mistake in the command line is 2.

@@ -89,9 +89,9 @@ fn commit(folder: io.Folder, head: Head, changes: [Change]) {
   claim before io.File.write_at { has_own_file() }
   claim before io.File.resize { has_own_file() }
 
-  file = folder.open_to_write(tree_name(head.generation), create: false)
+  (own, file) = open_own_tree(folder, head)
   check_unreplaced(folder, head)  // If this file is replaced from now on, its sync fails.
-  start = head.end.round_up(block_bytes)
+  start = own.end.round_up(block_bytes)
 
   // Space whose sync has failed can stay unsaved even when it's written again, so it's cut off.
   if file.size() > start { file.resize(start) }
@@ -99,8 +99,18 @@ fn commit(folder: io.Folder, head: Head, changes: [Change]) {
   var out = tree.Writer.new(file, start)
 
   // allow(slow-guard): one pass per commit is cheap, and unsorted changes would spoil the tree.
-  root = open_tree(folder, head).write_changed(changes, edit out)
-  save_head(folder, Head { ..head, end: out.written_to, root })
+  root = open_tree(folder, own).write_changed(changes, edit out)
+  save_head(folder, Head { ..own, end: out.written_to, root })
+}
+
+// Opens the tree for writing, and returns it with its head. If its file is shared with a
+// hard-linked copy of the folder, that's a new generation, which only counts once the head is
+// saved.
+fn open_own_tree(folder: io.Folder, head: Head) -> (Head, io.File) {
+  file = folder.open_to_write(tree_name(head.generation), create: false)
+  if file_details.metadata_of(file).links <= 1 { return (head, file) }
+  copied = copy_tree(folder, head)
+  (copied, folder.open_to_write(tree_name(copied.generation), create: false))
 }
 
 spec fn has_own_file() -> Bool {
