@@ -311,6 +311,46 @@ test "one bad line leaves the whole batch unsaved" with scenarios {
   })
 }
 
+table LossyBatch | input: Str                                | problem: Str {
+  hash           | "add zoo\nadd scan #4 1950\n"             | "line 2: a word starts with #"
+  apostrophes    | "add May's 1950 --note Tom's\n"           | "line 1: a quotation touches a letter or digit"
+  backslashes    | "# the scans\n\nadd scans\\1950\\a.jpg\n" | "line 3: a backslash would be dropped"
+  cr_endings     | "# the scans\radd zoo\radd fair\r"        | "line 1: a CR has more text after it"
+}
+
+test "a batch is refused if a line would lose text" with scenarios {
+  batch = each(LossyBatch.all)
+  with_album([], () => {
+    result = run_command("album batch", input: batch.input)
+    expect result.exit_code == 1 and result.stdout == ""
+    expect result.stderr.starts_with("circa: nothing is saved, because of {batch.problem}")
+    expect output("list") == ""
+  })
+}
+
+test "a batch keeps the marks that are quoted, escaped or inside a word" with scenarios {
+  with_album([], () => {
+    lines: List<Str> = [
+      `# box #3, from May's attic\loft`,
+      "add wedding 1950..1955 --note \"Tom's box #3\"\r",
+      `add picnic`,
+      `add 'scans\1950\a.jpg'`,
+      `add roll#2 1960 --note='it'\''s faded'`,
+      `add scan\ \#4`,
+    ]
+    expect batch_output(lines.join("\n")) == """
+      added wedding
+      clue 1: wedding is dated 1950 to 1955 (Tom's box #3)
+      added picnic
+      added scans\\1950\\a.jpg
+      added roll#2
+      clue 2: roll#2 is dated 1960 (it's faded)
+      added scan #4
+
+      """
+  })
+}
+
 test "a name can be removed and used again in one batch" with scenarios {
   with_album(["add zoo 1960"], () => {
     input = "add typo 1800\nwithdraw 2\nremove typo\nwithdraw 1\nremove zoo\nadd zoo 1970\n"
