@@ -105,3 +105,63 @@ test "a crowded photo's clue that's credited is then repeated by its new source 
   expect_entry(edit story, anns)
   expect story.standing.size == 2
 }
+
+// Parts of a word, as they're typed and as they're meant. One with no meaning would lose text.
+type PieceKind = alphanumeric | quotation | other
+
+table Piece         | typed: Str     | meant: Str? | kind: PieceKind {
+  letter            | "a"            | "a"         | :alphanumeric
+  digit             | "7"            | "7"         | :alphanumeric
+  accented          | "é"            | "é"         | :alphanumeric
+  combined          | "e\u{308}"     | "e\u{308}"  | :alphanumeric
+  symbol            | "♥\u{fe0f}"    | "♥\u{fe0f}" | :other
+  dash              | "-"            | "-"         | :other
+  hash              | "#"            | "#"         | :other
+  single            | `'b #"\'`      | `b #"\`     | :quotation
+  double            | `"c' #\"\d\\"` | `c' #"\d\`  | :quotation
+  dollar            | `$'e\' #'`     | `e' #`      | :quotation
+  empty             | `''`           | ""          | :quotation
+  escaped_space     | `\ `           | " "         | :other
+  escaped_single    | `\'`           | "'"         | :other
+  escaped_double    | `\"`           | `"`         | :other
+  escaped_hash      | `\#`           | "#"         | :other
+  escaped_backslash | `\\`           | `\`         | :other
+  comment           | " #"           | none        | :other
+  tabbed_comment    | "\t#"          | none        | :other
+  path              | `\a`           | none        | :other
+  escaped_dollar    | `\$`           | none        | :other
+  cr                | "\r#"          | none        | :other
+}
+
+fn expect_kept_or_refused(edit album: Album, pieces: [Piece]) {
+  start = "{album.next_photo_id()}:"
+  line = "add {start}{pieces.map(piece => piece.typed).join("")}:"
+  var is_touching = false
+  for at in 1..pieces.size {
+    pair = (pieces[at - 1].kind, pieces[at].kind)
+    if pair is (:alphanumeric, :quotation) | (:quotation, :alphanumeric) { is_touching = true }
+  }
+
+  if is_touching or pieces.any(piece => piece.meant is none) {
+    expect apply_batch(edit album, line, Batch { source: none }) fails Refused { .. }
+  } else {
+    meant = pieces.filter_map(piece => piece.meant).join("")
+    expect apply_batch(edit album, line, Batch { source: none }) == "added {start}{meant}:\n"
+  }
+}
+
+test "a line of a batch is refused exactly when it would lose text" (pieces: List<Piece>) {
+  var story = Story.new(0)
+  expect_kept_or_refused(edit story.album, pieces)
+}
+
+test "every line of two or three pieces is refused exactly when it would lose text" {
+  var story = Story.new(0)
+  first = each(Piece.all)
+  for second in Piece.all {
+    expect_kept_or_refused(edit story.album, [first, second])
+    for third in Piece.all {
+      expect_kept_or_refused(edit story.album, [first, second, third])
+    }
+  }
+}
