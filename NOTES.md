@@ -40,6 +40,8 @@
   no source are counted last.
 - `--without`, `clues --from` and `retract` refuse a source that has no standing clue. Naming a source
   twice in `--without` is the same as once.
+- In a batch's rules for quoting, a letter or digit is one of any script, with any accents that follow it.
+  A `$'…'` quotation opens at its `$`. Blanks after a CR aren't text.
 - In a batch, `credit` and `retract` see the earlier lines. The ranges that a `retract` moved are
   printed with the rest, once, at the end.
 - A year or a number of years is a whole number of at most nine digits, and may be negative.

@@ -1,12 +1,12 @@
 // The commands that change an album.
 import cli
-import shlex
 import ./album { Album, Refusal }
 import ./clues { Clue, ClueId, PhotoId, calendar }
 import ./commands { Batch, Change, Command, Origin }
 import ./narrowing { Conflict }
 import ./spans { Span }
 import ./wording
+import ./words { Slip }
 
 pub data Refused { message: Text }
 
@@ -19,7 +19,7 @@ pub fn apply(edit album: Album, change: Change) -> Text {
   done + moved_ranges(edit album)
 }
 
-// Like `apply`, for a command on each line. Words are quoted as in a shell, and # starts a comment.
+// Like `apply`, for a command on each line.
 pub fn apply_batch(edit album: Album, input: [u8], batch: Batch) -> Text {
   proved require album.is_sound()
   claim if succeeds { album.is_sound() }
@@ -31,6 +31,7 @@ pub fn apply_batch(edit album: Album, input: [u8], batch: Batch) -> Text {
       problem = match e {
         Refused(refused) => refused.message
         Refusal(refusal) => wording.refusal(refusal)
+        Slip(slip) => slip.message
         cli.Error(mistake) => "{mistake}"
         else => fail e
       }
@@ -48,10 +49,9 @@ fn apply_line(edit album: Album, line: Str, batch: Batch) -> Text {
   proved require album.is_sound()
   claim if succeeds { album.is_sound() }
 
-  words = shlex.split(line, skip_comments: true)
-    else fail Refused { message: "a quote is left open" }
-  if words.is_empty() { return "" }
-  arguments = words.map(word => word[..])
+  typed = words.split(line)
+  if typed.is_empty() { return "" }
+  arguments = typed.map(word => word[..])
   change = cli.parse<Change>("circa", arguments) catch _ {
     _ = cli.parse<Command>("circa", arguments)  // If it's no command at all, this says why.
     fail Refused {
