@@ -351,6 +351,40 @@ test "a batch keeps the marks that are quoted, escaped or inside a word" with sc
   })
 }
 
+test "a refused batch's chain names its own clues by their lines" with scenarios {
+  with_album(["add wedding 1950..1955", "add picnic"], () => {
+    input = "# from the letter\n\nlink picnic 2..5 after wedding\ndate picnic ..1951\n"
+    expect run_command("album batch", input: input) == CommandResult {
+      exit_code: 1,
+      stderr: """
+        circa: nothing is saved, because of line 4: refused: picnic is dated 1951 or earlier
+        It conflicts with this chain:
+          clue 1: wedding is dated 1950 to 1955
+          line 3: picnic is 2 to 5 years after wedding
+        by which picnic is dated 1952 or later
+
+        """,
+    }
+  })
+}
+
+test "a refused batch's remove lists the saved clues, and then the lines" with scenarios {
+  (input, named) = each(
+    ("\ndate picnic 1953\nremove picnic", "picnic is still named in clues 3, 4 and line 2"),
+    ("withdraw 3\ndate picnic 1953\ndate picnic 1950..\nremove picnic", "clue 4 and lines 2, 3"),
+    (
+      "add zoo 1960\ndate zoo 1950..\ndate zoo 1960\nremove zoo",
+      "zoo is still named in lines 1, 2",
+    ),
+    ("add zoo 1960\nwithdraw 5\ndate zoo 1960\ncredit 6 Tom\nremove zoo", "named in line 3"),
+    ("credit 3 Tom\nlink picnic 3.. before beach\nremove picnic", "named in clues 3, 4"),
+  )
+  with_album(family, () => {
+    result = run_command("album batch", input: input)
+    expect result.exit_code == 1 and result.stderr.ends_with("{named}\n")
+  })
+}
+
 test "a name can be removed and used again in one batch" with scenarios {
   with_album(["add zoo 1960"], () => {
     input = "add typo 1800\nwithdraw 2\nremove typo\nwithdraw 1\nremove zoo\nadd zoo 1970\n"
