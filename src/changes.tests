@@ -2,6 +2,7 @@ import system { FakeDisk }
 import ./album { few_clues }
 import ./commands { Origin, Side, Typed }
 import ./model { Model }
+import ./store
 import ./stories { Story, Witness }
 
 with Fs, Disk, FileInfo, FileControl = FakeDisk.new()
@@ -163,5 +164,82 @@ test "every line of two or three pieces is refused exactly when it would lose te
     for third in Piece.all {
       expect_kept_or_refused(edit story.album, [first, second, third])
     }
+  }
+}
+
+type Year = Int where -2 <= it <= 2
+
+type Line =
+  | date(Picture, Year)
+  | link(Picture, Year, Picture)
+  | withdraw(Picture)
+  | credit(Picture)
+  | remove(Picture)
+  | blank
+  | comment
+
+// Clues that have no note may be repeats.
+fn Line.text(self, note: Str) -> Text {
+  match self {
+    :date(photo, year) => "date p{photo} {year}..{year + 1} --note '{note}'"
+    :link(photo, gap, other) => "link p{photo} {gap}.. after p{other} --note '{note}'"
+    :withdraw(number) => "withdraw {number}"
+    :credit(number) => "credit {number} Tom"
+    :remove(photo) => "remove p{photo}"
+    :blank => ""
+    :comment => "# clue 1"
+  }
+}
+
+fn refusal_of(edit album: Album, input: Str) -> Text? {
+  _ = apply_batch(edit album, input, Batch { source: none }) catch Refused(refused) {
+    return refused.message
+  }
+
+  none
+}
+
+// The numbers that follow a word such as "clue" or "clues", in a chain or a list.
+fn cited(reason: Str, noun: Str) -> List<Int> {
+  var numbers = List<Int>(), is_listing = false
+  for word in reason.words() {
+    if word.trim_chars(ascii_set(",:")).to_int() is some(number) {
+      if is_listing { numbers.push(number) }
+    } else {
+      is_listing = word == noun or word == "{noun}s"
+    }
+  }
+
+  numbers
+}
+
+test "a refused batch cites saved clues by number, and its own by the lines that entered them" (
+  earlier: List<Line>,
+  lines: List<Line>,
+) {
+  var story = Story.new(3)
+  for line in earlier { _ = refusal_of(edit story.album, line.text("")) }
+  _ = story.apply(:save)
+  saved = story.album.saved_clues().map(clue => Int(clue.id))
+
+  // Each line is first tried alone, where a refusal gives the earlier lines' clues their numbers.
+  var accepted = List<Text>(), line_of = Map<Int, Int>()
+  for line in lines {
+    text = line.text(if accepted.size % 2 == 0 { "" } else { "box" })
+    next = Int(story.album.next_clue_id())
+    alone = refusal_of(edit story.album, text) else {
+      accepted.push(text)
+      if Int(story.album.next_clue_id()) > next { line_of[next] = accepted.size }
+      continue
+    }
+
+    if alone.contains("there's no clue") { continue }
+    var fresh = Album.open(store.snapshot("album"))
+    message =
+      refusal_of(edit fresh, (accepted + [text]).join("\n")) else panic("it's refused alone")
+    (_, some(reason)) = message.cut(':') else panic("it names its line")
+    culprits = cited(alone, "clue")
+    expect cited(reason, "clue") == culprits.filter(number => saved.has(number))
+    expect cited(reason, "line") == culprits.filter_map(number => line_of.get(number))
   }
 }
