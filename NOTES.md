@@ -28,6 +28,7 @@
 12. A clue with different years, photos or note is never taken for a repeat.
 13. A change to one album never harms another, be it a copy or a replacement. Whenever the folder is
     moved, deleted or replaced, a running change is saved whole in one album, or fails having saved nothing.
+14. A batch that's refused saves nothing, and every clue that its reason cites by number is in the album.
 
 ## Other rules
 - Two names are the same if they differ only in case, in spaces at either end, or in how an accent
@@ -42,6 +43,7 @@
   twice in `--without` is the same as once.
 - In a batch's rules for quoting, a letter or digit is one of any script, with any accents that follow it.
   A `$'…'` quotation opens at its `$`. Blanks after a CR aren't text.
+- A batch's `withdraw` or `credit` of a clue that doesn't stand is refused with the number that was typed.
 - In a batch, `credit` and `retract` see the earlier lines. The ranges that a `retract` moved are
   printed with the rest, once, at the end.
 - A year or a number of years is a whole number of at most nine digits, and may be negative.

@@ -5,7 +5,7 @@ import ./clues { Clue, ClueId, PhotoId, calendar }
 import ./commands { Batch, Change, Command, Origin }
 import ./narrowing { Conflict }
 import ./spans { Span }
-import ./wording
+import ./wording { Unsaved }
 import ./words { Slip }
 
 pub data Refused { message: Text }
@@ -15,7 +15,10 @@ pub fn apply(edit album: Album, change: Change) -> Text {
   proved require album.is_sound()
   claim if succeeds { album.is_sound() }
 
-  done = apply_one(edit album, change, none)
+  done = apply_one(edit album, change, none) catch Conflict(conflict) {
+    fail Refused { message: wording.conflict(edit album, conflict) }
+  }
+
   done + moved_ranges(edit album)
 }
 
@@ -25,12 +28,14 @@ pub fn apply_batch(edit album: Album, input: [u8], batch: Batch) -> Text {
   claim if succeeds { album.is_sound() }
 
   text = input.utf8() else fail Refused { message: "the input isn't UTF-8" }
-  var done = ""
+  var done = "", unsaved = Unsaved { first: album.next_clue_id() }
   for index, line in text.lines() {
+    next_clue = album.next_clue_id()
     reply = apply_line(edit album, line, batch) catch e {
       problem = match e {
         Refused(refused) => refused.message
-        Refusal(refusal) => wording.refusal(refusal)
+        Refusal(refusal) => wording.refusal(refusal, unsaved)
+        Conflict(conflict) => wording.conflict(edit album, conflict, unsaved)
         Slip(slip) => slip.message
         cli.Error(mistake) => "{mistake}"
         else => fail e
@@ -39,6 +44,7 @@ pub fn apply_batch(edit album: Album, input: [u8], batch: Batch) -> Text {
       fail Refused { message: "nothing is saved, because of line {index + 1}: {problem}" }
     }
 
+    if album.next_clue_id() != next_clue { unsaved.lines.push(index + 1) }
     done.add(reply)
   }
 
@@ -131,9 +137,7 @@ fn add_clue(
     anchor,
     origin.note else "",
     origin.source else batch?.source,
-  ) catch Conflict(conflict) {
-    fail Refused { message: wording.conflict(edit album, conflict) }
-  }
+  )
 
   match outcome {
     :added(clue) => "{wording.clue(edit album, clue)}\n"

@@ -50,34 +50,60 @@ pub fn statement(edit album: Album, photo: PhotoId, span: Span, anchor: PhotoId)
   "{name} is {gap(span)} {album.photo(anchor).name}"
 }
 
+// The lines that entered a batch's clues, which were numbered from `first` on. A refusal names
+// those clues by their lines, since they won't be saved, and later ones will take their numbers.
+pub data Unsaved { first: ClueId = 0, lines: List<Int> = [] }
+
+fn Unsaved.line_of(self, id: ClueId) -> Int? { @lines.get(Int(id) - Int(@first)) }
+
 pub fn clue(edit album: Album, given: Clue) -> Text {
+  claim album.is_unedited(old album)
+
+  "clue {given.id}: {unnumbered_clue(edit album, given)}"
+}
+
+fn unnumbered_clue(edit album: Album, given: Clue) -> Text {
   claim album.is_unedited(old album)
 
   source = if given.source is some(name) { ", says {name}" } else { "" }
   note = if given.note.is_empty() { "" } else { " ({given.note})" }
-  "clue {given.id}: {statement(edit album, given.photo, given.span, given.anchor)}{source}{note}"
+  "{statement(edit album, given.photo, given.span, given.anchor)}{source}{note}"
 }
 
-pub fn clue_numbers(ids: [ClueId]) -> Text {
-  "{if ids.size == 1 { "clue" } else { "clues" }} {ids.map(id => "{id}").join(", ")}"
+pub fn clue_numbers(ids: [ClueId]) -> Text { numbered("clue", ids.map(id => Int(id))) }
+
+fn numbered(noun: Str, numbers: [Int]) -> Text {
+  "{noun}{if numbers.size == 1 { "" } else { "s" }} {numbers.map(number => "{number}").join(", ")}"
 }
 
-pub fn refusal(reason: Refusal) -> Text {
+// How a refusal names these clues, as in "clues 3, 4 and line 2".
+fn culprits(ids: [ClueId], unsaved: Unsaved) -> Text {
+  saved = ids.filter(id => unsaved.line_of(id) is none)
+  lines = ids.filter_map(id => unsaved.line_of(id))
+  if lines.is_empty() { return clue_numbers(saved) }
+  if saved.is_empty() { return numbered("line", lines) }
+  "{clue_numbers(saved)} and {numbered("line", lines)}"
+}
+
+pub fn refusal(reason: Refusal, unsaved: Unsaved = Unsaved {}) -> Text {
   match reason {
     :no_such_photo(name) => "there's no photo named {name}"
     :name_taken(name) => "there's already a photo named {name}"
     :no_such_clue(id) => "there's no clue {id}"
     :no_such_source(source) => "there's no clue from {source}"
-    :still_has_clues(name, ids) => "{name} is still named in {clue_numbers(ids)}"
+    :still_has_clues(name, ids) => "{name} is still named in {culprits(ids, unsaved)}"
   }
 }
 
-pub fn conflict(edit album: Album, found: Conflict) -> Text {
+pub fn conflict(edit album: Album, found: Conflict, unsaved: Unsaved = Unsaved {}) -> Text {
   Clue { photo, anchor, span, .. } = found.clue
   reach = clues.chain_reach(found.chain, anchor, photo, found.end) else panic("it sets a limit")
   var text =
     "refused: {statement(edit album, photo, span, anchor)}\nIt conflicts with this chain:\n"
-  for link in found.chain { text.add("  {clue(edit album, link)}\n") }
+  for link in found.chain {
+    text.add("  {culprits([link.id], unsaved)}: {unnumbered_clue(edit album, link)}\n")
+  }
+
   limit = if found.end is :latest { Span { high: reach } } else { Span { low: -reach } }
   text + "by which {statement(edit album, photo, limit, anchor)}"
 }
