@@ -539,6 +539,15 @@ test "a source has to be a name, and to have a clue" with scenarios {
   })
 }
 
+test "a second --from is a mistake, and doesn't replace the first" with scenarios {
+  with_album(["add wedding"], () => {
+    result = run_command("album date wedding 1950 --from May --from Tom")
+    expect result.exit_code == 2 and result.stdout == ""
+    expect result.stderr.contains("--from was given twice")
+    expect output("clues") == ""
+  })
+}
+
 test "a batch's source goes to each clue that it adds without one" with scenarios {
   with_album(["add zoo 1960"], () => {
     input = "add fair\nadd ball 1950\ndate fair 1940.. --from Tom\nlink fair 1 after zoo\n"
