@@ -548,6 +548,44 @@ test "a second --from is a mistake, and doesn't replace the first" with scenario
   })
 }
 
+table Taker | command: Str                 | options: List<Str> {
+  add       | "add zoo 1960"               | ["--from", "--note"]
+  date      | "date picnic 1953"           | ["--from", "--note"]
+  link      | "link beach 6 after wedding" | ["--from", "--note"]
+  batch     | "batch"                      | ["--from"]
+  clues     | "clues"                      | ["--from"]
+}
+
+test "no command takes --from or --note twice, however it's typed" with scenarios {
+  taker = each(Taker.all)
+  option = each(taker.options)
+  with_album(family + ["credit 1 May"], () => {
+    before = output("clues")
+    for first in ["{option} May", "{option}=May"] {
+      for second in ["{option} Tom", "{option}=May", "'{option}' May"] {
+        line = "{taker.command} {first} {second}"
+        alone = run_command("album {line}")
+        expect alone.exit_code == 2 and alone.stderr.contains("{option} was given twice")
+        expect run_command("album batch", input: "add fair\n{line}") == CommandResult {
+          exit_code: 1,
+          stderr: "circa: nothing is saved, because of line 2: {option} was given twice\n",
+        }
+      }
+    }
+
+    expect output("clues") == before
+  })
+}
+
+test "a value or a name that's spelled like an option isn't a second one" with scenarios {
+  with_album([], () => {
+    command = "add --note=--from --from=--note -- --from 1950"
+    reply = if each(true, false) { output(command) } else { batch_output(command) }
+    expect reply == "added --from\nclue 1: --from is dated 1950, says --note (--from)\n"
+    expect output("during 1950 --no-clues --no-clues") == "certain   --from: 1950\n"
+  })
+}
+
 test "a batch's source goes to each clue that it adds without one" with scenarios {
   with_album(["add zoo 1960"], () => {
     input = "add fair\nadd ball 1950\ndate fair 1940.. --from Tom\nlink fair 1 after zoo\n"
