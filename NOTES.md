@@ -35,7 +35,7 @@
   was typed. Case follows Unicode's default rules, so Straße is STRASSE, but Işık isn't IŞIK. A name
   can't be blank, and neither a name nor a note can have control characters or text direction marks.
 - Sources follow the rules for names, and a source may share a photo's name. Each clue keeps the
-  spelling that it was given. If `--from` is given twice, the last one counts, as with `--note`.
+  spelling that it was given.
 - `add` is refused if it has a `--note` or a `--from` and no years. A batch's `--from` doesn't count.
 - `sources` takes each source's order and spelling from its lowest-numbered standing clue. Clues with
   no source are counted last.

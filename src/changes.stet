@@ -58,6 +58,7 @@ fn apply_line(edit album: Album, line: Str, batch: Batch) -> Text {
   typed = words.split(line)
   if typed.is_empty() { return "" }
   arguments = typed.map(word => word[..])
+  refuse_repeated_options(arguments)
   change = cli.parse<Change>("circa", arguments) catch _ {
     _ = cli.parse<Command>("circa", arguments)  // If it's no command at all, this says why.
     fail Refused {
@@ -66,6 +67,17 @@ fn apply_line(edit album: Album, line: Str, batch: Batch) -> Text {
   }
 
   apply_one(edit album, change, batch)
+}
+
+// `cli.parse` keeps an option's last value, and has no `reject_repeats`. It takes a word that's
+// spelled like an option for nothing else, except after `--`.
+fn refuse_repeated_options(arguments: [Str]) {
+  options = arguments[..arguments.find("--") else arguments.size]
+  for option in ["--from", "--note"] {
+    if options.count(word => word.cut('=').0 == option) > 1 {
+      fail Refused { message: "{option} was given twice" }
+    }
+  }
 }
 
 fn apply_one(edit album: Album, change: Change, batch: Batch?) -> Text {

@@ -117,7 +117,7 @@ fn report(exit_code: u8, message: Str) -> u8 {
 }
 
 fn main() -> u8 {
-  options = cli.read<Options>("circa") catch e { return cli.report(e) }
+  options = cli.read<Options>("circa", reject_repeats: true) catch e { return cli.report(e) }
   folder = options.album.text()
   run(options.album.path(), options.command) catch e {
     return match e {
