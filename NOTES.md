@@ -1,11 +1,7 @@
 # Notes
 
 ## Open questions about the spec
-- **Is the same clue from another source a repeat?** The ticket on repeats compares years, photos and
-  note, and doesn't mention sources. But if Tom's clue were dropped as a repeat of Aunt May's, doing
-  without her or retracting her would lose his word too, against rules 8 and 10. So here it's a new clue.
-  The same goes if just one of the two has a source, since the other may be anyone's, and can be credited
-  to them later. The alternative is one clue with several sources.
+None.
 
 ## Rules that must always hold
 1. A match is certain only if it holds under every dating that the clues allow, and no picture that
