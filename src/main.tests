@@ -313,6 +313,7 @@ test "one bad line leaves the whole batch unsaved" with scenarios {
 
 table LossyBatch | input: Str                                | problem: Str {
   hash           | "add zoo\nadd scan #4 1950\n"             | "line 2: a word starts with #"
+  hash_in_note   | "add zoo\ndate zoo 1953 --note box #3 --from Tom\n" | "line 2: a word starts with #"
   apostrophes    | "add May's 1950 --note Tom's\n"           | "line 1: a quotation touches a letter or digit"
   backslashes    | "# the scans\n\nadd scans\\1950\\a.jpg\n" | "line 3: a backslash would be dropped"
   cr_endings     | "# the scans\radd zoo\radd fair\r"        | "line 1: a CR has more text after it"
