@@ -18,15 +18,28 @@ fn with_album(setup: [Str], scene: fn()) {
 }
 
 // What a command prints, which has to succeed.
-fn output(command: Str) -> Text {
-  result = run_command("album {command}")
+fn output(command: Str, folder: Str = "album", input: Str = "") -> Text {
+  result = run_command("{folder} {command}", input: input)
   expect result == CommandResult { stdout: result.stdout }
   result.stdout
 }
 
+fn batch_output(input: Str, options: Str = "") -> Text { output("batch {options}", input: input) }
+
+fn refusal(message: Str) -> CommandResult {
+  CommandResult { exit_code: 1, stderr: "circa: {message}\n" }
+}
+
 fn expect_refusal(command: Str, message: Str) {
-  expect run_command("album {command}")
-    == CommandResult { exit_code: 1, stderr: "circa: {message}\n" }
+  expect run_command("album {command}") == refusal(message)
+}
+
+// Returns why a batch is refused, from its line's number on.
+fn batch_refusal(input: Str, options: Str = "") -> Text {
+  result = run_command("album batch {options}", input: input)
+  reason = result.stderr.trim_prefix("circa: nothing is saved, because of ").trim_suffix("\n")
+  expect result == refusal("nothing is saved, because of {reason}")
+  reason
 }
 
 test "photos are added and removed by name" with scenarios {
@@ -52,16 +65,13 @@ test "two names are the same if they differ only in case, outer spaces or accent
 test "an album is only made by init, and only once" with scenarios {
   with_album([], () => {
     expect_refusal("init", "album isn't empty")
-    expect run_command("other add wedding") == CommandResult {
-      exit_code: 1,
-      stderr: "circa: there's no album in other; init starts one\n",
-    }
+    expect run_command("other add wedding") == refusal("there's no album in other; init starts one")
   })
 }
 
 test "an album can be named with a final dot" with scenarios {
   with_album(["add wedding"], () => {
-    expect run_command("album/. list") == CommandResult { stdout: "wedding: any year\n" }
+    expect output("list", folder: "album/.") == "wedding: any year\n"
   })
 }
 
@@ -69,18 +79,16 @@ test "every way of writing an album's path leads to the same album" with scenari
   path = "{each("", "./", "album/../")}album{each("", "/", "//", "/.", "/./", "/./.")}"
   with_bulky_clue(() => {
     expect run_command("{path} init").exit_code == 1
-    result = run_command("{path} withdraw 5")
-    expect result.exit_code == 0 and result.stderr == ""
+    _ = output("withdraw 5", folder: path)
     expect read_file_bytes("album/tree.1") is none
-    expect run_command("{path} clues") == CommandResult { stdout: output("clues") }
+    expect output("clues", folder: path) == output("clues")
   })
 }
 
 test "a file that's named as the album is refused, and not called damage" with scenarios {
   with_album([], () => {
     write_file("photo.jpg", "a picture")
-    expect run_command("photo.jpg list")
-      == CommandResult { exit_code: 1, stderr: "circa: photo.jpg isn't a folder\n" }
+    expect run_command("photo.jpg list") == refusal("photo.jpg isn't a folder")
   })
 }
 
@@ -281,11 +289,11 @@ test "photos that may share a year have no certain order" with scenarios {
 
 test "a batch makes the same album as its commands do one at a time" with scenarios {
   with_album(family, () => {
-    expect run_command("other init").exit_code == 0
+    _ = output("init", folder: "other")
     input = "\u{feff}# From Ann's shoebox\r\n\r\n" + family.join("\r\n")
-    expect run_command("other batch", input: input).exit_code == 0
+    _ = output("batch", folder: "other", input: input)
     for question in ["list", "clues", "during 1955"] {
-      expect run_command("other {question}").stdout == output(question)
+      expect output(question, folder: "other") == output(question)
     }
   })
 }
@@ -304,9 +312,8 @@ test "one bad line leaves the whole batch unsaved" with scenarios {
   bad = each(BadLine.all)
   with_album(family, () => {
     before = output("during 0..")
-    result = run_command("album batch", input: "add zoo 1960\nwithdraw 1\n{bad.line}\n")
-    expect result.exit_code == 1 and result.stdout == ""
-    expect result.stderr.starts_with("circa: nothing is saved, because of line 3: {bad.problem}")
+    reason = batch_refusal("add zoo 1960\nwithdraw 1\n{bad.line}\n")
+    expect reason.starts_with("line 3: {bad.problem}")
     expect output("during 0..") == before
   })
 }
@@ -322,9 +329,7 @@ table LossyBatch | input: Str                                | problem: Str {
 test "a batch is refused if a line would lose text" with scenarios {
   batch = each(LossyBatch.all)
   with_album([], () => {
-    result = run_command("album batch", input: batch.input)
-    expect result.exit_code == 1 and result.stdout == ""
-    expect result.stderr.starts_with("circa: nothing is saved, because of {batch.problem}")
+    expect batch_refusal(batch.input).starts_with(batch.problem)
     expect output("list") == ""
   })
 }
@@ -355,17 +360,13 @@ test "a batch keeps the marks that are quoted, escaped or inside a word" with sc
 test "a refused batch's chain names its own clues by their lines" with scenarios {
   with_album(["add wedding 1950..1955", "add picnic"], () => {
     input = "# from the letter\n\nlink picnic 2..5 after wedding\ndate picnic ..1951\n"
-    expect run_command("album batch", input: input) == CommandResult {
-      exit_code: 1,
-      stderr: """
-        circa: nothing is saved, because of line 4: refused: picnic is dated 1951 or earlier
-        It conflicts with this chain:
-          clue 1: wedding is dated 1950 to 1955
-          line 3: picnic is 2 to 5 years after wedding
-        by which picnic is dated 1952 or later
-
-        """,
-    }
+    expect batch_refusal(input) == """
+      line 4: refused: picnic is dated 1951 or earlier
+      It conflicts with this chain:
+        clue 1: wedding is dated 1950 to 1955
+        line 3: picnic is 2 to 5 years after wedding
+      by which picnic is dated 1952 or later
+      """
   })
 }
 
@@ -380,16 +381,13 @@ test "a refused batch's remove lists the saved clues, and then the lines" with s
     ("add zoo 1960\nwithdraw 5\ndate zoo 1960\ncredit 6 Tom\nremove zoo", "named in line 3"),
     ("credit 3 Tom\nlink picnic 3.. before beach\nremove picnic", "named in clues 3, 4"),
   )
-  with_album(family, () => {
-    result = run_command("album batch", input: input)
-    expect result.exit_code == 1 and result.stderr.ends_with("{named}\n")
-  })
+  with_album(family, () => { expect batch_refusal(input).ends_with(named) })
 }
 
 test "a name can be removed and used again in one batch" with scenarios {
   with_album(["add zoo 1960"], () => {
     input = "add typo 1800\nwithdraw 2\nremove typo\nwithdraw 1\nremove zoo\nadd zoo 1970\n"
-    expect run_command("album batch", input: input).exit_code == 0
+    _ = batch_output(input)
     expect output("during 0.. --no-clues") == "certain   zoo: 1970\n"
   })
 }
@@ -438,7 +436,7 @@ test "whatever fails, a batch is saved whole or not at all" with scenarios {
 fn with_bulky_clue(scene: fn()) {
   with_album(family, () => {
     input = "date beach 1956 --note {"x".repeat(1 << 20)}"
-    expect run_command("album batch", input: input).exit_code == 0
+    _ = batch_output(input)
     scene()
   })
 }
@@ -535,7 +533,8 @@ test "a source has to be a name, and to have a clue" with scenarios {
       }
     }
 
-    expect run_command("album batch --from Ann", input: "add zoo --from Ann").exit_code == 1
+    expect batch_refusal("add zoo --from Ann", "--from Ann")
+      == "line 1: a source belongs to a clue, so it needs years"
     expect output("list") == ""
   })
 }
@@ -567,10 +566,7 @@ test "no command takes --from or --note twice, however it's typed" with scenario
         line = "{taker.command} {first} {second}"
         alone = run_command("album {line}")
         expect alone.exit_code == 2 and alone.stderr.contains("{option} was given twice")
-        expect run_command("album batch", input: "add fair\n{line}") == CommandResult {
-          exit_code: 1,
-          stderr: "circa: nothing is saved, because of line 2: {option} was given twice\n",
-        }
+        expect batch_refusal("add fair\n{line}") == "line 2: {option} was given twice"
       }
     }
 
@@ -590,7 +586,7 @@ test "a value or a name that's spelled like an option isn't a second one" with s
 test "a batch's source goes to each clue that it adds without one" with scenarios {
   with_album(["add zoo 1960"], () => {
     input = "add fair\nadd ball 1950\ndate fair 1940.. --from Tom\nlink fair 1 after zoo\n"
-    expect run_command("album batch --from Ann", input: input).exit_code == 0
+    _ = batch_output(input, "--from Ann")
     expect output("clues") == """
       clue 1: zoo is dated 1960
       clue 2: ball is dated 1950, says Ann
@@ -612,7 +608,7 @@ test "a batch prints each clue with the source that it had on that line" with sc
       add christening 1956..1958
       credit 4 'the ship list'
       """
-    expect run_command("album batch --from 'Aunt May'", input: input).stdout == """
+    expect batch_output(input, "--from 'Aunt May'") == """
       added wedding
       clue 1: wedding is dated 1950 to 1955, says Aunt May (pencilled on the back)
       clue 2: wedding is dated 1948 to 1962, says Tom
@@ -655,11 +651,9 @@ test "only a standing clue can be credited, and only to a name" with scenarios {
 
 test "a credit in a batch sees the earlier lines" with scenarios {
   with_album([], () => {
-    expect run_command("album batch --from Ann", input: "add zoo 1960\ncredit 1 Tom\n").exit_code
-      == 0
+    _ = batch_output("add zoo 1960\ncredit 1 Tom\n", "--from Ann")
     expect output("clues") == "clue 1: zoo is dated 1960, says Tom\n"
-    expect run_command("album batch", input: "withdraw 1\ncredit 1 Ann\n").stderr
-      == "circa: nothing is saved, because of line 2: there's no clue 1\n"
+    expect batch_refusal("withdraw 1\ncredit 1 Ann\n") == "line 2: there's no clue 1"
   })
 }
 
@@ -731,18 +725,14 @@ test "a retraction in a batch sees the earlier lines" with scenarios {
       withdraw 3
       retract Tom
       """
-    expect run_command("album batch --from Tom", input: input).stdout.lines()[5..] == [
+    expect batch_output(input, "--from Tom").lines()[5..] == [
       "withdrew clue 1: wedding is dated 1950 to 1955, says TOM (pencilled on the back)",
       "withdrew clue 7: harbour is dated 1900, says Tom",
       "  wedding: 1948 to 1962 (was 1950 to 1955)",
       "  picnic: 1957 or earlier (was 1952 to 1957)",
       "  harbour: any year (was 1941 to 1944)",
     ]
-    expect run_command("album batch", input: "retract Ann\nretract Ann\n") == CommandResult {
-      exit_code: 1,
-      stderr: "circa: nothing is saved, because of line 2: there's no clue from Ann\n",
-    }
-
+    expect batch_refusal("retract Ann\nretract Ann\n") == "line 2: there's no clue from Ann"
     expect output("sources") == "Ann: 1 clue\nAunt May: 1 clue\n(no source): 1 clue\n"
   })
 }
@@ -787,13 +777,6 @@ test "a question without a source writes nothing, and is answered as after its r
     _ = output("retract {source}")
     expect asked.map(question => output(question)) == answers
   })
-}
-
-// What a batch prints, which has to succeed.
-fn batch_output(input: Str, options: Str = "") -> Text {
-  result = run_command("album batch {options}", input: input)
-  expect result == CommandResult { stdout: result.stdout }
-  result.stdout
 }
 
 test "a clue that's typed twice is one clue, which one withdrawal takes back" with scenarios {
@@ -974,11 +957,7 @@ test "an album that's begun during a question isn't taken for a damaged one" wit
     main_host().edit_disk(disk => disk.folders["album"] = true)
     (result, replies) = interrupt("list", n, ["init", "add zoo"])
     expect result == CommandResult { stdout: "zoo: any year\n" }
-      or result == CommandResult {
-        exit_code: 1,
-        stderr: "circa: there's no album in album; init starts one\n",
-      }
-
+      or result == refusal("there's no album in album; init starts one")
     if n == 20 { expect replies is none }
   })
 }
@@ -995,7 +974,7 @@ type Swap = moved | deleted | repointed
 // gives to the spare.
 fn Swap.prepare(self) -> Text {
   for command in ["init", "add harbour", "date harbour 1941"] {
-    expect run_command("spare {command}").exit_code == 0
+    _ = output(command, folder: "spare")
   }
 
   main_host().run_function(() => file_details.make_symlink("album", "current"))
@@ -1030,7 +1009,7 @@ test "wherever a change has got to, an album that's put in its place is left as 
     expect files_in(if swap is :repointed { "spare" } else { "album" }) == spare_files
     if swap is :deleted { return }
     clue_count = if result.exit_code == 0 { 4 } else { 5 }
-    expect run_command("old verify").stdout == "verified 3 photos and {clue_count} clues\n"
+    expect output("verify", folder: "old") == "verified 3 photos and {clue_count} clues\n"
   })
 }
 
@@ -1040,7 +1019,7 @@ test "files that take an album's names before a change is written lose nothing" 
   with_album(["add wedding 1950"], () => {
     _ = Swap.moved.prepare()
     (had, restored) = (files_in("album"), files_in("./{source}"))
-    listed = run_command("{source} list").stdout
+    listed = output("list", folder: source)
     (result, is_restored) = sim.pause_at_file_operation(
       n,
       1m,
@@ -1082,9 +1061,9 @@ test "a batch that's waiting for input keeps to the album that it began on" with
     swap.swap()
     batch.close_input()
     expect batch.wait_for_exit(1m) == if swap is :deleted { 1 } else { 0 }
-    expect run_command("{name} list").stdout == "harbour: 1941\n"
+    expect output("list", folder: name) == "harbour: 1941\n"
     if swap is not :deleted {
-      expect run_command("old list").stdout == "wedding: any year\n"
+      expect output("list", folder: "old") == "wedding: any year\n"
     }
   })
 }
@@ -1105,9 +1084,9 @@ test "a hard-linked copy is an album of its own" with scenarios {
   with_album(["add wedding"], () => {
     link_twin()
     _ = output("add picnic")
-    expect run_command("twin add harbour") == CommandResult { stdout: "added harbour\n" }
+    expect output("add harbour", folder: "twin") == "added harbour\n"
     expect output("list") == "wedding: any year\npicnic: any year\n"
-    expect run_command("twin list").stdout == "wedding: any year\nharbour: any year\n"
+    expect output("list", folder: "twin") == "wedding: any year\nharbour: any year\n"
   })
 }
 
@@ -1141,8 +1120,8 @@ test "a hard-linked copy that's made and changed during a change is an album of 
       () => run_command("album add picnic"),
       _ => {
         link_twin()
-        expect run_command("twin add harbour") == CommandResult { stdout: "added harbour\n" }
-        run_command("twin list").stdout
+        expect output("add harbour", folder: "twin") == "added harbour\n"
+        output("list", folder: "twin")
       },
     )
     expect result == CommandResult { stdout: "added picnic\n" }
@@ -1150,7 +1129,7 @@ test "a hard-linked copy that's made and changed during a change is an album of 
     if n == 60 { expect twin_list is none }
     if twin_list is some(listed) {
       expect listed.ends_with("harbour: any year\n")
-      expect run_command("twin list").stdout == listed
+      expect output("list", folder: "twin") == listed
     }
   })
 }
