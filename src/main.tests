@@ -907,58 +907,71 @@ test "two cousins who type the same clue at once make one clue" with scenarios {
   })
 }
 
-// Pauses one command before its nth file operation, and meanwhile runs the others, which mustn't
-// wait for it. Returns its result and theirs, which are none if it had no such operation.
-fn interrupt(command: Str, n: Int, others: [Str]) -> (CommandResult, List<Text>?) {
-  sim.pause_at_file_operation(
-    n,
-    1m,
-    () => run_command("album {command}"),
-    _ => {
-      start = Clock.monotonic()
-      outputs = others.map(other => output(other))
-      expect Clock.monotonic() - start < 30s
-      outputs
-    },
-  )
+// Each kind of command makes fewer file operations than this.
+table Workload    | operation_limit: Int {
+  question        | 30
+  change          | 60
+  change_and_copy | 120
+}
+
+// Runs the test once for each of a command's file operations, pausing it there to call `meanwhile`.
+// Returns both results. The second is none in the runs where the command ended first.
+fn pause_at_each_operation<T>(
+  arguments: Str,
+  workload: Workload,
+  meanwhile: concurrent fn() -> T,
+) -> (CommandResult, T?) {
+  n = each(1..=workload.operation_limit)
+  (result, outcome) =
+    sim.pause_at_file_operation(n, 1m, () => run_command(arguments), _ => meanwhile())
+  if n == workload.operation_limit { expect outcome is none }  // So no operation was left out.
+  (result, outcome)
+}
+
+// What these commands print. They mustn't wait for one that's paused.
+fn prompt_outputs(commands: [Str]) -> List<Text> {
+  start = Clock.monotonic()
+  outputs = commands.map(command => output(command))
+  expect Clock.monotonic() - start < 30s
+  outputs
 }
 
 test "a question doesn't wait for a change, wherever that has got to" with scenarios {
-  n = each(1..=120)
   with_bulky_clue(() => {
     _ = output("credit 3 Tom")
     question = "list --without Tom"
     before = output(question)
-    (result, answers) = interrupt("withdraw 5", n, [question])
+    (result, answers) = pause_at_each_operation(
+      "album withdraw 5",
+      :change_and_copy,
+      () => prompt_outputs([question]),
+    )
     expect result.exit_code == 0
     if answers is some([answer]) { expect answer == before or answer == output(question) }
-    if n == 120 { expect answers is none }  // So no operation was left out.
   })
 }
 
 test "a question doesn't hold up a change, even one that removes its tree" with scenarios {
-  n = each(1..=30)
   with_bulky_clue(() => {
     _ = output("credit 3 Tom")
     question = "list --without Tom"
     before = output(question)
     expect read_file_bytes("album/tree.2") is not none  // The credit left enough waste for a copy.
-    (result, replies) = interrupt(question, n, ["withdraw 5"])
+    (result, replies) =
+      pause_at_each_operation("album {question}", :question, () => prompt_outputs(["withdraw 5"]))
     expect result == CommandResult { stdout: before }
       or result == CommandResult { stdout: output(question) }
     expect (replies is none) == (read_file_bytes("album/tree.2") is not none)
-    if n == 30 { expect replies is none }
   })
 }
 
 test "an album that's begun during a question isn't taken for a damaged one" with scenarios {
-  n = each(1..=20)
   scenarios.run(main, autostart: false, () => {
     main_host().edit_disk(disk => disk.folders["album"] = true)
-    (result, replies) = interrupt("list", n, ["init", "add zoo"])
+    (result, _) =
+      pause_at_each_operation("album list", :question, () => prompt_outputs(["init", "add zoo"]))
     expect result == CommandResult { stdout: "zoo: any year\n" }
       or result == refusal("there's no album in album; init starts one")
-    if n == 20 { expect replies is none }
   })
 }
 
@@ -968,15 +981,18 @@ fn files_in(folder: Path) -> List<(Text, List<u8>)> {
     .run_function(() => io.list_names(folder).map(name => (copy name, io.read("{folder}/{name}"))))
 }
 
+fn make_spare_album() {
+  for command in ["init", "add harbour", "date harbour 1941"] {
+    _ = output(command, folder: "spare")
+  }
+}
+
 type Swap = moved | deleted | repointed
 
 // Makes the album `spare`, and a link `current` to the other, and returns the name that `swap`
 // gives to the spare.
 fn Swap.prepare(self) -> Text {
-  for command in ["init", "add harbour", "date harbour 1941"] {
-    _ = output(command, folder: "spare")
-  }
-
+  make_spare_album()
   main_host().run_function(() => file_details.make_symlink("album", "current"))
   if self is :repointed { "current" } else { "album" }
 }
@@ -997,13 +1013,12 @@ fn Swap.swap(self) {
 test "wherever a change has got to, an album that's put in its place is left as it is"
     with scenarios {
   set_time_limit(120s)
-  (swap, n) = (each(Swap.all), each(1..=120))
+  swap = each(Swap.all)
   with_bulky_clue(() => {
     name = swap.prepare()
     spare_files = files_in("spare")
     (result, swapped) =
-      sim.pause_at_file_operation(n, 1m, () => run_command("{name} withdraw 5"), _ => swap.swap())
-    if n == 120 { expect swapped is none }
+      pause_at_each_operation("{name} withdraw 5", :change_and_copy, () => swap.swap())
     if swapped is none { return }
 
     expect files_in(if swap is :repointed { "spare" } else { "album" }) == spare_files
@@ -1015,39 +1030,32 @@ test "wherever a change has got to, an album that's put in its place is left as 
 
 // Once the nodes are written, only the head's save is left, which can't keep such a copy out.
 test "files that take an album's names before a change is written lose nothing" with scenarios {
-  (source, n) = (each("spare", "album"), each(1..=40))
+  source = each("spare", "album")
   with_album(["add wedding 1950"], () => {
-    _ = Swap.moved.prepare()
+    make_spare_album()
     (had, restored) = (files_in("album"), files_in("./{source}"))
     listed = output("list", folder: source)
-    (result, is_restored) = sim.pause_at_file_operation(
-      n,
-      1m,
-      () => run_command("album add zoo"),
-      _ => {
-        if files_in("album") != had { return false }
-        main_host().run_function(() => {
-          for (name, contents) in restored { io.save("album/{name}", contents) }
-        })
+    (result, is_restored) = pause_at_each_operation("album add zoo", :change, () => {
+      if files_in("album") != had { return false }
+      main_host().run_function(() => {
+        for (name, contents) in restored { io.save("album/{name}", contents) }
+      })
 
-        true
-      },
-    )
-    if n == 40 { expect is_restored != true }
+      true
+    })
+
     if is_restored != true { return }
     expect output("list") == if result.exit_code == 0 { listed + "zoo: any year\n" } else { listed }
   })
 }
 
 test "a question is answered from one album, even if another is put in its place" with scenarios {
-  (swap, n) = (each(Swap.moved, Swap.repointed), each(1..=30))
+  swap = each(Swap.moved, Swap.repointed)
   with_album(["add wedding 1950"], () => {
     name = swap.prepare()
-    (result, swapped) =
-      sim.pause_at_file_operation(n, 1m, () => run_command("{name} list"), _ => swap.swap())
+    (result, _) = pause_at_each_operation("{name} list", :question, () => swap.swap())
     expect result == CommandResult { stdout: "wedding: 1950\n" }
       or result == CommandResult { stdout: "harbour: 1941\n" }
-    if n == 30 { expect swapped is none }
   })
 }
 
@@ -1112,21 +1120,15 @@ test "whatever fails, a change to a hard-linked copy is whole or absent, in that
 
 test "a hard-linked copy that's made and changed during a change is an album of its own"
     with scenarios {
-  n = each(1..=60)
   with_album(["add wedding"], () => {
-    (result, twin_list) = sim.pause_at_file_operation(
-      n,
-      1m,
-      () => run_command("album add picnic"),
-      _ => {
-        link_twin()
-        expect output("add harbour", folder: "twin") == "added harbour\n"
-        output("list", folder: "twin")
-      },
-    )
+    (result, twin_list) = pause_at_each_operation("album add picnic", :change, () => {
+      link_twin()
+      expect output("add harbour", folder: "twin") == "added harbour\n"
+      output("list", folder: "twin")
+    })
+
     expect result == CommandResult { stdout: "added picnic\n" }
     expect output("list") == "wedding: any year\npicnic: any year\n"
-    if n == 60 { expect twin_list is none }
     if twin_list is some(listed) {
       expect listed.ends_with("harbour: any year\n")
       expect output("list", folder: "twin") == listed
