@@ -1,5 +1,4 @@
 // These tests run the real main on a simulated machine.
-import codec
 import file_details
 import io
 import sim
@@ -8,9 +7,11 @@ import server/scenarios {
   write_file,
 }
 
+pub fn with_no_album(scene: fn()) { scenarios.run(main, autostart: false, () => scene()) }
+
 // Runs a scene on an album that these commands have made.
-fn with_album(setup: [Str], scene: fn()) {
-  scenarios.run(main, autostart: false, () => {
+pub fn with_album(setup: [Str], scene: fn()) {
+  with_no_album(() => {
     _ = output("init")
     for command in setup { _ = output(command) }
     scene()
@@ -18,7 +19,7 @@ fn with_album(setup: [Str], scene: fn()) {
 }
 
 // What a command prints, which has to succeed.
-fn output(command: Str, folder: Str = "album", input: Str = "") -> Text {
+pub fn output(command: Str, folder: Str = "album", input: Str = "") -> Text {
   result = run_command("{folder} {command}", input: input)
   expect result == CommandResult { stdout: result.stdout }
   result.stdout
@@ -26,11 +27,11 @@ fn output(command: Str, folder: Str = "album", input: Str = "") -> Text {
 
 fn batch_output(input: Str, options: Str = "") -> Text { output("batch {options}", input: input) }
 
-fn refusal(message: Str) -> CommandResult {
+pub fn refusal(message: Str) -> CommandResult {
   CommandResult { exit_code: 1, stderr: "circa: {message}\n" }
 }
 
-fn expect_refusal(command: Str, message: Str) {
+pub fn expect_refusal(command: Str, message: Str) {
   expect run_command("album {command}") == refusal(message)
 }
 
@@ -42,250 +43,19 @@ fn batch_refusal(input: Str, options: Str = "") -> Text {
   reason
 }
 
-test "photos are added and removed by name" with scenarios {
-  with_album(["add wedding"], () => {
-    expect output("add 'Tante Zoë.jpg'") == "added Tante Zoë.jpg\n"
-    expect_refusal("add Wedding", "there's already a photo named Wedding")
-    expect output("remove wedding") == "removed wedding\n"
-    expect_refusal("remove wedding", "there's no photo named wedding")
-    expect output("list") == "Tante Zoë.jpg: any year\n"
-    expect run_command("album add ' '").exit_code == 2
-    expect run_command("album add 'a\tb'").exit_code == 2
-  })
-}
-
-test "two names are the same if they differ only in case, outer spaces or accents" with scenarios {
-  with_album(["add Zoë"], () => {
-    name = each("ZOË", " Zoë ", "Zoe\u{308}")
-    expect_refusal("add '{name}'", "there's already a photo named {name}")
-    expect output("add Zoe") == "added Zoe\n"
-  })
-}
-
-test "an album is only made by init, and only once" with scenarios {
-  with_album([], () => {
-    expect_refusal("init", "album isn't empty")
-    expect run_command("other add wedding") == refusal("there's no album in other; init starts one")
-  })
-}
-
-test "an album can be named with a final dot" with scenarios {
-  with_album(["add wedding"], () => {
-    expect output("list", folder: "album/.") == "wedding: any year\n"
-  })
-}
-
-test "every way of writing an album's path leads to the same album" with scenarios {
-  path = "{each("", "./", "album/../")}album{each("", "/", "//", "/.", "/./", "/./.")}"
-  with_bulky_clue(() => {
-    expect run_command("{path} init").exit_code == 1
-    _ = output("withdraw 5", folder: path)
-    expect read_file_bytes("album/tree.1") is none
-    expect output("clues", folder: path) == output("clues")
-  })
-}
-
-test "a file that's named as the album is refused, and not called damage" with scenarios {
-  with_album([], () => {
-    write_file("photo.jpg", "a picture")
-    expect run_command("photo.jpg list") == refusal("photo.jpg isn't a folder")
-  })
-}
-
-test "every kind of command refuses what isn't an album, and leaves it as it was" with scenarios {
-  path = each("shoebox", "shoebox/photo.jpg", "shoebox/photo.jpg/album")
-  command = each("init", "add zoo", "batch", "list")
-  with_album([], () => {
-    write_file("shoebox/photo.jpg", "a picture")
-    result = run_command("{path} {command}")
-    expect result.exit_code == 1 and result.stdout == ""
-    expect read_file_bytes("shoebox/photo.jpg") == copy "a picture".bytes
-    expect read_file_bytes("shoebox/head") is none
-  })
-}
-
-test "whatever fails, init makes an album or can be run again" with scenarios {
-  scenarios.run(main, autostart: false, () => {
-    check_all_or_nothing("album init", reads: ["album list"])
-  })
-}
-
 test "of two cousins who start the same album at once, only one does" with scenarios {
-  scenarios.run(main, autostart: false, () => {
+  with_no_album(() => {
     check_concurrent("album init", "album init", reads: ["album list"])
   })
 }
 
-const family: List<Str> = [
+pub const family: List<Str> = [
   "add wedding 1950..1955 --note 'pencilled on the back'",
   "add picnic",
   "add beach ..1959",
   "link picnic 2..5 after wedding",
   "link picnic 3.. before beach",
 ]
-
-test "a clue narrows every range that it reaches" with scenarios {
-  with_album(family, () => {
-    expect output("list") == "wedding: 1950 to 1954\npicnic: 1952 to 1956\nbeach: 1955 to 1959\n"
-    expect output("date beach ..1956 --note 'the car was sold'") == """
-      clue 5: beach is dated 1956 or earlier (the car was sold)
-        wedding: 1950 to 1951 (was 1950 to 1954)
-        picnic: 1952 to 1953 (was 1952 to 1956)
-        beach: 1955 to 1956 (was 1955 to 1959)
-
-      """
-  })
-}
-
-test "a contradictory clue is refused with its chain, and isn't kept" with scenarios {
-  with_album(family, () => {
-    clues = output("clues")
-    expect_refusal(
-      "date beach 1954",
-      """
-        refused: beach is dated 1954
-        It conflicts with this chain:
-          clue 1: wedding is dated 1950 to 1955 (pencilled on the back)
-          clue 3: picnic is 2 to 5 years after wedding
-          clue 4: picnic is at least 3 years before beach
-        by which beach is dated 1955 or later
-        """,
-    )
-    expect_refusal(
-      "link beach 0..4 after wedding",
-      """
-        refused: beach is 0 to 4 years after wedding
-        It conflicts with this chain:
-          clue 3: picnic is 2 to 5 years after wedding
-          clue 4: picnic is at least 3 years before beach
-        by which beach is at least 5 years after wedding
-        """,
-    )
-    expect_refusal(
-      "date picnic 1957..",
-      """
-        refused: picnic is dated 1957 or later
-        It conflicts with this chain:
-          clue 2: beach is dated 1959 or earlier
-          clue 4: picnic is at least 3 years before beach
-        by which picnic is dated 1956 or earlier
-        """,
-    )
-    expect output("clues") == clues
-  })
-}
-
-test "a clue that makes no sense is refused" with scenarios {
-  with_album(family, () => {
-    expect_refusal("link beach 0 after Beach", "a link needs two different photos")
-    expect_refusal("link beach 1 after zoo", "there's no photo named zoo")
-    expect_refusal("add zoo --note Ann", "a note belongs to a clue, so it needs years")
-    expect_refusal("remove picnic", "picnic is still named in clues 3, 4")
-    expect run_command("album date beach 1959..1950").exit_code == 2
-    expect run_command("album date beach 1959 --note 'a\tb'").exit_code == 2
-  })
-}
-
-test "withdrawing a clue undoes its narrowing, and lets in what it ruled out" with scenarios {
-  with_album(family, () => {
-    expect output("withdraw 3") == """
-      withdrew clue 3: picnic is 2 to 5 years after wedding
-        wedding: 1950 to 1955 (was 1950 to 1954)
-        picnic: 1956 or earlier (was 1952 to 1956)
-        beach: 1959 or earlier (was 1955 to 1959)
-
-      """
-    expect_refusal("withdraw 3", "there's no clue 3")
-    expect output("date beach 1954").starts_with("clue 5: ")
-  })
-}
-
-test "a photo is shown with the chain that sets each end" with scenarios {
-  with_album(family, () => {
-    expect output("show picnic") == """
-      picnic: 1952 to 1956
-      not before 1952 (clues 1, 3)
-      not after 1956 (clues 2, 4)
-
-      clue 1: wedding is dated 1950 to 1955 (pencilled on the back)
-      clue 2: beach is dated 1959 or earlier
-      clue 3: picnic is 2 to 5 years after wedding
-      clue 4: picnic is at least 3 years before beach
-
-      """
-  })
-}
-
-test "a photo is shown with its clues that set neither end" with scenarios {
-  with_album(family + ["date picnic 1900.."], () => {
-    expect output("show picnic").ends_with("\nclue 5: picnic is dated 1900 or later\n")
-  })
-}
-
-test "a period has certain and possible matches, with the clues responsible" with scenarios {
-  with_album(family + ["add stranger"], () => {
-    expect output("during 1955..") == """
-      certain   beach: 1955 to 1959 (clues 1, 3, 4)
-      possible  stranger: any year
-      possible  picnic: 1952 to 1956 (clues 1, 3, 2, 4)
-
-      clue 1: wedding is dated 1950 to 1955 (pencilled on the back)
-      clue 2: beach is dated 1959 or earlier
-      clue 3: picnic is 2 to 5 years after wedding
-      clue 4: picnic is at least 3 years before beach
-
-      """
-    expect output("during 1950..1956 --certain --no-clues")
-      == "certain   wedding: 1950 to 1954\ncertain   picnic: 1952 to 1956\n"
-    expect output("during 1951 --certain") == "no matches\n"
-  })
-}
-
-test "an early period is searched from one end, and a late one from the other" with scenarios {
-  with_album(family, () => {
-    expect output("during 1950 --plan --no-clues") == """
-      plan: the index of earliest years leaves 1 photo to check, and the index of latest years would leave 3
-      possible  wedding: 1950 to 1954
-
-      """
-    expect output("during 1958 --plan --no-clues") == """
-      plan: the index of latest years leaves 1 photo to check, and the index of earliest years would leave 3
-      possible  beach: 1955 to 1959
-
-      """
-  })
-}
-
-test "a link makes an order certain even where the ranges overlap" with scenarios {
-  with_album(family + ["add zoo 1954..1960"], () => {
-    expect output("order picnic wedding") == """
-      picnic is 2 to 5 years after wedding
-      certain   wedding came first (clue 3)
-
-      clue 3: picnic is 2 to 5 years after wedding
-
-      """
-    expect output("after picnic --no-clues") == """
-      certain   beach: 1955 to 1959, 3 to 7 years after picnic
-      possible  zoo: 1954 to 1960, from 2 years before to 8 years after picnic
-
-      """
-    expect output("before picnic --certain").lines()[0]
-      == "certain   wedding: 1950 to 1954, 2 to 5 years before picnic (clue 3)"
-  })
-}
-
-test "photos that may share a year have no certain order" with scenarios {
-  with_album(["add a 1950..1951", "add b 1951..1952", "add c", "link c 0 after a"], () => {
-    expect output("order a b").lines()[..3] == [
-      "a is 0 to 2 years before b",
-      "possible  a came first (clues 2, 1)",
-      "possible  they're from the same year (clues 2, 1)",
-    ]
-    expect output("order a c").lines()[1] == "certain   they're from the same year (clue 3)"
-    expect output("before c") == "no matches\n"
-  })
-}
 
 test "a batch makes the same album as its commands do one at a time" with scenarios {
   with_album(family, () => {
@@ -433,7 +203,7 @@ test "whatever fails, a batch is saved whole or not at all" with scenarios {
 }
 
 // Withdrawing clue 5 leaves so much waste that the tree is copied.
-fn with_bulky_clue(scene: fn()) {
+pub fn with_bulky_clue(scene: fn()) {
   with_album(family, () => {
     input = "date beach 1956 --note {"x".repeat(1 << 20)}"
     _ = batch_output(input)
@@ -966,7 +736,7 @@ test "a question doesn't hold up a change, even one that removes its tree" with 
 }
 
 test "an album that's begun during a question isn't taken for a damaged one" with scenarios {
-  scenarios.run(main, autostart: false, () => {
+  with_no_album(() => {
     main_host().edit_disk(disk => disk.folders["album"] = true)
     (result, _) =
       pause_at_each_operation("album list", :question, () => prompt_outputs(["init", "add zoo"]))
@@ -1133,31 +903,5 @@ test "a hard-linked copy that's made and changed during a change is an album of 
       expect listed.ends_with("harbour: any year\n")
       expect output("list", folder: "twin") == listed
     }
-  })
-}
-
-// The files of an album that was saved before clues had sources, in base64.
-const old_head = "samWi4M2BCQfuC4BGXIBhVh5h6sCx4D5/PoZcgEbIkwMYgALGXIB"
-const old_tree = """
-  wR3rqwKUkXmgR4JwMS9qAgJBAFgphTYD3zDhoRbARPOCj3lj4wEZowdHd2VkZGluZ4KPeWPjARmeB0IBAgBJAYAA
-  AAAAAAABWCeFNgPfMOGhFsBE84KPeWPjAhmoB0ZwaWNuaWOCj3lj4wIZoAdBAgJJAYAAAAAAAAACSIAAAAAAAAAC
-  RwJwaWNuaWNIgAAAAAAAAAFIAndlZGRpbmdYL4XYXVmIxJenncCrAQABVXBlbmNpbGxlZCBvbiB0aGUgYmFja4LQ
-  JSCEGZ4HGaMHSQOAAAAAAAAAAVaF2F1ZiMSXp53AqwIBAkCC0CUghAIFSQOAAAAAAAAAAkuC0CUghBmeBxmjB1EE
-  gAAAAAAAB56AAAAAAAAAAUuC0CUghBmgBxmoB1EEgAAAAAAAB6CAAAAAAAAAAkuC0CUghBmeBxmjB1EFgAAAAAAA
-  B6OAAAAAAAAAAUuC0CUghBmgBxmoB1EFgAAAAAAAB6iAAAAAAAAAAg==
-  """
-
-test "an album from before there were sources opens, and its clues have none" with scenarios {
-  with_album([], () => {
-    write_file("album/head", codec.from_base64(old_head) else panic("it's base64"))
-    write_file("album/tree.1", codec.from_base64(old_tree) else panic("it's base64"))
-    _ = output("date picnic 1955 --from Tom")
-    expect output("clues") == """
-      clue 1: wedding is dated 1950 to 1955 (pencilled on the back)
-      clue 2: picnic is 2 to 5 years after wedding
-      clue 3: picnic is dated 1955, says Tom
-
-      """
-    expect output("verify") == "verified 2 photos and 3 clues\n"
   })
 }
