@@ -25,7 +25,9 @@ pub fn output(command: Str, folder: Str = "album", input: Str = "") -> Text {
   result.stdout
 }
 
-fn batch_output(input: Str, options: Str = "") -> Text { output("batch {options}", input: input) }
+pub fn batch_output(input: Str, options: Str = "") -> Text {
+  output("batch {options}", input: input)
+}
 
 pub fn refusal(message: Str) -> CommandResult {
   CommandResult { exit_code: 1, stderr: "circa: {message}\n" }
@@ -36,7 +38,7 @@ pub fn expect_refusal(command: Str, message: Str) {
 }
 
 // Returns why a batch is refused, from its line's number on.
-fn batch_refusal(input: Str, options: Str = "") -> Text {
+pub fn batch_refusal(input: Str, options: Str = "") -> Text {
   result = run_command("album batch {options}", input: input)
   reason = result.stderr.trim_prefix("circa: nothing is saved, because of ").trim_suffix("\n")
   expect result == refusal("nothing is saved, because of {reason}")
@@ -56,111 +58,6 @@ pub const family: List<Str> = [
   "link picnic 2..5 after wedding",
   "link picnic 3.. before beach",
 ]
-
-test "a batch makes the same album as its commands do one at a time" with scenarios {
-  with_album(family, () => {
-    _ = output("init", folder: "other")
-    input = "\u{feff}# From Ann's shoebox\r\n\r\n" + family.join("\r\n")
-    _ = output("batch", folder: "other", input: input)
-    for question in ["list", "clues", "during 1955"] {
-      expect output(question, folder: "other") == output(question)
-    }
-  })
-}
-
-table BadLine   | line: Str          | problem: Str {
-  unknown_photo | "date nobody 1950" | "there's no photo named nobody"
-  contradiction | "date zoo 1961"    | "refused: zoo is dated 1961"
-  withdrawn     | "withdraw 1"       | "there's no clue 1"
-  question      | "list"             | "a batch can only add, date, link, withdraw and remove"
-  nested_batch  | "batch --from Tom" | "a batch can only add, date, link, withdraw and remove"
-  open_quote    | "add Ann's"        | "a quote is left open"
-  bad_years     | "date zoo soon"    | "YEARS must be like 1950"
-}
-
-test "one bad line leaves the whole batch unsaved" with scenarios {
-  bad = each(BadLine.all)
-  with_album(family, () => {
-    before = output("during 0..")
-    reason = batch_refusal("add zoo 1960\nwithdraw 1\n{bad.line}\n")
-    expect reason.starts_with("line 3: {bad.problem}")
-    expect output("during 0..") == before
-  })
-}
-
-table LossyBatch | input: Str                                | problem: Str {
-  hash           | "add zoo\nadd scan #4 1950\n"             | "line 2: a word starts with #"
-  hash_in_note   | "add zoo\ndate zoo 1953 --note box #3 --from Tom\n" | "line 2: a word starts with #"
-  apostrophes    | "add May's 1950 --note Tom's\n"           | "line 1: a quotation touches a letter or digit"
-  backslashes    | "# the scans\n\nadd scans\\1950\\a.jpg\n" | "line 3: a backslash would be dropped"
-  cr_endings     | "# the scans\radd zoo\radd fair\r"        | "line 1: a CR has more text after it"
-}
-
-test "a batch is refused if a line would lose text" with scenarios {
-  batch = each(LossyBatch.all)
-  with_album([], () => {
-    expect batch_refusal(batch.input).starts_with(batch.problem)
-    expect output("list") == ""
-  })
-}
-
-test "a batch keeps the marks that are quoted, escaped or inside a word" with scenarios {
-  with_album([], () => {
-    lines: List<Str> = [
-      `# box #3, from May's attic\loft`,
-      "add wedding 1950..1955 --note \"Tom's box #3\"\r",
-      `add picnic`,
-      `add 'scans\1950\a.jpg'`,
-      `add roll#2 1960 --note='it'\''s faded'`,
-      `add scan\ \#4`,
-    ]
-    expect batch_output(lines.join("\n")) == """
-      added wedding
-      clue 1: wedding is dated 1950 to 1955 (Tom's box #3)
-      added picnic
-      added scans\\1950\\a.jpg
-      added roll#2
-      clue 2: roll#2 is dated 1960 (it's faded)
-      added scan #4
-
-      """
-  })
-}
-
-test "a refused batch's chain names its own clues by their lines" with scenarios {
-  with_album(["add wedding 1950..1955", "add picnic"], () => {
-    input = "# from the letter\n\nlink picnic 2..5 after wedding\ndate picnic ..1951\n"
-    expect batch_refusal(input) == """
-      line 4: refused: picnic is dated 1951 or earlier
-      It conflicts with this chain:
-        clue 1: wedding is dated 1950 to 1955
-        line 3: picnic is 2 to 5 years after wedding
-      by which picnic is dated 1952 or later
-      """
-  })
-}
-
-test "a refused batch's remove lists the saved clues, and then the lines" with scenarios {
-  (input, named) = each(
-    ("\ndate picnic 1953\nremove picnic", "picnic is still named in clues 3, 4 and line 2"),
-    ("withdraw 3\ndate picnic 1953\ndate picnic 1950..\nremove picnic", "clue 4 and lines 2, 3"),
-    (
-      "add zoo 1960\ndate zoo 1950..\ndate zoo 1960\nremove zoo",
-      "zoo is still named in lines 1, 2",
-    ),
-    ("add zoo 1960\nwithdraw 5\ndate zoo 1960\ncredit 6 Tom\nremove zoo", "named in line 3"),
-    ("credit 3 Tom\nlink picnic 3.. before beach\nremove picnic", "named in clues 3, 4"),
-  )
-  with_album(family, () => { expect batch_refusal(input).ends_with(named) })
-}
-
-test "a name can be removed and used again in one batch" with scenarios {
-  with_album(["add zoo 1960"], () => {
-    input = "add typo 1800\nwithdraw 2\nremove typo\nwithdraw 1\nremove zoo\nadd zoo 1970\n"
-    _ = batch_output(input)
-    expect output("during 0.. --no-clues") == "certain   zoo: 1970\n"
-  })
-}
 
 test "an album that can't be read isn't taken for a refusal" with scenarios {
   with_album(family, () => {
@@ -306,50 +203,6 @@ test "a source has to be a name, and to have a clue" with scenarios {
     expect batch_refusal("add zoo --from Ann", "--from Ann")
       == "line 1: a source belongs to a clue, so it needs years"
     expect output("list") == ""
-  })
-}
-
-test "a second --from is a mistake, and doesn't replace the first" with scenarios {
-  with_album(["add wedding"], () => {
-    result = run_command("album date wedding 1950 --from May --from Tom")
-    expect result.exit_code == 2 and result.stdout == ""
-    expect result.stderr.contains("--from was given twice")
-    expect output("clues") == ""
-  })
-}
-
-table Taker | command: Str                 | options: List<Str> {
-  add       | "add zoo 1960"               | ["--from", "--note"]
-  date      | "date picnic 1953"           | ["--from", "--note"]
-  link      | "link beach 6 after wedding" | ["--from", "--note"]
-  batch     | "batch"                      | ["--from"]
-  clues     | "clues"                      | ["--from"]
-}
-
-test "no command takes --from or --note twice, however it's typed" with scenarios {
-  taker = each(Taker.all)
-  option = each(taker.options)
-  with_album(family + ["credit 1 May"], () => {
-    before = output("clues")
-    for first in ["{option} May", "{option}=May"] {
-      for second in ["{option} Tom", "{option}=May", "'{option}' May"] {
-        line = "{taker.command} {first} {second}"
-        alone = run_command("album {line}")
-        expect alone.exit_code == 2 and alone.stderr.contains("{option} was given twice")
-        expect batch_refusal("add fair\n{line}") == "line 2: {option} was given twice"
-      }
-    }
-
-    expect output("clues") == before
-  })
-}
-
-test "a value or a name that's spelled like an option isn't a second one" with scenarios {
-  with_album([], () => {
-    command = "add --note=--from --from=--note -- --from 1950"
-    reply = if each(true, false) { output(command) } else { batch_output(command) }
-    expect reply == "added --from\nclue 1: --from is dated 1950, says --note (--from)\n"
-    expect output("during 1950 --no-clues --no-clues") == "certain   --from: 1950\n"
   })
 }
 
