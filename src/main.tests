@@ -3,8 +3,7 @@ import file_details
 import io
 import sim
 import server/scenarios {
-  CommandResult, check_all_or_nothing, check_concurrent, main_host, read_file_bytes, run_command,
-  write_file,
+  CommandResult, check_all_or_nothing, check_concurrent, main_host, run_command,
 }
 
 pub fn with_no_album(scene: fn()) { scenarios.run(main, autostart: false, () => scene()) }
@@ -45,12 +44,6 @@ pub fn batch_refusal(input: Str, options: Str = "") -> Text {
   reason
 }
 
-test "of two cousins who start the same album at once, only one does" with scenarios {
-  with_no_album(() => {
-    check_concurrent("album init", "album init", reads: ["album list"])
-  })
-}
-
 pub const family: List<Str> = [
   "add wedding 1950..1955 --note 'pencilled on the back'",
   "add picnic",
@@ -59,45 +52,12 @@ pub const family: List<Str> = [
   "link picnic 3.. before beach",
 ]
 
-test "an album that can't be read isn't taken for a refusal" with scenarios {
-  with_album(family, () => {
-    main_host().edit_disk(disk => _ = disk.files.swap_remove("album/tree.1"))
-    result = run_command("album {each("list", "date beach 1956")}")
-    expect result.exit_code == 3 and result.stdout == ""
-  })
-}
-
-test "damage is reported, and never answered from" with scenarios {
-  with_album(family, () => {
-    expect output("verify") == "verified 3 photos and 4 clues\n"
-    var contents = read_file_bytes("album/tree.1") else panic("the album has a tree")
-    if each(true, false) { contents[contents.size - 1] ^= 1 } else { _ = contents.pop() }
-    write_file("album/tree.1", contents)
-    for command in ["verify", "during 1955", "date beach 1956"] {
-      result = run_command("album {command}")
-      expect result.exit_code == 3 and result.stdout == ""
-      expect result.stderr.starts_with("circa: the album is damaged: ")
-    }
-  })
-}
-
-const state: List<Text> = ["album list", "album clues", "album during 1955 --plan", "album verify"]
-
-table Change | arguments: Str {
-  add        | "album add zoo 1960"
-  date       | "album date beach ..1956"
-  withdraw   | "album withdraw 3"
-  credit     | "album credit 3 Tom"
-}
-
-test "whatever fails, a change is saved whole or not at all" with scenarios {
-  change = each(Change.all)
-  with_album(family, () => check_all_or_nothing(change.arguments, reads: state))
-}
-
-test "whatever fails, a batch is saved whole or not at all" with scenarios {
-  with_album([], () => check_all_or_nothing("album batch", input: family.join("\n"), reads: state))
-}
+pub const state: List<Text> = [
+  "album list",
+  "album clues",
+  "album during 1955 --plan",
+  "album verify",
+]
 
 // Withdrawing clue 5 leaves so much waste that the tree is copied.
 pub fn with_bulky_clue(scene: fn()) {
@@ -106,61 +66,6 @@ pub fn with_bulky_clue(scene: fn()) {
     _ = batch_output(input)
     scene()
   })
-}
-
-test "the space of a withdrawn clue is reclaimed" with scenarios {
-  with_bulky_clue(() => {
-    _ = output("withdraw 5")
-    expect read_file_bytes("album/tree.1") is none
-    expect read_file_bytes("album/tree.2") is some(contents) and contents.size < 4096
-  })
-}
-
-test "a change succeeds, with a warning, if space can't be reclaimed" with scenarios {
-  with_bulky_clue(() => {
-    main_host().edit_disk(disk => disk.files["album/tree.2/in the way"] = [])
-    result = run_command("album withdraw 5")
-    expect result.exit_code == 0 and result.stdout.starts_with("withdrew clue 5: ")
-    expect result.stderr.starts_with("circa: the change is saved, but old space wasn't reclaimed: ")
-    expect output("verify") == "verified 3 photos and 4 clues\n"
-  })
-}
-
-test "whatever fails while space is reclaimed, the album is whole" with scenarios {
-  // A copy that fails is left for the next change to make, so the album may be in either tree.
-  layout: List<Text> = ["album/head", "album/tree.1", "album/tree.2"]
-  reads: List<Text> = ["album list", "album verify"]
-  with_bulky_clue(
-    () => check_all_or_nothing("album withdraw 5", reads: reads, ignored_files: layout)
-  )
-}
-
-test "a question is answered while the tree is being copied" with scenarios {
-  with_bulky_clue(() => {
-    (first, second) = each(("album list", "album withdraw 5"), ("album withdraw 5", "album list"))
-    check_concurrent(first, second, reads: ["album list", "album verify"])
-  })
-}
-
-test "a change that's made while the tree is being copied isn't lost" with scenarios {
-  with_bulky_clue(() => {
-    (first, second) =
-      each(("album add zoo", "album withdraw 5"), ("album withdraw 5", "album add zoo"))
-    check_concurrent(first, second, reads: ["album list", "album verify"])
-  })
-}
-
-// The two dates contradict each other, so only the first to arrive may be kept.
-table Cousin | arguments: Str {
-  early      | "album date wedding 1954"
-  late       | "album date beach 1955"
-  withdraw   | "album withdraw 3"
-  ask        | "album before beach"
-}
-
-test "two cousins at once act as if one went after the other" with scenarios {
-  (first, second) = (each(Cousin.all), each(Cousin.all))
-  with_album(family, () => check_concurrent(first.arguments, second.arguments, reads: state))
 }
 
 pub const witnesses: List<Str> = [
@@ -173,36 +78,16 @@ pub const witnesses: List<Str> = [
   "link christening 1.. after picnic",
 ]
 
-test "whatever fails, a source is retracted whole or not at all" with scenarios {
-  with_album(witnesses, () => check_all_or_nothing("album retract 'Aunt May'", reads: state))
-}
-
-test "a retraction and another cousin's change act as if one went after the other" with scenarios {
-  other = each("album date harbour 1942 --from Tom", "album credit 2 Ann", "album retract tom")
-  (first, second) = each(("album retract Tom", other), (other, "album retract Tom"))
-  with_album(witnesses, () => check_concurrent(first, second, reads: state))
-}
-
-test "two cousins who type the same clue at once make one clue" with scenarios {
-  with_album(family, () => {
-    check_concurrent(
-      "album link beach 6 after wedding",
-      "album link wedding 6 before beach",
-      reads: state,
-    )
-  })
-}
-
 // Each kind of command makes fewer file operations than this.
-table Workload    | operation_limit: Int {
-  question        | 30
-  change          | 60
-  change_and_copy | 120
+pub table Workload | operation_limit: Int {
+  question         | 30
+  change           | 60
+  change_and_copy  | 120
 }
 
 // Runs the test once for each of a command's file operations, pausing it there to call `meanwhile`.
 // Returns both results. The second is none in the runs where the command ended first.
-fn pause_at_each_operation<T>(
+pub fn pause_at_each_operation<T>(
   arguments: Str,
   workload: Workload,
   meanwhile: concurrent fn() -> T,
@@ -212,53 +97,6 @@ fn pause_at_each_operation<T>(
     sim.pause_at_file_operation(n, 1m, () => run_command(arguments), _ => meanwhile())
   if n == workload.operation_limit { expect outcome is none }  // So no operation was left out.
   (result, outcome)
-}
-
-// What these commands print. They mustn't wait for one that's paused.
-fn prompt_outputs(commands: [Str]) -> List<Text> {
-  start = Clock.monotonic()
-  outputs = commands.map(command => output(command))
-  expect Clock.monotonic() - start < 30s
-  outputs
-}
-
-test "a question doesn't wait for a change, wherever that has got to" with scenarios {
-  with_bulky_clue(() => {
-    _ = output("credit 3 Tom")
-    question = "list --without Tom"
-    before = output(question)
-    (result, answers) = pause_at_each_operation(
-      "album withdraw 5",
-      :change_and_copy,
-      () => prompt_outputs([question]),
-    )
-    expect result.exit_code == 0
-    if answers is some([answer]) { expect answer == before or answer == output(question) }
-  })
-}
-
-test "a question doesn't hold up a change, even one that removes its tree" with scenarios {
-  with_bulky_clue(() => {
-    _ = output("credit 3 Tom")
-    question = "list --without Tom"
-    before = output(question)
-    expect read_file_bytes("album/tree.2") is not none  // The credit left enough waste for a copy.
-    (result, replies) =
-      pause_at_each_operation("album {question}", :question, () => prompt_outputs(["withdraw 5"]))
-    expect result == CommandResult { stdout: before }
-      or result == CommandResult { stdout: output(question) }
-    expect (replies is none) == (read_file_bytes("album/tree.2") is not none)
-  })
-}
-
-test "an album that's begun during a question isn't taken for a damaged one" with scenarios {
-  with_no_album(() => {
-    main_host().edit_disk(disk => disk.folders["album"] = true)
-    (result, _) =
-      pause_at_each_operation("album list", :question, () => prompt_outputs(["init", "add zoo"]))
-    expect result == CommandResult { stdout: "zoo: any year\n" }
-      or result == refusal("there's no album in album; init starts one")
-  })
 }
 
 // The name and contents of each file in a folder.
