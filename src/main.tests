@@ -49,6 +49,17 @@ pub const family: List<Str> = [
   "link picnic 3.. before beach",
 ]
 
+pub const witnesses: List<Str> = [
+  "add wedding 1950..1955 --note 'pencilled on the back' --from 'Aunt May'",
+  "date wedding 1948..1962 --from Tom",
+  "add picnic",
+  "link picnic 2..5 after wedding --from tom",
+  "add harbour 1941..1944 --from 'the ship list'",
+  "add christening 1956..1958 --from 'Aunt May'",
+  "link christening 1.. after picnic",
+]
+
+// Commands that show all that an album holds, for the checks that compare two albums.
 pub const state: List<Text> = [
   "album list",
   "album clues",
@@ -59,21 +70,10 @@ pub const state: List<Text> = [
 // Withdrawing clue 5 leaves so much waste that the tree is copied.
 pub fn with_bulky_clue(scene: fn()) {
   with_album(family, () => {
-    input = "date beach 1956 --note {"x".repeat(1 << 20)}"
-    _ = batch_output(input)
+    _ = batch_output("date beach 1956 --note {"x".repeat(1 << 20)}")
     scene()
   })
 }
-
-pub const witnesses: List<Str> = [
-  "add wedding 1950..1955 --note 'pencilled on the back' --from 'Aunt May'",
-  "date wedding 1948..1962 --from Tom",
-  "add picnic",
-  "link picnic 2..5 after wedding --from tom",
-  "add harbour 1941..1944 --from 'the ship list'",
-  "add christening 1956..1958 --from 'Aunt May'",
-  "link christening 1.. after picnic",
-]
 
 // Each kind of command makes fewer file operations than this.
 pub table Workload | operation_limit: Int {

@@ -13,6 +13,61 @@ test "a batch makes the same album as its commands do one at a time" with scenar
   })
 }
 
+test "a box of photos is entered as a batch, and then asked about" with scenarios {
+  with_album([], () => {
+    input = """
+      add wedding 1950..1955 --from May
+      add picnic
+      link picnic 2..5 after wedding
+      add beach ..1959 --note 'the car was sold'
+      link picnic 3.. before beach
+      add typo
+      remove TYPO
+      """
+    expect batch_output(input) == """
+      added wedding
+      clue 1: wedding is dated 1950 to 1955, says May
+      added picnic
+      clue 2: picnic is 2 to 5 years after wedding
+      added beach
+      clue 3: beach is dated 1959 or earlier (the car was sold)
+      clue 4: picnic is at least 3 years before beach
+      added typo
+      removed TYPO
+
+      """
+    expect output("show picnic") == """
+      picnic: 1952 to 1956
+      not before 1952 (clues 1, 2)
+      not after 1956 (clues 3, 4)
+
+      clue 1: wedding is dated 1950 to 1955, says May
+      clue 2: picnic is 2 to 5 years after wedding
+      clue 3: beach is dated 1959 or earlier (the car was sold)
+      clue 4: picnic is at least 3 years before beach
+
+      """
+    expect output("order beach wedding --without May") == """
+      beach is at least 5 years after wedding
+      certain   wedding came first (clues 2, 4)
+
+      clue 2: picnic is 2 to 5 years after wedding
+      clue 4: picnic is at least 3 years before beach
+
+      """
+    expect output("after wedding --certain --no-clues") == """
+      certain   picnic: 1952 to 1956, 2 to 5 years after wedding
+      certain   beach: 1955 to 1959, 5 to 9 years after wedding
+
+      """
+    expect batch_refusal("add zoo 1960\nlist\n")
+      == "line 2: a batch can only add, date, link, withdraw and remove, or credit or retract a source"
+    expect batch_refusal("\ndate picnic 1953\nremove picnic\n")
+      == "line 3: picnic is still named in clues 2, 4 and line 2"
+    expect output("verify") == "verified 3 photos and 4 clues\n"
+  })
+}
+
 test "a name can be removed and used again in one batch" with scenarios {
   with_album(["add zoo 1960"], () => {
     input = "add typo 1800\nwithdraw 2\nremove typo\nwithdraw 1\nremove zoo\nadd zoo 1970\n"
@@ -28,6 +83,7 @@ table BadLine   | line: Str          | problem: Str {
   question      | "list"             | "a batch can only add, date, link, withdraw and remove"
   nested_batch  | "batch --from Tom" | "a batch can only add, date, link, withdraw and remove"
   open_quote    | "add Ann's"        | "a quote is left open"
+  misspelled    | "lst"              | "unknown command lst. Did you mean list?"
   bad_years     | "date zoo soon"    | "YEARS must be like 1950"
 }
 
