@@ -2,7 +2,7 @@
 import cli
 import ./album { Album, Refusal }
 import ./clues { Clue, ClueId, PhotoId, calendar }
-import ./commands { Batch, Change, Command, Origin }
+import ./commands { Change, Command, Origin }
 import ./narrowing { Conflict }
 import ./spans { Span }
 import ./wording { Unsaved }
@@ -22,8 +22,8 @@ pub fn apply(edit album: Album, change: Change) -> Text {
   done + moved_ranges(edit album)
 }
 
-// Like `apply`, for a command on each line.
-pub fn apply_batch(edit album: Album, input: [u8], batch: Batch) -> Text {
+// Like `apply`, for a command on each line. A clue with no source gets `default_source`.
+pub fn apply_batch(edit album: Album, input: [u8], default_source: Text?) -> Text {
   proved require album.is_sound()
   claim if succeeds { album.is_sound() }
 
@@ -31,7 +31,7 @@ pub fn apply_batch(edit album: Album, input: [u8], batch: Batch) -> Text {
   var done = "", unsaved = Unsaved { first: album.next_clue_id() }
   for index, line in text.lines() {
     next_clue = album.next_clue_id()
-    reply = apply_line(edit album, line, batch) catch e {
+    reply = apply_line(edit album, line, default_source) catch e {
       problem = match e {
         Refused(refused) => refused.message
         Refusal(refusal) => wording.refusal(refusal, unsaved)
@@ -51,7 +51,7 @@ pub fn apply_batch(edit album: Album, input: [u8], batch: Batch) -> Text {
   done + moved_ranges(edit album)
 }
 
-fn apply_line(edit album: Album, line: Str, batch: Batch) -> Text {
+fn apply_line(edit album: Album, line: Str, default_source: Text?) -> Text {
   proved require album.is_sound()
   claim if succeeds { album.is_sound() }
 
@@ -66,7 +66,7 @@ fn apply_line(edit album: Album, line: Str, batch: Batch) -> Text {
     }
   }
 
-  apply_one(edit album, change, batch)
+  apply_one(edit album, change, default_source)
 }
 
 // `cli.parse` keeps an option's last value, and has no `reject_repeats`. It takes a word that's
@@ -80,7 +80,7 @@ fn refuse_repeated_options(arguments: [Str]) {
   }
 }
 
-fn apply_one(edit album: Album, change: Change, batch: Batch?) -> Text {
+fn apply_one(edit album: Album, change: Change, default_source: Text?) -> Text {
   proved require album.is_sound()
   claim if succeeds { album.is_sound() }
 
@@ -99,10 +99,10 @@ fn apply_one(edit album: Album, change: Change, batch: Batch?) -> Text {
         return "added {name}\n"
       }
 
-      "added {name}\n" + add_clue(edit album, photo, typed.span, calendar, origin, batch)
+      "added {name}\n" + add_clue(edit album, photo, typed.span, calendar, origin, default_source)
     }
     :date(name, years, origin) =>
-      add_clue(edit album, album.find(name), years.span, calendar, origin, batch)
+      add_clue(edit album, album.find(name), years.span, calendar, origin, default_source)
     :link(name, years, side, other, origin) => {
       (first, second) = (album.find(name), album.find(other))
       if first == second {
@@ -110,7 +110,7 @@ fn apply_one(edit album: Album, change: Change, batch: Batch?) -> Text {
       }
 
       span = if side is :after { years.span } else { years.span.negated() }
-      add_clue(edit album, first, span, second, origin, batch)
+      add_clue(edit album, first, span, second, origin, default_source)
     }
     :withdraw(number) => {
       clue = narrowing.withdraw_clue(edit album, ClueId(number))
@@ -137,7 +137,7 @@ fn add_clue(
   span: Span,
   anchor: PhotoId,
   origin: Origin,
-  batch: Batch?,
+  default_source: Text?,
 ) -> Text {
   proved require album.is_sound()
   claim if succeeds { album.is_sound() }
@@ -148,7 +148,7 @@ fn add_clue(
     span,
     anchor,
     origin.note else "",
-    origin.source else batch?.source,
+    origin.source else default_source,
   )
 
   match outcome {

@@ -144,10 +144,10 @@ fn expect_kept_or_refused(edit album: Album, pieces: [Piece]) {
   }
 
   if is_touching or pieces.any(piece => piece.meant is none) {
-    expect apply_batch(edit album, line, Batch { source: none }) fails Refused { .. }
+    expect apply_batch(edit album, line, none) fails Refused { .. }
   } else {
     meant = pieces.filter_map(piece => piece.meant).join("")
-    expect apply_batch(edit album, line, Batch { source: none }) == "added {start}{meant}:\n"
+    expect apply_batch(edit album, line, none) == "added {start}{meant}:\n"
   }
 }
 
@@ -192,9 +192,7 @@ fn Line.text(self, note: Str) -> Text {
 }
 
 fn refusal_of(edit album: Album, input: Str) -> Text? {
-  _ = apply_batch(edit album, input, Batch { source: none }) catch Refused(refused) {
-    return refused.message
-  }
+  _ = apply_batch(edit album, input, none) catch Refused(refused) { return refused.message }
 
   none
 }

@@ -2,6 +2,8 @@
 import cli
 import ./spans { Span }
 
+// Every command, in the order of the help. std/cli needs them all in one variant, and can't take
+// some from another, so `request` sorts them into the types that the rest of the program uses.
 pub type Command =
   // start an album in a new or empty folder
   | init
@@ -42,8 +44,9 @@ pub type Command =
 
 pub Command is cli.Cli
 
-// The commands that a batch can have. Its lines are read as this and not as a Command, since
-// reading each takes time in proportion to the size of the type.
+// These cases have to be typed just as Command's are. That second copy is for speed: a batch's
+// lines are read straight into this, since reading one takes time in proportion to the size of the
+// type.
 pub type Change =
   | add(name: Name, years: Typed?, Origin)
   | date(name: Name, years: Typed, Origin)
@@ -108,11 +111,25 @@ pub Typed is Shown, FromText {
   fn read(text: Str) -> Typed? { Typed { span: try spans.parse(text) } }
 }
 
-pub type Kind = creation | change(Change) | batch(Batch) | question
+// `without` is the sources that it does without.
+pub data Question { topic: Topic, without: List<Text> }
 
-pub fn Command.kind(self) -> Kind {
+pub type Topic =
+  | list
+  | clues(source: Text?)
+  | sources
+  | show(name: Text)
+  | during(years: Span, Listing)
+  | before(name: Text, Listing)
+  | after(name: Text, Listing)
+  | order(name: Text, other: Text)
+  | verify
+
+pub type Request = init | change(Change) | batch(default_source: Text?) | question(Question)
+
+pub fn Command.request(self) -> Request {
   match self {
-    :init => :creation
+    :init => :init
     :add(name, years, origin) => :change(:add(name, years, origin))
     :date(name, years, origin) => :change(:date(name, years, origin))
     :link(name, years, side, other, origin) => :change(:link(name, years, side, other, origin))
@@ -120,28 +137,19 @@ pub fn Command.kind(self) -> Kind {
     :credit(clue, source) => :change(:credit(clue, source))
     :retract(source) => :change(:retract(source))
     :remove(name) => :change(:remove(name))
-    :batch(batch) => :batch(batch)
-    :list(..)
-      | :clues(..)
-      | :sources
-      | :show(..)
-      | :during(..)
-      | :before(..)
-      | :after(..)
-      | :order(..)
-      | :verify => :question
+    :batch(batch) => :batch(batch.source)
+    :list(doubts) => question(:list, doubts.sources)
+    :clues(selection) => question(:clues(selection.source), [])
+    :sources => question(:sources, [])
+    :show(name, doubts) => question(:show(name), doubts.sources)
+    :during(years, listing, doubts) => question(:during(years.span, listing), doubts.sources)
+    :before(name, listing, doubts) => question(:before(name, listing), doubts.sources)
+    :after(name, listing, doubts) => question(:after(name, listing), doubts.sources)
+    :order(name, other, doubts) => question(:order(name, other), doubts.sources)
+    :verify => question(:verify, [])
   }
 }
 
-// The sources that a question does without.
-pub fn Command.doubted_sources(self) -> List<Text> {
-  match self {
-    :list(doubts)
-      | :show(_, doubts)
-      | :during(_, _, doubts)
-      | :before(_, _, doubts)
-      | :after(_, _, doubts)
-      | :order(_, _, doubts) => doubts.sources
-    else => []
-  }
+fn question(take topic: Topic, take without: List<Text>) -> Request {
+  :question(Question { topic, without })
 }

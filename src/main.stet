@@ -4,7 +4,7 @@ import file_details
 import io
 import ./album { Album, Refusal, new_album }
 import ./changes { Refused }
-import ./commands { Command }
+import ./commands { Command, Question }
 import ./contents { Saved }
 import ./questions
 import ./store { FolderError }
@@ -60,21 +60,25 @@ fn run(path: Path, command: Command, saved: ProofOnly<Saved?> = new_album()) {
   // The path may come to name another album, so a command opens its folder just once.
   claim io.Folder.open_to_edit.calls.size + io.Folder.open_to_read.calls.size <= 1
 
-  match command.kind() {
-    :creation => store.create(path)
+  match command.request() {
+    :init => store.create(path)
     :change(change) =>
       change_album(store.open(path), saved, (edit album) => changes.apply(edit album, change))
-    :batch(batch) => {
+    :batch(default_source) => {
       // However slow the input is, the batch keeps to this album, and doesn't hold up other runs.
       folder = store.open(path)
       input = io.read_stdin()
-      change_album(folder, saved, (edit album) => changes.apply_batch(edit album, input, batch))
+      change_album(
+        folder,
+        saved,
+        (edit album) => changes.apply_batch(edit album, input, default_source),
+      )
     }
-    :question => ask(path, saved, command)
+    :question(question) => ask(path, saved, question)
   }
 }
 
-fn ask(path: Path, saved: ProofOnly<Saved?>, question: Command) {
+fn ask(path: Path, saved: ProofOnly<Saved?>, question: Question) {
   // Asking changes no file, and takes no lock.
   claim never uses files except [files.read]
 

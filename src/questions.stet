@@ -2,7 +2,7 @@
 import io
 import ./album { Album }
 import ./clues { ClueId, Evidence, PhotoId, SourceKey, calendar }
-import ./commands { Command, Listing }
+import ./commands { Listing, Question, Topic }
 import ./narrowing
 import ./planner { Plan }
 import ./spans { Span, Verdict }
@@ -14,50 +14,43 @@ const earlier = Span { high: -1 }
 const same_year = Span.exactly(0)
 const later = Span { low: 1 }
 
-pub fn answer(edit album: Album, command: Command, print: fn([u8]) fails io.Error) {
-  require command.kind() is :question
+pub fn answer(edit album: Album, question: Question, print: fn([u8]) fails io.Error) {
   proved require album.is_sound()
 
   // It's answered from an album that has all but the doubted sources' clues, and exact ranges.
   claim before print_answer(asked, _, _) {
     asked.is_sound()
       and if asked.reads_agree {
-        asked.contents.web.is_without(command.doubted_sources(), (old album).contents.web)
+        asked.contents.web.is_without(question.without, (old album).contents.web)
       }
   }
 
   // This is only in memory, since a question's album is never saved.
-  _ = narrowing.retract(edit album, command.doubted_sources())
-  print_answer(edit album, command, print)
+  _ = narrowing.retract(edit album, question.without)
+  print_answer(edit album, question.topic, print)
 }
 
-fn print_answer(edit album: Album, command: Command, print: fn([u8]) fails io.Error) {
+fn print_answer(edit album: Album, topic: Topic, print: fn([u8]) fails io.Error) {
   proved require album.is_sound()
 
-  match command {
-    :list(_) =>
-      album.each_photo((_, photo) => print("{photo.name}: {wording.range(photo.range())}\n"))
-    :clues(selection) => {
-      selected = if selection.source is some(source) {
-        album.clues_from(source)
-      } else {
-        album.saved_clues()
-      }
+  match topic {
+    :list => album.each_photo((_, photo) => print("{photo.name}: {wording.range(photo.range())}\n"))
+    :clues(source) => {
+      selected = if source is some(name) { album.clues_from(name) } else { album.saved_clues() }
 
       for clue in selected { print("{wording.clue(edit album, clue)}\n") }
     }
     :sources => list_sources(album, print)
-    :show(name, _) => show(edit album, album.find(name), print)
-    :during(years, listing, _) => list_matches(edit album, calendar, years.span, listing, print)
-    :before(name, listing, _) => list_matches(edit album, album.find(name), earlier, listing, print)
-    :after(name, listing, _) => list_matches(edit album, album.find(name), later, listing, print)
-    :order(name, other, _) => order(edit album, album.find(name), album.find(other), print)
+    :show(name) => show(edit album, album.find(name), print)
+    :during(years, listing) => list_matches(edit album, calendar, years, listing, print)
+    :before(name, listing) => list_matches(edit album, album.find(name), earlier, listing, print)
+    :after(name, listing) => list_matches(edit album, album.find(name), later, listing, print)
+    :order(name, other) => order(edit album, album.find(name), album.find(other), print)
     :verify => {
       totals = verification.verify(edit album)
       photos = totals.photos.with_noun("photo", "photos")
       print("verified {photos} and {totals.clues.with_noun("clue", "clues")}\n")
     }
-    else => panic("it isn't a question")
   }
 }
 

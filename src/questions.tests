@@ -2,6 +2,7 @@
 import cli
 import system { FakeDisk }
 import ./clues { Clue }
+import ./commands { Command }
 import ./model { Model }
 import ./shoebox { Layout }
 import ./store
@@ -23,8 +24,10 @@ data Finding { words: Text, cited: List<Clue> }
 
 // What's printed for a question about the album that's saved in a folder.
 fn reply(folder: Path, question: Str) -> Text {
+  :question(asked) =
+    cli.parse<Command>("circa", question.words().list()).request() else panic("it's a question")
   var album = Album.open(store.snapshot(folder)), printed = List<u8>()
-  answer(edit album, cli.parse<Command>("circa", question.words().list()), it => printed.extend(it))
+  answer(edit album, asked, it => printed.extend(it))
   printed.utf8_lossy()
 }
 
