@@ -6,6 +6,7 @@ import unicode
 import ./clues { Clue, ClueId, Gist, PhotoId, SourceKey, calendar, has_number, source_key }
 import ./contents { Contents, Depth, Saved, contents_of }
 import ./credits { Credits }
+import ./refusals { Refusal }
 import ./repeats { Repeats }
 import ./spans { End, Span, Years }
 import ./tree { Change, Damaged, Tree }
@@ -47,13 +48,6 @@ pub fn Photo.range(self) -> Span { Span { low: @earliest?.year, high: @latest?.y
 
 Counters is Bytes { is_saved = true }
 Photo is Bytes { is_saved = true }
-
-pub type Refusal =
-  | no_such_photo(Text)
-  | name_taken(Text)
-  | no_such_clue(ClueId)
-  | no_such_source(Text)
-  | still_has_clues(name: Text, clues: List<ClueId>)
 
 // A record that's listed as edited, and isn't in memory, has been removed.
 //

@@ -1,24 +1,20 @@
 // The commands that change an album.
 import cli
-import ./album { Album, Refusal }
+import ./album { Album }
 import ./clues { Clue, ClueId, PhotoId, calendar }
 import ./commands { Change, Command, Origin }
 import ./narrowing { Conflict }
+import ./refusals { Refusal, Unsaved }
 import ./spans { Span }
-import ./wording { Unsaved }
-import ./words { Slip }
-
-pub data Refused { message: Text }
+import ./wording
+import ./words
 
 // Makes a change in memory, and returns what to say once it's saved.
 pub fn apply(edit album: Album, change: Change) -> Text {
   proved require album.is_sound()
   claim if succeeds { album.is_sound() }
 
-  done = apply_one(edit album, change, none) catch Conflict(conflict) {
-    fail Refused { message: wording.conflict(edit album, conflict) }
-  }
-
+  done = apply_one(edit album, change, none)
   done + moved_ranges(edit album)
 }
 
@@ -27,21 +23,12 @@ pub fn apply_batch(edit album: Album, input: [u8], default_source: Text?) -> Tex
   proved require album.is_sound()
   claim if succeeds { album.is_sound() }
 
-  text = input.utf8() else fail Refused { message: "the input isn't UTF-8" }
+  text = input.utf8() else fail Refusal.not_utf8
   var done = "", unsaved = Unsaved { first: album.next_clue_id() }
   for index, line in text.lines() {
     next_clue = album.next_clue_id()
-    reply = apply_line(edit album, line, default_source) catch e {
-      problem = match e {
-        Refused(refused) => refused.message
-        Refusal(refusal) => wording.refusal(refusal, unsaved)
-        Conflict(conflict) => wording.conflict(edit album, conflict, unsaved)
-        Slip(slip) => slip.message
-        cli.Error(mistake) => "{mistake}"
-        else => fail e
-      }
-
-      fail Refused { message: "nothing is saved, because of line {index + 1}: {problem}" }
+    reply = apply_line(edit album, line, default_source) catch Refusal(reason) {
+      fail Refusal.bad_line(index + 1, reason, unsaved)
     }
 
     if album.next_clue_id() != next_clue { unsaved.lines.push(index + 1) }
@@ -60,10 +47,11 @@ fn apply_line(edit album: Album, line: Str, default_source: Text?) -> Text {
   arguments = typed.map(word => word[..])
   refuse_repeated_options(arguments)
   change = cli.parse<Change>("circa", arguments) catch _ {
-    _ = cli.parse<Command>("circa", arguments)  // If it's no command at all, this says why.
-    fail Refused {
-      message: "a batch can only add, date, link, withdraw and remove, or credit or retract a source",
+    _ = cli.parse<Command>("circa", arguments) catch mistake {
+      fail Refusal.not_a_command("{mistake}")
     }
+
+    fail Refusal.not_a_change
   }
 
   apply_one(edit album, change, default_source)
@@ -74,9 +62,7 @@ fn apply_line(edit album: Album, line: Str, default_source: Text?) -> Text {
 fn refuse_repeated_options(arguments: [Str]) {
   options = arguments[..arguments.find("--") else arguments.size]
   for option in ["--from", "--note"] {
-    if options.count(word => word.cut('=').0 == option) > 1 {
-      fail Refused { message: "{option} was given twice" }
-    }
+    if options.count(word => word.cut('=').0 == option) > 1 { fail Refusal.repeated_option(option) }
   }
 }
 
@@ -88,14 +74,8 @@ fn apply_one(edit album: Album, change: Change, default_source: Text?) -> Text {
     :add(name, years, origin) => {
       photo = album.add_photo(name)
       typed = years else {
-        if origin.note is not none {
-          fail Refused { message: "a note belongs to a clue, so it needs years" }
-        }
-
-        if origin.source is not none {
-          fail Refused { message: "a source belongs to a clue, so it needs years" }
-        }
-
+        if origin.note is not none { fail Refusal.note_without_years }
+        if origin.source is not none { fail Refusal.source_without_years }
         return "added {name}\n"
       }
 
@@ -105,10 +85,7 @@ fn apply_one(edit album: Album, change: Change, default_source: Text?) -> Text {
       add_clue(edit album, album.find(name), years.span, calendar, origin, default_source)
     :link(name, years, side, other, origin) => {
       (first, second) = (album.find(name), album.find(other))
-      if first == second {
-        fail Refused { message: "a link needs two different photos" }
-      }
-
+      if first == second { fail Refusal.link_to_itself }
       span = if side is :after { years.span } else { years.span.negated() }
       add_clue(edit album, first, span, second, origin, default_source)
     }
@@ -149,7 +126,9 @@ fn add_clue(
     anchor,
     origin.note else "",
     origin.source else default_source,
-  )
+  ) catch Conflict(conflict) {
+    fail Refusal.contradiction(wording.explain(edit album, conflict))
+  }
 
   match outcome {
     :added(clue) => "{wording.clue(edit album, clue)}\n"

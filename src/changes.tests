@@ -144,7 +144,7 @@ fn expect_kept_or_refused(edit album: Album, pieces: [Piece]) {
   }
 
   if is_touching or pieces.any(piece => piece.meant is none) {
-    expect apply_batch(edit album, line, none) fails Refused { .. }
+    expect apply_batch(edit album, line, none) fails Refusal.bad_line(..)
   } else {
     meant = pieces.filter_map(piece => piece.meant).join("")
     expect apply_batch(edit album, line, none) == "added {start}{meant}:\n"
@@ -192,7 +192,7 @@ fn Line.text(self, note: Str) -> Text {
 }
 
 fn refusal_of(edit album: Album, input: Str) -> Text? {
-  _ = apply_batch(edit album, input, none) catch Refused(refused) { return refused.message }
+  _ = apply_batch(edit album, input, none) catch Refusal(reason) { return wording.refusal(reason) }
 
   none
 }

@@ -2,11 +2,12 @@
 import cli
 import file_details
 import io
-import ./album { Album, Refusal, new_album }
-import ./changes { Refused }
+import ./album { Album, new_album }
+import ./changes
 import ./commands { Command, Question }
 import ./contents { Saved }
 import ./questions
+import ./refusals { Refusal }
 import ./store { FolderError }
 import ./tree { Damaged }
 import ./wording
@@ -122,16 +123,10 @@ fn report(exit_code: u8, message: Str) -> u8 {
 
 fn main() -> u8 {
   options = cli.read<Options>("circa", reject_repeats: true) catch e { return cli.report(e) }
-  folder = options.album.text()
   run(options.album.path(), options.command) catch e {
     return match e {
       Refusal(refusal) => report(refused, wording.refusal(refusal))
-      Refused(refusal) => report(refused, refusal.message)
-      FolderError(:no_store) => report(refused, "there's no album in {folder}; init starts one")
-      FolderError(:not_empty) => report(refused, "{folder} isn't empty")
-      FolderError(:not_folder) => report(refused, "{folder} isn't a folder")
-      FolderError(:gone) =>
-        report(refused, "nothing is saved, because {folder} was deleted or replaced")
+      FolderError(error) => report(refused, wording.folder_error(error, options.album.text()))
       Damaged(damage) => report(storage_failed, "the album is damaged: {damage.detail}")
       io.Error(error) => report(storage_failed, error.unquoted())
     }

@@ -4,12 +4,13 @@
 // album's ranges are exact. `stet doc src/narrowing.stet --code` prints the code without them.
 part narrowing_proofs
 
-import ./album { Album, Bound, Refusal }
+import ./album { Album, Bound }
 import ./clues {
   Clue, ClueId, Dating, PhotoId, SourceKey, calendar, contradicts, has_number, source_key,
 }
 import ./contents { Bounds, Contents, Web, fits, trial_year }
 import ./datings
+import ./refusals { Refusal }
 import ./search { Search, chain_by_ranges }
 import ./spans { End, Span, Years }
 

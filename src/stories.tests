@@ -1,8 +1,9 @@
 // Generated histories of an album, for tests to compare with the model.
-import ./album { Album, Refusal }
+import ./album { Album }
 import ./clues { Clue, PhotoId }
 import ./model { Point, photo_count }
 import ./narrowing { Conflict }
+import ./refusals { Refusal }
 import ./shoebox { Layout, Shoebox }
 import ./spans { Span }
 import ./store

@@ -1,8 +1,10 @@
 // How ranges, clues and refusals are put into words.
-import ./album { Album, Refusal }
+import ./album { Album }
 import ./clues { Clue, ClueId, PhotoId, calendar }
 import ./narrowing { Conflict }
+import ./refusals { Contradiction, Refusal, Slip, Unsaved }
 import ./spans { Span }
+import ./store { FolderError }
 
 pub fn range(span: Span) -> Text {
   match (span.low, span.high) {
@@ -50,12 +52,6 @@ pub fn statement(edit album: Album, photo: PhotoId, span: Span, anchor: PhotoId)
   "{name} is {gap(span)} {album.photo(anchor).name}"
 }
 
-// The lines that entered a batch's clues, which were numbered from `first` on. A refusal names
-// those clues by their lines, since they won't be saved, and later ones will take their numbers.
-pub data Unsaved { first: ClueId = 0, lines: List<Int> = [] }
-
-fn Unsaved.line_of(self, id: ClueId) -> Int? { @lines.get(Int(id) - Int(@first)) }
-
 pub fn clue(edit album: Album, given: Clue) -> Text {
   claim album.is_unedited(old album)
 
@@ -92,20 +88,53 @@ pub fn refusal(reason: Refusal, unsaved: Unsaved = Unsaved {}) -> Text {
     :no_such_clue(id) => "there's no clue {id}"
     :no_such_source(source) => "there's no clue from {source}"
     :still_has_clues(name, ids) => "{name} is still named in {culprits(ids, unsaved)}"
+    :note_without_years => "a note belongs to a clue, so it needs years"
+    :source_without_years => "a source belongs to a clue, so it needs years"
+    :link_to_itself => "a link needs two different photos"
+    :contradiction(found) => contradiction(found, unsaved)
+    :not_utf8 => "the input isn't UTF-8"
+    :bad_line(number, problem, entered) =>
+      "nothing is saved, because of line {number}: {refusal(problem, entered)}"
+    :misquoted(slip) => quoting_advice(slip)
+    :repeated_option(option) => "{option} was given twice"
+    :not_a_command(mistake) => mistake
+    :not_a_change =>
+      "a batch can only add, date, link, withdraw and remove, or credit or retract a source"
   }
 }
 
-pub fn conflict(edit album: Album, found: Conflict, unsaved: Unsaved = Unsaved {}) -> Text {
+table quoting_advice(slip: Slip) -> Str {
+  :early_cr        => "a CR has more text after it. Save the file with LF or CR LF line endings"
+  :late_comment    => "a word starts with #. Quote it, as in 'scan #4', or give a comment a line of its own"
+  :stray_backslash => `a backslash would be dropped. Double it, or quote the word, as in 'scans\a.jpg'`
+  :open_quote      => `a quote is left open. Close it, or for an apostrophe, quote the word, as in "May's"`
+  :touching_quote  => `a quotation touches a letter or digit. Quote the whole word, as in "May's"`
+}
+
+pub fn explain(edit album: Album, found: Conflict) -> Contradiction {
   Clue { photo, anchor, span, .. } = found.clue
   reach = clues.chain_reach(found.chain, anchor, photo, found.end) else panic("it sets a limit")
-  var text =
-    "refused: {statement(edit album, photo, span, anchor)}\nIt conflicts with this chain:\n"
-  for link in found.chain {
-    text.add("  {culprits([link.id], unsaved)}: {unnumbered_clue(edit album, link)}\n")
-  }
-
   limit = if found.end is :latest { Span { high: reach } } else { Span { low: -reach } }
-  text + "by which {statement(edit album, photo, limit, anchor)}"
+  Contradiction {
+    refused: statement(edit album, photo, span, anchor),
+    chain: found.chain.map(link => (link.id, unnumbered_clue(edit album, link))),
+    limit: statement(edit album, photo, limit, anchor),
+  }
+}
+
+fn contradiction(found: Contradiction, unsaved: Unsaved) -> Text {
+  var text = "refused: {found.refused}\nIt conflicts with this chain:\n"
+  for (id, says) in found.chain { text.add("  {culprits([id], unsaved)}: {says}\n") }
+  text + "by which {found.limit}"
+}
+
+pub fn folder_error(error: FolderError, folder: Str) -> Text {
+  match error {
+    :no_store => "there's no album in {folder}; init starts one"
+    :not_empty => "{folder} isn't empty"
+    :not_folder => "{folder} isn't a folder"
+    :gone => "nothing is saved, because {folder} was deleted or replaced"
+  }
 }
 
 expect gap(Span { low: 2, high: 5 }) == "2 to 5 years after"

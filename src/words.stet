@@ -2,40 +2,33 @@
 // shell would drop something that was probably meant as text.
 import shlex
 import unicode
-
-pub table Slip    | message: Str {
-  early_cr        | "a CR has more text after it. Save the file with LF or CR LF line endings"
-  late_comment    | "a word starts with #. Quote it, as in 'scan #4', or give a comment a line of its own"
-  stray_backslash | `a backslash would be dropped. Double it, or quote the word, as in 'scans\a.jpg'`
-  open_quote      | `a quote is left open. Close it, or for an apostrophe, quote the word, as in "May's"`
-  touching_quote  | `a quotation touches a letter or digit. Quote the whole word, as in "May's"`
-}
+import ./refusals { Refusal }
 
 const blanks = ascii_set(" \t\r")
 const escapable = ascii_set(` '"#\`)
 
 // A comment has no words.
 pub fn split(line: Str) -> List<Text> {
-  if line.cut('\r') is (_, some(rest)) and not rest.is_blank() { fail Slip.early_cr }
+  if line.cut('\r') is (_, some(rest)) and not rest.is_blank() { fail Refusal.misquoted(:early_cr) }
   var at = line.bytes.skip(0, blanks)
   if line.get(at) == '#' { return [] }
   while line.get(at) is some(byte) {
     at = match byte {
       '\\' => {
         if not (line.get(at + 1) is some(next) and escapable.has(next)) {
-          fail Slip.stray_backslash
+          fail Refusal.misquoted(:stray_backslash)
         }
 
         at + 2
       }
       '\'' | '"' => skip_quotation(line, at)
       '$' if line.get(at + 1) == '\'' => skip_quotation(line, at)
-      _ if blanks.has(byte) and line.get(at + 1) == '#' => fail Slip.late_comment
+      _ if blanks.has(byte) and line.get(at + 1) == '#' => fail Refusal.misquoted(:late_comment)
       else => at + 1
     }
   }
 
-  shlex.split(line) else fail Slip.open_quote
+  shlex.split(line) else fail Refusal.misquoted(:open_quote)
 }
 
 // Returns the end of the quotation that opens at `start`, with ', " or $'.
@@ -44,13 +37,13 @@ fn skip_quotation(line: Str, start: Size) -> Size {
   has_escapes = line[start] != '\''
   var at = opening + 1
   loop {
-    byte = line.get(at) else fail Slip.open_quote
+    byte = line.get(at) else fail Refusal.misquoted(:open_quote)
     at += if has_escapes and byte == '\\' { 2 } else { 1 }
     if byte == line[opening] { break }
   }
 
   if is_alphanumeric(char_before(line, start)) or is_alphanumeric(line.bytes.decode_char(at)?.0) {
-    fail Slip.touching_quote
+    fail Refusal.misquoted(:touching_quote)
   }
 
   at
@@ -73,12 +66,12 @@ fn is_alphanumeric(found: Char?) -> Bool {
 }
 
 expect split(`  # May's attic\loft, box #3`) == []
-expect split("# a comment\radd zoo") fails Slip.early_cr
+expect split("# a comment\radd zoo") fails Refusal.misquoted(:early_cr)
 expect split("add zoo\r \r") == ["add", "zoo"]
 expect split(`add '#4' \#5 a\ #6`) == ["add", "#4", "#5", "a #6"]
-expect split(`'' #4`) fails Slip.late_comment
-expect split(`add scans\`) fails Slip.stray_backslash
-expect split("add a\\\tb") fails Slip.stray_backslash
-expect split(`add Ann's`) fails Slip.open_quote
-expect split(`add "a\"`) fails Slip.open_quote
-expect split(`add 'Zoë's'`) fails Slip.touching_quote
+expect split(`'' #4`) fails Refusal.misquoted(:late_comment)
+expect split(`add scans\`) fails Refusal.misquoted(:stray_backslash)
+expect split("add a\\\tb") fails Refusal.misquoted(:stray_backslash)
+expect split(`add Ann's`) fails Refusal.misquoted(:open_quote)
+expect split(`add "a\"`) fails Refusal.misquoted(:open_quote)
+expect split(`add 'Zoë's'`) fails Refusal.misquoted(:touching_quote)
