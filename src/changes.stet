@@ -1,13 +1,12 @@
 // The commands that change an album.
-import cli
 import ./album { Album }
+import ./batch_lines
 import ./clues { Clue, ClueId, PhotoId, calendar }
-import ./commands { Change, Command, Origin }
+import ./commands { Change, Origin }
 import ./narrowing { Conflict }
 import ./refusals { Refusal, Unsaved }
 import ./spans { Span }
 import ./wording
-import ./words
 
 // Makes a change in memory, and returns what to say once it's saved.
 pub fn apply(edit album: Album, change: Change) -> Text {
@@ -27,7 +26,10 @@ pub fn apply_batch(edit album: Album, input: [u8], default_source: Text?) -> Tex
   var done = "", unsaved = Unsaved { first: album.next_clue_id() }
   for index, line in text.lines() {
     next_clue = album.next_clue_id()
-    reply = apply_line(edit album, line, default_source) catch Refusal(reason) {
+    reply = {
+      change = batch_lines.read_change(line) else continue
+      apply_one(edit album, change, default_source)
+    } catch Refusal(reason) {
       fail Refusal.bad_line(index + 1, reason, unsaved)
     }
 
@@ -36,34 +38,6 @@ pub fn apply_batch(edit album: Album, input: [u8], default_source: Text?) -> Tex
   }
 
   done + moved_ranges(edit album)
-}
-
-fn apply_line(edit album: Album, line: Str, default_source: Text?) -> Text {
-  proved require album.is_sound()
-  claim if succeeds { album.is_sound() }
-
-  typed = words.split(line)
-  if typed.is_empty() { return "" }
-  arguments = typed.map(word => word[..])
-  refuse_repeated_options(arguments)
-  change = cli.parse<Change>("circa", arguments) catch _ {
-    _ = cli.parse<Command>("circa", arguments) catch mistake {
-      fail Refusal.not_a_command("{mistake}")
-    }
-
-    fail Refusal.not_a_change
-  }
-
-  apply_one(edit album, change, default_source)
-}
-
-// `cli.parse` keeps an option's last value, and has no `reject_repeats`. It takes a word that's
-// spelled like an option for nothing else, except after `--`.
-fn refuse_repeated_options(arguments: [Str]) {
-  options = arguments[..arguments.find("--") else arguments.size]
-  for option in ["--from", "--note"] {
-    if options.count(word => word.cut('=').0 == option) > 1 { fail Refusal.repeated_option(option) }
-  }
 }
 
 fn apply_one(edit album: Album, change: Change, default_source: Text?) -> Text {

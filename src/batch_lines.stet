@@ -1,14 +1,41 @@
-// Splits a batch's line into words. They're quoted as in a shell, but a line is refused where a
-// shell would drop something that was probably meant as text.
+// Reads the lines of a batch.
+import cli
 import shlex
 import unicode
+import ./commands { Change, Command }
 import ./refusals { Refusal }
+
+// Returns none for a blank line or a comment.
+pub fn read_change(line: Str) -> Change? {
+  words = split(line)
+  if words.is_empty() { return none }
+  arguments = words.map(word => word[..])
+  refuse_repeated_options(arguments)
+  cli.parse<Change>("circa", arguments) catch _ { fail why_not_a_change(arguments) }
+}
+
+// Only a Command can tell a question from a mistake, or suggest `list` for `lst`. It's slower to
+// read than a Change, so it's kept for the line that ends the batch.
+fn why_not_a_change(arguments: [Str]) -> Refusal {
+  _ = cli.parse<Command>("circa", arguments) catch mistake { return :not_a_command("{mistake}") }
+  :not_a_change
+}
+
+// `cli.parse` keeps an option's last value, and has no `reject_repeats`. It takes a word that's
+// spelled like an option for nothing else, except after `--`.
+fn refuse_repeated_options(arguments: [Str]) {
+  options = arguments[..arguments.find("--") else arguments.size]
+  for option in ["--from", "--note"] {
+    if options.count(word => word.cut('=').0 == option) > 1 { fail Refusal.repeated_option(option) }
+  }
+}
 
 const blanks = ascii_set(" \t\r")
 const escapable = ascii_set(` '"#\`)
 
-// A comment has no words.
-pub fn split(line: Str) -> List<Text> {
+// Words are quoted as in a shell, but a line is refused where a shell would drop something that was
+// probably meant as text. A comment has no words.
+fn split(line: Str) -> List<Text> {
   if line.cut('\r') is (_, some(rest)) and not rest.is_blank() { fail Refusal.misquoted(:early_cr) }
   var at = line.bytes.skip(0, blanks)
   if line.get(at) == '#' { return [] }
