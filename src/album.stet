@@ -2,24 +2,14 @@
 // edits stay in memory until they're asked for as one batch of changes.
 import bytes { Bytes }
 import io
-import unicode
 import ./clues { Clue, ClueId, Gist, PhotoId, SourceKey, calendar, has_number, source_key }
 import ./contents { Contents, Depth, Saved, contents_of }
 import ./credits { Credits }
+import ./encoding { clue_key, counters_key, decode, index_key, name_key, photo_key }
 import ./refusals { Refusal }
 import ./repeats { Repeats }
 import ./spans { End, Span, Years }
 import ./tree { Change, Damaged, Tree }
-
-// Each key begins with the prefix of its section.
-table Section | prefix: u8 {
-  counters    | 0
-  photos      | 1
-  names       | 2
-  clues       | 3
-  by_earliest | 4
-  by_latest   | 5
-}
 
 // Ids aren't used again, so a number that a cousin wrote down never comes to mean something else.
 data Counters { last_photo: PhotoId = 0, last_clue: ClueId = 0 }
@@ -132,7 +122,7 @@ pub fn Album.open(take stored: Tree, saved: ProofOnly<Saved?> = new_album()) -> 
   }
 
   var tree = stored
-  counters = if tree.get([Section.counters.prefix]) is some(encoded) {
+  counters = if tree.get(counters_key()) is some(encoded) {
     decode<Counters>(encoded)
   } else {
     Counters {}
@@ -156,7 +146,7 @@ pub fn Album.find(edit self, name: Str) -> PhotoId {
 
 pub fn Album.id_of(edit self, name: Str) -> PhotoId? {
   if @edited_names.get(name_key(name)) is some(edited) { return edited }
-  PhotoId(decode_number(try @tree.get(name_key(name))))
+  encoding.decode_photo_id(try @tree.get(name_key(name)))
 }
 
 pub fn Album.photo(edit self, id: PhotoId) -> edit Photo fails Damaged | io.Error {
@@ -169,7 +159,7 @@ fn Album.read_photo(edit self, id: PhotoId) {
   claim @is_unedited(old self)
 
   // The tree still has the record of a photo that was just removed.
-  encoded = (if @edited_photos.has(id) { none } else { @tree.get(key(:photos, Int(id))) })
+  encoded = (if @edited_photos.has(id) { none } else { @tree.get(photo_key(id)) })
     else fail Damaged { detail: "a photo is missing" }
   photo = decode<Photo>(encoded)
   @reads_agree = proof_only(@reads_agree and @saved.has_record(id, photo))
@@ -271,7 +261,7 @@ fn Album.find_clue(edit self, id: ClueId) -> Clue? {
 
   if @clues.get(id) is some(clue) { return clue }
   if @edited_clues.has(id) { return none }
-  found = @tree.get(key(:clues, Int(id))).map(encoded => decode<Clue>(encoded))
+  found = @tree.get(clue_key(id)).map(encoded => decode<Clue>(encoded))
   @reads_agree = proof_only(@reads_agree and @saved.web.clues.get(id) == found)
   @clues[id] = try found
   found
@@ -594,8 +584,8 @@ fn Album.unlist(edit self, id: PhotoId, clues: Set<ClueId>) {
 
 // Visits the photos as they are now, in the order that they were added.
 pub fn Album.each_photo<E>(self, visit: fn(PhotoId, Photo) fails E) {
-  @scan(:photos, (number, saved) => {
-    id = PhotoId(decode_number(number))
+  encoding.scan(@tree, :photos, (key, saved) => {
+    id = encoding.photo_in(key)
     if not @edited_photos.has(id) {
       visit(id, decode<Photo>(saved))
     } else if @photos.get(id) is some(photo) {
@@ -610,13 +600,11 @@ pub fn Album.each_photo<E>(self, visit: fn(PhotoId, Photo) fails E) {
 
 pub fn Album.saved_clues(self) -> List<Clue> {
   var all = List<Clue>()
-  @scan(:clues, (_, saved) => all.push(decode<Clue>(saved)))
+  encoding.scan(@tree, :clues, (_, saved) => all.push(decode<Clue>(saved)))
   all
 }
 
-pub fn Album.saved_name_count(edit self) -> Int {
-  @tree.count([Section.names.prefix], [Section.names.prefix + 1])
-}
+pub fn Album.saved_name_count(edit self) -> Int { encoding.count(edit @tree, :names) }
 
 // The saved photos whose ranges have changed since, with the ranges that they had.
 pub fn Album.moved_photos(self) -> List<(PhotoId, Span)> {
@@ -641,7 +629,7 @@ fn Window.holds(self, range: Span?) -> Bool {
 }
 
 fn Window.keys(self) -> (List<u8>, List<u8>) {
-  (key(index_of(@end), @first), key(index_of(@end), @last + 1))
+  (encoding.index_start(@end, @first), encoding.index_start(@end, @last + 1))
 }
 
 // Counts the entries that the window would have if the edits were saved.
@@ -661,11 +649,11 @@ pub fn Album.each_indexed<E>(self, window: Window, visit: fn(PhotoId, Span) fail
   (from, to) = window.keys()
   @tree.scan(from, to, (found, value) => {
     range = decode<Span>(value)
-    if decode_number(found[1..]) != range.position(window.end) {
+    if encoding.position_in(found) != range.position(window.end) {
       fail Damaged { detail: "an index entry is out of place" }
     }
 
-    id = PhotoId(decode_number(found[from.size..]))
+    id = encoding.indexed_photo_in(found)
     if not @edited_photos.has(id) { visit(id, range) }
   })
 
@@ -674,19 +662,12 @@ pub fn Album.each_indexed<E>(self, window: Window, visit: fn(PhotoId, Span) fail
   }
 }
 
-// Visits a section's entries, with the prefix taken off each key.
-fn Album.scan<E>(self, section: Section, visit: fn([u8], [u8]) fails E) {
-  @tree.scan([section.prefix], [section.prefix + 1], (found, value) => visit(found[1..], value))
-}
-
 pub fn Album.changes(self) -> List<Change> {
-  var changes: List<Change> = [
-    Change { key: [Section.counters.prefix], value: bytes.encode(@counters) },
-  ]
+  var changes: List<Change> = [Change { key: counters_key(), value: bytes.encode(@counters) }]
 
   for id, saved_range in @edited_photos {
     value = @photos.get(id).map(photo => bytes.encode(photo))
-    changes.push(Change { key: key(:photos, Int(id)), value })
+    changes.push(Change { key: photo_key(id), value })
     range = @photos.get(id).map(photo => photo.range())
     if range != saved_range {
       for end in End.all { reindex(edit changes, end, id, saved_range, range) }
@@ -695,11 +676,11 @@ pub fn Album.changes(self) -> List<Change> {
 
   for id in @edited_clues {
     value = @clues.get(id).map(clue => bytes.encode(clue))
-    changes.push(Change { key: key(:clues, Int(id)), value })
+    changes.push(Change { key: clue_key(id), value })
   }
 
   for name, id in @edited_names {
-    changes.push(Change { key: name, value: id.map(it => copy encode_number(Int(it))[..]) })
+    changes.push(Change { key: name, value: id.map(it => encoding.encode_photo_id(it)) })
   }
 
   changes.sort_by(change => change.key[..])
@@ -715,30 +696,4 @@ fn reindex(edit changes: List<Change>, end: End, id: PhotoId, was: Span?, now: S
   if now is some(range) {
     changes.push(Change { key: index_key(end, range, id), value: bytes.encode(range) })
   }
-}
-
-table index_of(end: End) -> Section {
-  :earliest => :by_earliest
-  :latest   => :by_latest
-}
-
-fn index_key(end: End, range: Span, id: PhotoId) -> List<u8> {
-  concat([[index_of(end).prefix], encode_number(range.position(end)), encode_number(Int(id))])
-}
-
-fn key(section: Section, number: Int) -> List<u8> {
-  concat([[section.prefix], encode_number(number)])
-}
-
-fn name_key(name: Str) -> List<u8> { concat([[Section.names.prefix], unicode.name_key(name)]) }
-
-// With its sign bit flipped, a number's bytes sort as the number does.
-fn encode_number(number: Int) -> [u8; 8] { (u64.wrap(number) ^ (1 << 63)).be_bytes() }
-
-fn decode_number(encoded: [u8]) -> Int {
-  Int.wrap((encoded.be64(0) else fail Damaged { detail: "a number is cut short" }) ^ (1 << 63))
-}
-
-fn decode<T: Bytes<bytes.Anywhere> + Owned>(saved: [u8]) -> T {
-  bytes.try_decode<T>(saved) else fail Damaged { detail: "a record can't be read" }
 }

@@ -1,5 +1,6 @@
 import system { FakeDisk }
 import ./album { Bound }
+import ./encoding { Section, section_of }
 import ./model { photo_count }
 import ./narrowing { add_clue, withdraw_clue }
 import ./store
@@ -27,18 +28,6 @@ test "a range that the clues don't give is reported" {
 }
 
 // The rest write wrong records with good checksums, as a bug in the engine would.
-
-// The first byte of a saved key.
-table Section | prefix: u8 {
-  counters    | 0
-  photos      | 1
-  names       | 2
-  clues       | 3
-  by_earliest | 4
-  by_latest   | 5
-}
-
-fn Change.is_in(self, section: Section) -> Bool { @key[0] == section.prefix }
 
 // Photo 1 is from 1950 to 1955 by clue 1, and clue 2 links photos 2 and 3, which have no dates.
 fn saved_album() -> Album {
@@ -75,7 +64,7 @@ fn changes_for(chosen: Edit) -> List<Change> {
 }
 
 fn damage_if_unsaved(chosen: Edit, section: Section) -> Text? {
-  damage_after(changes_for(chosen).filter(change => not change.is_in(section)))
+  damage_after(changes_for(chosen).filter(change => section_of(change) != section))
 }
 
 const bad_names = "the index of names doesn't match the photos"
@@ -92,7 +81,8 @@ test "a name that's missing or left over is reported" {
 
 test "two names that lead to each other's photos are reported" {
   changes = Story.new().album.changes()
-  at = changes.find_where(change => change.is_in(:names)) else panic("the photos have names")
+  at = changes.find_where(change => section_of(change) == :names)
+    else panic("the photos have names")
   var swapped = copy changes
   (swapped[at].value, swapped[at + 1].value) = (changes[at + 1].value, changes[at].value)
   expect damage_after(swapped) == bad_names
@@ -106,7 +96,7 @@ test "an index entry that's missing, left over or out of date at either end is r
 
 test "a photo that's in an index at both its old place and its new one is reported" {
   (section, end) = each((Section.by_earliest, "earliest"), (Section.by_latest, "latest"))
-  changes = changes_for(:widen).filter(it => not (it.is_in(section) and it.value is none))
+  changes = changes_for(:widen).filter(it => not (section_of(it) == section and it.value is none))
   expect damage_after(changes) == "the index of {end} years doesn't match the photos"
 }
 
@@ -115,7 +105,7 @@ test "an index entry that has the right range under the wrong year is reported" 
   var changes = changes_for(:narrow_latest)
   for edit change in changes {
     // The year ends at the key's ninth byte.
-    if change.is_in(section) and change.value is not none { change.key[8] += 1 }
+    if section_of(change) == section and change.value is not none { change.key[8] += 1 }
   }
 
   changes.sort_by(change => change.key[..])
@@ -129,7 +119,7 @@ test "a clue that its photos don't list, or that's listed but isn't there, is re
 test "a clue about a photo that isn't there is reported" {
   var album = saved_album()
   _ = add_clue(edit album, album.add_photo("new"), Span { low: 1950 }, calendar, "")
-  expect damage_after(album.changes().filter(change => change.is_in(:clues))) == bad_lists
+  expect damage_after(album.changes().filter(change => section_of(change) == :clues)) == bad_lists
 }
 
 test "a number that would be given out again is reported" {

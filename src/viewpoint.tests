@@ -1,4 +1,5 @@
 import system { FakeDisk }
+import ./encoding { section_of }
 import ./model { Model, photo_count }
 import ./shoebox { Layout }
 import ./store
@@ -89,8 +90,8 @@ test "a match isn't called certain from an index entry that's out of date" {
   _ = story.apply(:save)
   _ = story.apply(:withdraw(0))
 
-  // The keys of the two indexes begin with 4 and 5.
-  changes = story.album.changes().filter(change => change.key[0] < 4)
+  changes =
+    story.album.changes().filter(change => section_of(change) is not :by_earliest | :by_latest)
   store.transact(store.open("album"), _ => copy changes)
   var album = Album.open(store.snapshot("album"))
   view = Viewpoint.new(edit album, calendar)
