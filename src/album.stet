@@ -5,11 +5,12 @@ import io
 import ./clues { Clue, ClueId, Gist, PhotoId, SourceKey, calendar, has_number, source_key }
 import ./contents { Contents, Depth, Saved, contents_of }
 import ./credits { Credits }
-import ./encoding { clue_key, counters_key, decode, index_key, name_key, photo_key }
+import ./encoding { clue_key, counters_key, decode, name_key, photo_key }
 import ./refusals { Refusal }
 import ./repeats { Repeats }
 import ./spans { End, Span, Years }
 import ./tree { Change, Damaged, Tree }
+import ./year_indexes { Window }
 
 // Ids aren't used again, so a number that a cousin wrote down never comes to mean something else.
 data Counters { last_photo: PhotoId = 0, last_clue: ClueId = 0 }
@@ -618,24 +619,9 @@ pub fn Album.moved_photos(self) -> List<(PhotoId, Span)> {
   moved.sorted_by(((id, _)) => id)
 }
 
-// The entries of one end's index whose positions are from `first` to `last`.
-pub data Window { end: End, first: Int, last: Int }
-
-pub spec fn Window.has(self, range: Span) -> Bool { @first <= range.position(@end) <= @last }
-
-// A range is none if the photo doesn't exist at that time.
-fn Window.holds(self, range: Span?) -> Bool {
-  range is some(span) and @first <= span.position(@end) <= @last
-}
-
-fn Window.keys(self) -> (List<u8>, List<u8>) {
-  (encoding.index_start(@end, @first), encoding.index_start(@end, @last + 1))
-}
-
 // Counts the entries that the window would have if the edits were saved.
 pub fn Album.count_indexed(edit self, window: Window) -> Int {
-  (from, to) = window.keys()
-  var count = @tree.count(from, to)
+  var count = window.count_saved(edit @tree)
   for id, saved_range in @edited_photos {
     count += Int(window.holds(@photos.get(id)?.range())) - Int(window.holds(saved_range))
   }
@@ -643,17 +629,9 @@ pub fn Album.count_indexed(edit self, window: Window) -> Int {
   count
 }
 
-// Visits those entries, in no set order. Each holds both ends of a range, so no photo has to be
-// read.
+// Visits those entries, in no set order.
 pub fn Album.each_indexed<E>(self, window: Window, visit: fn(PhotoId, Span) fails E) {
-  (from, to) = window.keys()
-  @tree.scan(from, to, (found, value) => {
-    range = decode<Span>(value)
-    if encoding.position_in(found) != range.position(window.end) {
-      fail Damaged { detail: "an index entry is out of place" }
-    }
-
-    id = encoding.indexed_photo_in(found)
+  window.each_saved(@tree, (id, range) => {
     if not @edited_photos.has(id) { visit(id, range) }
   })
 
@@ -668,10 +646,7 @@ pub fn Album.changes(self) -> List<Change> {
   for id, saved_range in @edited_photos {
     value = @photos.get(id).map(photo => bytes.encode(photo))
     changes.push(Change { key: photo_key(id), value })
-    range = @photos.get(id).map(photo => photo.range())
-    if range != saved_range {
-      for end in End.all { reindex(edit changes, end, id, saved_range, range) }
-    }
+    year_indexes.reindex(edit changes, id, saved_range, @photos.get(id)?.range())
   }
 
   for id in @edited_clues {
@@ -685,15 +660,4 @@ pub fn Album.changes(self) -> List<Change> {
 
   changes.sort_by(change => change.key[..])
   changes
-}
-
-// A range is none if the photo doesn't exist at that time.
-fn reindex(edit changes: List<Change>, end: End, id: PhotoId, was: Span?, now: Span?) {
-  if was is some(range) and now?.position(end) != range.position(end) {
-    changes.push(Change { key: index_key(end, range, id), value: none })
-  }
-
-  if now is some(range) {
-    changes.push(Change { key: index_key(end, range, id), value: bytes.encode(range) })
-  }
 }

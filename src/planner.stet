@@ -1,7 +1,8 @@
 // Searches for a period, by way of whichever index rules out more photos.
-import ./album { Album, Window }
+import ./album { Album }
 import ./clues { PhotoId }
 import ./spans { End, Span, Verdict, verdict }
+import ./year_indexes { Window }
 
 pub type Sought = certain_only | certain_or_possible
 

@@ -1,10 +1,11 @@
 // Reads a whole saved album, and checks that its parts agree with each other and with the clues.
-import ./album { Album, Photo, Window }
+import ./album { Album, Photo }
 import ./clues { Clue, ClueId, PhotoId, calendar }
 import ./commands { Name }
 import ./exactness { Hints, Step }
 import ./spans { End, Span, Years }
 import ./tree { Damaged }
+import ./year_indexes { Window }
 
 pub data Totals { photos: Size, clues: Size }
 
