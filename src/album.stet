@@ -256,6 +256,15 @@ pub fn Album.clue(edit self, id: ClueId) -> Clue {
   @find_clue(id) else fail Damaged { detail: "clue {id} is missing" }
 }
 
+// Like `clue`, for a number that was typed.
+pub fn Album.standing_clue(edit self, id: ClueId) -> Clue {
+  claim @is_unedited(old self)
+  claim if succeeds and @reads_agree { @contents.web.clues.get(id) == result }
+  claim if fails Refusal and @reads_agree { not @contents.web.clues.has(id) }
+
+  @find_clue(id) else fail Refusal.no_such_clue(id)
+}
+
 fn Album.find_clue(edit self, id: ClueId) -> Clue? {
   claim @is_unedited(old self)
   claim if succeeds and @reads_agree { @contents.web.clues.get(id) == result }
@@ -393,8 +402,8 @@ pub fn Album.store_clue(edit self, clue: Clue) {
   @counters.last_clue = clue.id
   @contents = proof_only(@contents.with_clues(@contents.web.clues, clue.id))
   @put_clue(clue.id, clue)
-  @set_listed(clue.photo, clue.id, true)
-  if clue.anchor != calendar { @set_listed(clue.anchor, clue.id, true) }
+  @list(clue.photo, clue.id)
+  if clue.anchor != calendar { @list(clue.anchor, clue.id) }
 }
 
 // Sets or replaces a clue's source, and returns the clue as it then is.
@@ -414,34 +423,15 @@ pub fn Album.credit(edit self, id: ClueId, source: Str) -> Clue {
 
   claim if fails Refusal and @reads_agree { not was.web.clues.has(id) }
 
-  found = @find_clue(id) else fail Refusal.no_such_clue(id)
+  found = @standing_clue(id)
   clue = Clue { ..found, source }
   proof if @reads_agree and was.is_sound() { was.is_sound_with_source(id, found, clue) }
   @put_clue(id, clue, replaced: found)
   clue
 }
 
-// Only removes the clue. The module `narrowing` then replaces the bounds that rested on it.
-pub fn Album.take_clue(edit self, id: ClueId) -> Clue {
-  spec was = old @contents
-  claim if @reads_agree { old @reads_agree }
-  claim if succeeds and @reads_agree and was.web.is_well_formed() {
-    was.web.clues.get(id) == result
-      and identical(@contents, Contents { ..was, web: @contents.web })
-      and @contents.web.is_well_formed()
-      and identical(@contents.web.clues, was.web.clues.without(id))
-  }
-
-  claim if fails Refusal and @reads_agree { not was.web.clues.has(id) }
-
-  clue = @find_clue(id) else fail Refusal.no_such_clue(id)
-  @drop_clue(id, clue)
-  @set_listed(clue.photo, id, false)
-  if clue.anchor != calendar { @set_listed(clue.anchor, id, false) }
-  clue
-}
-
-// Like `take_clue` for each of these, but it goes through each photo's list just once.
+// Only removes the clues. The module `narrowing` then replaces the bounds that rested on them. Each
+// photo's list is gone through just once, however many of its clues go.
 pub fn Album.take_clues(edit self, taken: [Clue]) {
   spec was = old @contents
   proved require if @reads_agree { was.web.is_well_formed() and was.web.all_stand(taken) }
@@ -538,8 +528,8 @@ fn Album.put_clue(edit self, id: ClueId, clue: Clue, replaced: Clue? = none) {
   )
 }
 
-// Adds a clue to a photo's list, or takes it off.
-fn Album.set_listed(edit self, id: PhotoId, clue: ClueId, is_listed: Bool) {
+// Adds a clue to a photo's list.
+fn Album.list(edit self, id: PhotoId, clue: ClueId) {
   spec was = old @contents
   claim if @reads_agree { old @reads_agree }
   claim if succeeds and @reads_agree {
@@ -552,18 +542,18 @@ fn Album.set_listed(edit self, id: PhotoId, clue: ClueId, is_listed: Bool) {
     every photo: PhotoId {
       every other: ClueId {
         @contents.web.is_listed(photo, other)
-          == if photo == id and other == clue { is_listed } else { was.web.is_listed(photo, other) }
+          == (was.web.is_listed(photo, other) or (photo == id and other == clue))
       }
     }
   }
 
   edit photo = @edit_photo(id)
-  if is_listed { photo.clues.push(clue) } else { photo.clues.retain(other => other != clue) }
+  photo.clues.push(clue)
   spec list = photo.clues
   @contents = proof_only(@contents.with_list(id, list))
 }
 
-// Takes several clues off a photo's list.
+// Takes clues off a photo's list.
 fn Album.unlist(edit self, id: PhotoId, clues: Set<ClueId>) {
   spec was = old @contents
   claim if @reads_agree { old @reads_agree }
@@ -578,7 +568,15 @@ fn Album.unlist(edit self, id: PhotoId, clues: Set<ClueId>) {
   }
 
   edit photo = @edit_photo(id)
-  photo.clues.retain(clue => not clues.has(clue))
+
+  // A batch may withdraw a long list's clues one at a time, and comparing is much quicker than
+  // hashing.
+  if clues.size == 1 and clues.keys() is [only] {
+    photo.clues.retain(clue => clue != only)
+  } else {
+    photo.clues.retain(clue => not clues.has(clue))
+  }
+
   spec list = photo.clues
   @contents = proof_only(@contents.with_list(id, list))
 }

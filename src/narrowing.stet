@@ -278,8 +278,6 @@ fn move_trial_years(edit album: Album, moved: Search) {
   }
 }
 
-// Removes a clue. The trial years still satisfy the links that are left, and a bound that didn't
-// rest on the clue is still the tightest, so only those that did are worked out again.
 pub fn withdraw_clue(edit album: Album, id: ClueId) -> Clue {
   spec was = old album.contents
   proved require album.is_sound()
@@ -288,26 +286,14 @@ pub fn withdraw_clue(edit album: Album, id: ClueId) -> Clue {
   // Just that clue is gone, and every range is exactly what the others allow.
   claim if succeeds { album.is_sound() }
   claim if succeeds and album.reads_agree {
-    was.web.clues.get(id) == result
-      and identical(album.contents.web.clues, was.web.clues.without(id))
+    was.web.clues.get(id) == result and album.contents.web.clues == was.web.clues.without(id)
   }
 
   // Any clue that stands can be withdrawn.
   claim if fails Refusal and album.reads_agree { not was.web.clues.has(id) }
 
-  withdrawn = album.take_clue(id)
-  prove if album.reads_agree { album.contents.web.is_obeyed_by(datings.some_dating(was)) }
-  prove if album.reads_agree { album.contents.web.is_satisfied_by(was.trial_years) }
-  prove if album.reads_agree {
-    are_tight_but_for(was.earliest, album.contents.web, [withdrawn])
-  }
-
-  prove if album.reads_agree {
-    are_tight_but_for(was.latest, album.contents.web, [withdrawn])
-  }
-
-  widen(edit album, [withdrawn], :earliest)
-  widen(edit album, [withdrawn], :latest)
+  withdrawn = album.standing_clue(id)
+  remove_clues(edit album, [withdrawn])
   withdrawn
 }
 
@@ -357,17 +343,31 @@ pub fn retract(edit album: Album, sources: [Text]) -> List<Clue> {
     if seen.add(source_key(source)) { retracted.append(album.clues_from(source)) }
   }
 
-  album.take_clues(retracted)
-  prove if album.reads_agree { album.contents.web.is_obeyed_by(datings.some_dating(was)) }
-  prove if album.reads_agree { album.contents.web.is_satisfied_by(was.trial_years) }
-  prove if album.reads_agree {
-    are_tight_but_for(was.earliest, album.contents.web, retracted)
+  remove_clues(edit album, retracted)
+  retracted
+}
+
+// The trial years still satisfy the links that are left, and a bound that didn't rest on one of
+// these clues is still the tightest, so only those that did are worked out again.
+fn remove_clues(edit album: Album, removed: [Clue]) {
+  spec was = old album.contents
+  proved require album.is_sound(), if album.reads_agree { was.web.all_stand(removed) }
+  claim if album.reads_agree { old album.reads_agree }
+  claim if succeeds { album.is_sound() }
+  claim if succeeds and album.reads_agree {
+    every id: ClueId {
+      album.contents.web.clues.get(id)
+        == if has_number(removed, id) { none } else { was.web.clues.get(id) }
+    }
   }
 
-  prove if album.reads_agree { are_tight_but_for(was.latest, album.contents.web, retracted) }
-  widen(edit album, retracted, :earliest)
-  widen(edit album, retracted, :latest)
-  retracted
+  album.take_clues(removed)
+  prove if album.reads_agree { album.contents.web.is_obeyed_by(datings.some_dating(was)) }
+  prove if album.reads_agree { album.contents.web.is_satisfied_by(was.trial_years) }
+  prove if album.reads_agree { are_tight_but_for(was.earliest, album.contents.web, removed) }
+  prove if album.reads_agree { are_tight_but_for(was.latest, album.contents.web, removed) }
+  widen(edit album, removed, :earliest)
+  widen(edit album, removed, :latest)
 }
 
 fn widen(edit album: Album, withdrawn: [Clue], end: End) {
