@@ -1,5 +1,7 @@
-// The album's records, as they're laid out in the tree. Each is read when it's first needed, and
-// edits stay in memory until they're asked for as one batch of changes.
+// An album's records. Each is read when it's first needed, and edits stay in memory until they're
+// asked for, all together, to be saved.
+part album_edits, album_lookups
+
 import bytes { Bytes }
 import io
 import ./clues { Clue, ClueId, Gist, PhotoId, SourceKey, calendar, has_number, source_key }
@@ -307,84 +309,6 @@ fn Album.clues_numbered(edit self, ids: [ClueId]) -> List<Clue> {
   found
 }
 
-// The standing clues of a source, by number. A source with none may be a typo, and is refused.
-pub fn Album.clues_from(edit self, source: Str) -> List<Clue> {
-  spec web = old @contents.web
-  claim @is_unedited(old self)
-  claim if succeeds and @reads_agree and web.is_well_formed() {
-    web.all_stand(result) and every id: ClueId {
-      has_number(result, id) == web.is_from(id, source_key(source))
-    }
-  }
-
-  claim if succeeds and @reads_agree { web.has_source(source) }
-  claim if fails Refusal and @reads_agree { not web.has_source(source) }
-
-  if not @has_read_credits { @read_credits() }
-  ids = @credits.clues_from(source_key(source))
-  if ids.is_empty() { fail Refusal.no_such_source(source) }
-  @clues_numbered(ids)
-}
-
-// No index of sources is saved, so this reads every clue.
-fn Album.read_credits(edit self) {
-  claim @is_unedited(old self)
-  claim if succeeds { @has_read_credits }
-
-  all = @saved_clues()
-  @reads_agree = proof_only(
-    @reads_agree and @saved.web.all_stand(all) and every id: ClueId {
-      if @saved.web.clues.has(id) { has_number(all, id) }
-    }
-  )
-  for at, clue in all {
-    invariant if @reads_agree {
-      every source: SourceKey {
-        every id: ClueId {
-          @credits.has(source, id)
-            == ((old @credits).has(source, id)
-              or (not @edited_clues.has(id)
-                and has_number(all[..at], id)
-                and @saved.web.is_from(id, source)))
-        }
-      }
-    }
-
-    if not @edited_clues.has(clue.id) { @credits.add(clue.id, clue) }
-  }
-
-  @has_read_credits = true
-}
-
-// Going through this many clues is cheaper than keeping an index of them.
-pub const few_clues = 16
-
-// The lowest-numbered standing clue that this one would repeat.
-pub fn Album.find_original(edit self, typed: Clue) -> Clue? {
-  proved require @is_sound(), typed.photo != typed.anchor
-  claim @is_unedited(old self)
-  claim if succeeds and @reads_agree { @contents.web.is_original(result, typed) }
-
-  gist = typed.gist()
-  photo = @photo_with_fewer_clues(typed)
-  if not @repeats.photos.has(photo) {
-    about = @clues_about(photo)
-    if about.size <= few_clues { return repeats.lowest_among(about, gist) }
-    @repeats.cover(photo, about)
-  }
-
-  @clue(try @repeats.lowest(gist))
-}
-
-fn Album.photo_with_fewer_clues(edit self, clue: Clue) -> PhotoId {
-  claim @is_unedited(old self)
-  claim if succeeds { clue.names(result) }
-
-  if clue.anchor == calendar { return clue.photo }
-  count = @photo(clue.photo).clues.size
-  if count <= @photo(clue.anchor).clues.size { clue.photo } else { clue.anchor }
-}
-
 pub fn Album.next_clue_id(self) -> ClueId { @counters.last_clue + 1 }
 
 // Only stores the clue. The module `narrowing` checks it first, and follows it up.
@@ -579,83 +503,4 @@ fn Album.unlist(edit self, id: PhotoId, clues: Set<ClueId>) {
 
   spec list = photo.clues
   @contents = proof_only(@contents.with_list(id, list))
-}
-
-// Visits the photos as they are now, in the order that they were added.
-pub fn Album.each_photo<E>(self, visit: fn(PhotoId, Photo) fails E) {
-  encoding.scan(@tree, :photos, (key, saved) => {
-    id = encoding.photo_in(key)
-    if not @edited_photos.has(id) {
-      visit(id, decode<Photo>(saved))
-    } else if @photos.get(id) is some(photo) {
-      visit(id, photo)
-    }
-  })
-
-  for id, saved_range in @edited_photos {
-    if saved_range is none and @photos.get(id) is some(photo) { visit(id, photo) }
-  }
-}
-
-pub fn Album.saved_clues(self) -> List<Clue> {
-  var all = List<Clue>()
-  encoding.scan(@tree, :clues, (_, saved) => all.push(decode<Clue>(saved)))
-  all
-}
-
-pub fn Album.saved_name_count(edit self) -> Int { encoding.count(edit @tree, :names) }
-
-// The saved photos whose ranges have changed since, with the ranges that they had.
-pub fn Album.moved_photos(self) -> List<(PhotoId, Span)> {
-  var moved = List<(PhotoId, Span)>()
-  for id, saved_range in @edited_photos {
-    if saved_range is some(was) and @photos.get(id) is some(photo) and photo.range() != was {
-      moved.push((id, was))
-    }
-  }
-
-  moved.sorted_by(((id, _)) => id)
-}
-
-// Counts the entries that the window would have if the edits were saved.
-pub fn Album.count_indexed(edit self, window: Window) -> Int {
-  var count = window.count_saved(edit @tree)
-  for id, saved_range in @edited_photos {
-    count += Int(window.holds(@photos.get(id)?.range())) - Int(window.holds(saved_range))
-  }
-
-  count
-}
-
-// Visits those entries, in no set order.
-pub fn Album.each_indexed<E>(self, window: Window, visit: fn(PhotoId, Span) fails E) {
-  window.each_saved(@tree, (id, range) => {
-    if not @edited_photos.has(id) { visit(id, range) }
-  })
-
-  for id, _ in @edited_photos {
-    if @photos.get(id) is some(photo) and window.holds(photo.range()) { visit(id, photo.range()) }
-  }
-}
-
-pub fn Album.changes(self) -> List<Change> {
-  var changes: List<Change> = [Change { key: counters_key(), value: bytes.encode(@counters) }]
-
-  for id, saved_range in @edited_photos {
-    value = @photos.get(id).map(photo => bytes.encode(photo))
-    changes.push(Change { key: photo_key(id), value })
-    year_indexes.reindex(edit changes, id, saved_range, @photos.get(id)?.range())
-  }
-
-  for id in @edited_clues {
-    value = @clues.get(id).map(clue => bytes.encode(clue))
-    changes.push(Change { key: clue_key(id), value })
-  }
-
-  for name, id in @edited_names {
-    changes.push(Change { key: name, value: id.map(it => encoding.encode_photo_id(it)) })
-  }
-
-  changes.sort_by(change => change.key[..])
-  changes
 }
