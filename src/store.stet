@@ -1,7 +1,13 @@
 // A folder that keeps one tree durable.
 //
-// The nodes are in tree.N, which only grows. The file `head` names the root, and replacing it is
-// what commits a change. Whatever is past the head's end was left by a change that didn't commit.
+// The nodes are in tree.N, where N is the tree's generation. The file `head` names the generation,
+// the root and where the nodes end, and nothing is committed until it's replaced. A change adds its
+// nodes after that end, having first cut off what an unfinished one left there. Nodes that were
+// committed are never written again.
+//
+// A new generation is a copy of the live nodes in a new file. `reclaim_space` starts one when most
+// of the file is waste. `commit` starts one when the file has a second hard link, since it may then
+// be another album's too.
 //
 // The folder may be moved or replaced at any time, so it's opened once, and its files are reached
 // through that. They're then in the same folder as each other, and as the lock.
@@ -75,7 +81,7 @@ pub fn transact<E>(folder: io.Folder, decide: fn(take Tree) -> List<Change> fail
 
   // A reclaim that was cut short leaves a second tree, which may have filled the disk. The change
   // is worth trying even if that can't be removed, and `reclaim_space` will report it.
-  remove_other_trees(folder, head) catch _ {}
+  remove_leftovers(folder, head) catch _ {}
   commit(folder, head, changes)
 }
 
@@ -124,27 +130,44 @@ pub fn reclaim_space(folder: io.Folder, tolerated_waste: Size = tolerated_waste_
   claim before read_head(_) { io.Folder.lock(shared: false) returned _ }
 
   _lock = folder.lock(shared: false)
-  var head = read_head(folder)
+  head = read_head(folder)
   live_bytes = head.root?.subtree_bytes else 0
-  if head.end - live_bytes > max(live_bytes, tolerated_waste) { head = copy_tree(folder, head) }
-  remove_other_trees(folder, head)
-}
+  if head.end - live_bytes <= max(live_bytes, tolerated_waste) {
+    return remove_leftovers(folder, head)
+  }
 
-// Leaves only this head's tree. The head is saved before an earlier tree is removed.
-fn remove_other_trees(folder: io.Folder, head: Head) {
-  // This would be a copy that was never committed.
-  folder.remove(tree_name(head.generation + 1), durable: false)
-
-  superseded = folder.list_names()
-    .filter(name => generation_of(name) is some(generation) and generation < head.generation)
-  if superseded.is_empty() { return }
-
-  // This commits a copy that was just made. Otherwise the run that made the last was cut short, and
-  // the head that it saved may not be durable yet.
-  save_head(folder, head)
+  copied = copy_tree(folder, head)
+  remove_next_tree(folder, copied)
+  superseded = trees_before(folder, copied)
+  if superseded.is_empty() { return }  // Another program is deleting or replacing the files.
+  save_head(folder, copied)            // This commits the copy.
   for name in superseded { folder.remove(name) }
 }
 
+// Removes the trees that earlier runs left beside that of `current`, the head that's already saved.
+// It commits nothing, so the album is the same whether or not it succeeds.
+fn remove_leftovers(folder: io.Folder, current: Head) {
+  remove_next_tree(folder, current)
+  superseded = trees_before(folder, current)
+  if superseded.is_empty() { return }
+
+  // The run that saved this head may have been cut short before it was durable, and a power cut
+  // could then bring back one that needs an earlier tree.
+  save_head(folder, current)
+  for name in superseded { folder.remove(name) }
+}
+
+// If there is one, it's a copy that was never committed.
+fn remove_next_tree(folder: io.Folder, head: Head) {
+  folder.remove(tree_name(head.generation + 1), durable: false)
+}
+
+fn trees_before(folder: io.Folder, head: Head) -> List<Text> {
+  folder.list_names()
+    .filter(name => generation_of(name) is some(generation) and generation < head.generation)
+}
+
+// Writes the next generation's file, and returns the head that would commit it.
 fn copy_tree(folder: io.Folder, head: Head) -> Head {
   generation = head.generation + 1
   name = tree_name(generation)
