@@ -11,7 +11,7 @@ import ./encoding { clue_key, counters_key, decode, name_key, photo_key }
 import ./refusals { Refusal }
 import ./repeats { Repeats }
 import ./spans { End, Span, Years }
-import ./tree { Change, Damaged, Tree }
+import ./tree { Update, Damaged, Tree }
 import ./year_indexes { Window }
 
 // Ids aren't used again, so a number that a cousin wrote down never comes to mean something else.

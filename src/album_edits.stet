@@ -59,24 +59,24 @@ pub fn Album.each_indexed<E>(self, window: Window, visit: fn(PhotoId, Span) fail
   }
 }
 
-pub fn Album.changes(self) -> List<Change> {
-  var changes: List<Change> = [Change { key: counters_key(), value: bytes.encode(@counters) }]
+pub fn Album.updates(self) -> List<Update> {
+  var updates: List<Update> = [Update { key: counters_key(), value: bytes.encode(@counters) }]
 
   for id, saved_range in @edited_photos {
     value = @photos.get(id).map(photo => bytes.encode(photo))
-    changes.push(Change { key: photo_key(id), value })
-    year_indexes.reindex(edit changes, id, saved_range, @photos.get(id)?.range())
+    updates.push(Update { key: photo_key(id), value })
+    year_indexes.reindex(edit updates, id, saved_range, @photos.get(id)?.range())
   }
 
   for id in @edited_clues {
     value = @clues.get(id).map(clue => bytes.encode(clue))
-    changes.push(Change { key: clue_key(id), value })
+    updates.push(Update { key: clue_key(id), value })
   }
 
   for name, id in @edited_names {
-    changes.push(Change { key: name, value: id.map(it => encoding.encode_photo_id(it)) })
+    updates.push(Update { key: name, value: id.map(it => encoding.encode_photo_id(it)) })
   }
 
-  changes.sort_by(change => change.key[..])
-  changes
+  updates.sort_by(update => update.key[..])
+  updates
 }

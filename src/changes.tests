@@ -52,11 +52,11 @@ fn is_repeat(one: Clue, other: Clue) -> Bool {
 
 fn expect_entry(edit story: Story, typing: Typing) {
   typed = typing.clue(story.album.next_clue_id())
-  before = story.album.changes()
+  before = story.album.updates()
   reply = apply_one(edit story.album, typing.change(), none)
   if story.standing.first_where(clue => is_repeat(clue, typed)) is some(original) {
     expect reply == "already have {wording.clue(edit story.album, original)}\n"
-    expect story.album.changes() == before
+    expect story.album.updates() == before
   } else {
     expect reply == "{wording.clue(edit story.album, typed)}\n"
     story.standing.push(typed)

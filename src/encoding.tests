@@ -1,5 +1,5 @@
-import ./tree { Change }
+import ./tree { Update }
 
-pub fn section_of(change: Change) -> Section {
-  Section.all.first_where(it => it.prefix == change.key[0]) else panic("every key is in a section")
+pub fn section_of(update: Update) -> Section {
+  Section.all.first_where(it => it.prefix == update.key[0]) else panic("every key is in a section")
 }

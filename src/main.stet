@@ -56,7 +56,7 @@ const storage_failed: u8 = 3
 // `saved` stands for what the folder holds, and is only for proofs (see `Album.open`).
 fn run(path: Path, command: Command, saved: ProofOnly<Saved?> = new_album()) {
   // Whatever the command, a sound album is only replaced by a sound one.
-  claim before Album.changes(changed) { changed.is_sound() }
+  claim before Album.updates(changed) { changed.is_sound() }
 
   // The path may come to name another album, so a command opens its folder just once.
   claim io.Folder.open_to_edit.calls.size + io.Folder.open_to_read.calls.size <= 1
@@ -100,7 +100,7 @@ fn change_album<E>(
   store.transact(folder, (take stored) => {
     var album = Album.open(stored, saved)
     reply = change(edit album)
-    album.changes()
+    album.updates()
   })
 
   store.reclaim_space(folder) catch e {

@@ -22,9 +22,9 @@ test "after every event, each range is what the standing clues allow" (events: L
 test "a refusal changes nothing, and its chain has no clue to spare" (events: List<Event>) {
   var story = Story.new()
   for event in events {
-    before = story.album.changes()
+    before = story.album.updates()
     conflict = story.apply(event) else continue
-    expect story.album.changes() == before
+    expect story.album.updates() == before
     expect conflict.chain.all(clue => story.standing.has(clue))
     expect not Model(conflict.chain + [conflict.clue]).is_consistent()
     for spare in conflict.chain {

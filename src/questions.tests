@@ -154,7 +154,7 @@ test "an answer without some sources is that of an album that never had their cl
       _ = narrowing.add_clue(edit album, clue.photo, clue.span, clue.anchor, "")
     }
 
-    album.changes()
+    album.updates()
   })
 
   expect reply("album", "list {without}") == reply("never", "list")

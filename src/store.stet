@@ -16,7 +16,7 @@ import crc
 import file_details
 import file_trees
 import io
-import ./tree { Change, Damaged, Pointer, Tree }
+import ./tree { Update, Damaged, Pointer, Tree }
 
 // A commit starts on a new disk block, so that a torn write can't harm the one before.
 const block_bytes = 4096
@@ -67,8 +67,8 @@ pub fn snapshot(path: Path) -> Tree {
   }
 }
 
-// Commits the changes that `decide` returns, all or none, while other runs wait.
-pub fn transact<E>(folder: io.Folder, decide: fn(take Tree) -> List<Change> fails E) {
+// Commits the updates that `decide` returns, all or none, while other runs wait.
+pub fn transact<E>(folder: io.Folder, decide: fn(take Tree) -> List<Update> fails E) {
   claim if succeeds { commit returned _ }
   claim before read_head(_) { io.Folder.lock(shared: false) returned _ }
 
@@ -76,16 +76,16 @@ pub fn transact<E>(folder: io.Folder, decide: fn(take Tree) -> List<Change> fail
   head = read_head(folder)
 
   // This comes before any removal. If the head's tree can't be read, another may be all there is.
-  changes = decide(open_tree(folder, head))
+  updates = decide(open_tree(folder, head))
   check_unreplaced(folder, head)
 
   // A reclaim that was cut short leaves a second tree, which may have filled the disk. The change
   // is worth trying even if that can't be removed, and `reclaim_space` will report it.
   remove_leftovers(folder, head) catch _ {}
-  commit(folder, head, changes)
+  commit(folder, head, updates)
 }
 
-fn commit(folder: io.Folder, head: Head, changes: [Change]) {
+fn commit(folder: io.Folder, head: Head, updates: [Update]) {
   // It only succeeds once the head is saved, and only saves that once the new nodes are synced.
   claim if succeeds { save_head returned _ and io.Folder.save returned _ }
   claim before save_head(_, _) { io.File.sync returned _ }
@@ -104,8 +104,8 @@ fn commit(folder: io.Folder, head: Head, changes: [Change]) {
 
   var out = tree.Writer.new(file, start)
 
-  // allow(slow-guard): one pass per commit is cheap, and unsorted changes would spoil the tree.
-  root = open_tree(folder, own).write_changed(changes, edit out)
+  // allow(slow-guard): one pass per commit is cheap, and unsorted updates would spoil the tree.
+  root = open_tree(folder, own).write_updated(updates, edit out)
   save_head(folder, Head { ..own, end: out.written_to, root })
 }
 

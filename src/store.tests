@@ -4,7 +4,7 @@ import system { FakeDisk }
 with Fs, Disk, FileInfo, FileControl = FakeDisk.new()
 
 fn put(key: Str, value: Str) {
-  transact(open("db"), _ => [Change { key: copy key.bytes, value: copy value.bytes }])
+  transact(open("db"), _ => [Update { key: copy key.bytes, value: copy value.bytes }])
 }
 
 fn get(key: Str) -> Text? {
@@ -26,7 +26,7 @@ test "a snapshot doesn't wait for a commit that's under way" {
   put("a", "1")
   transact(open("db"), _ => {
     expect get("a") == "1"
-    [Change { key: copy "a".bytes, value: none }]
+    [Update { key: copy "a".bytes, value: none }]
   })
 
   expect get("a") is none
@@ -205,7 +205,7 @@ test "a commit leaves alone the store that's put in its folder's place meanwhile
     io.rename("db", "old")
     io.rename("later", "db")
     put("harbour", "2")
-    [Change { key: copy "scan".bytes, value: copy "3".bytes }]
+    [Update { key: copy "scan".bytes, value: copy "3".bytes }]
   })
 
   expect get("wedding") == "1" and get("harbour") == "2" and get("scan") is none
@@ -215,11 +215,11 @@ test "a commit leaves alone the store that's put in its folder's place meanwhile
 
 test "a commit leaves alone a backup whose files are copied in meanwhile" {
   create("backup")
-  transact(open("backup"), _ => [Change { key: copy "wedding".bytes, value: copy "1".bytes }])
+  transact(open("backup"), _ => [Update { key: copy "wedding".bytes, value: copy "1".bytes }])
   create("db")
   expect transact(open("db"), _ => {
     for name in ["tree.1", "head"] { io.copy_file("backup/{name}", "db/{name}") }
-    [Change { key: copy "scan".bytes, value: copy "2".bytes }]
+    [Update { key: copy "scan".bytes, value: copy "2".bytes }]
   }) fails FolderError.gone
 
   expect get("wedding") == "1" and get("scan") is none
@@ -229,7 +229,7 @@ fn create_at_generation(path: Path, generation: Int) {
   create(path)
   folder = open(path)
   for n in 1..=generation {
-    transact(folder, _ => [Change { key: copy folder.name.bytes, value: copy "{n}".bytes }])
+    transact(folder, _ => [Update { key: copy folder.name.bytes, value: copy "{n}".bytes }])
     reclaim_space(folder, tolerated_waste: 0)
   }
 
@@ -259,7 +259,7 @@ test "however a backup's files are copied in while a commit is decided, they're 
       }
     }
 
-    [Change { key: copy "scan".bytes, value: [] }]
+    [Update { key: copy "scan".bytes, value: [] }]
   }) fails FolderError.gone
 
   for name in names { expect io.read("db/{name}") == io.read("backup/{name}") }
@@ -287,7 +287,7 @@ test "however stores are hard-linked and changed, each has just its own commits"
         values.push(values[chosen])
       }
       :set(_, value) => {
-        transact(open("db{chosen}"), _ => [Change { key: [0], value: [value] }])
+        transact(open("db{chosen}"), _ => [Update { key: [0], value: [value] }])
         values[chosen] = value
       }
       :reclaim(_) => reclaim_space(open("db{chosen}"), tolerated_waste: 0)

@@ -79,8 +79,8 @@ pub fn Story.apply(edit self, event: Event) -> Conflict? {
       }
     }
     :save => {
-      changes = @album.changes()
-      store.transact(store.open("album"), _ => copy changes)
+      updates = @album.updates()
+      store.transact(store.open("album"), _ => copy updates)
       @album = Album.open(store.snapshot("album"))
     }
   }

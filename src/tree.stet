@@ -17,8 +17,8 @@ type Node = leaf(List<Entry>) | branch(List<Child>)
 
 Node is Bytes { is_saved = true }
 
-// A change with no value removes its key.
-pub data Change { key: List<u8>, value: List<u8>? }
+// An update with no value removes its key.
+pub data Update { key: List<u8>, value: List<u8>? }
 
 // What was read isn't what was written.
 pub data Damaged { detail: Text }
@@ -96,28 +96,28 @@ pub fn Tree.write_copy(self, edit out: Writer) -> Pointer? {
   out.finish(leaves)
 }
 
-// Writes the nodes that these changes touch, and returns the new root.
-pub fn Tree.write_changed(self, changes: [Change], edit out: Writer) -> Pointer? {
-  require every at in 1..changes.size { changes[at - 1].key < changes[at].key }
+// Writes the nodes that these updates touch, and returns the new root.
+pub fn Tree.write_updated(self, updates: [Update], edit out: Writer) -> Pointer? {
+  require every at in 1..updates.size { updates[at - 1].key < updates[at].key }
 
   top = if @root is some(root) {
-    @rewrite(root, changes, edit out)
+    @rewrite(root, updates, edit out)
   } else {
-    out.add_leaves(merge([], changes))
+    out.add_leaves(merge([], updates))
   }
 
   out.finish(top)
 }
 
 // Returns the nodes that take this one's place. There are none if it's left empty.
-fn Tree.rewrite(self, pointer: Pointer, changes: [Change], edit out: Writer) -> List<Child> {
+fn Tree.rewrite(self, pointer: Pointer, updates: [Update], edit out: Writer) -> List<Child> {
   match take @read_node(pointer) {
-    :leaf(entries) => out.add_leaves(merge(entries, changes))
+    :leaf(entries) => out.add_leaves(merge(entries, updates))
     :branch(children) => {
-      var replacements = List<Child>(), rest = changes
+      var replacements = List<Child>(), rest = updates
       for at, child in children {
         count = if children.get(at + 1) is some(next) {
-          rest.partition_point(change => change.key < next.first_key)
+          rest.partition_point(update => update.key < next.first_key)
         } else {
           rest.size
         }
@@ -136,15 +136,15 @@ fn Tree.rewrite(self, pointer: Pointer, changes: [Change], edit out: Writer) -> 
   }
 }
 
-fn merge(take entries: List<Entry>, changes: [Change]) -> List<Entry> {
+fn merge(take entries: List<Entry>, updates: [Update]) -> List<Entry> {
   var merged = List<Entry>(), kept = Deque.of(entries)
-  for change in changes {
-    while kept.first() is some(first) and first.key <= change.key {
+  for update in updates {
+    while kept.first() is some(first) and first.key <= update.key {
       entry = kept.pop_front() else panic("it has a first entry")
-      if entry.key != change.key { merged.push(entry) }
+      if entry.key != update.key { merged.push(entry) }
     }
 
-    if change.value is some(value) { merged.push(Entry { key: change.key, value }) }
+    if update.value is some(value) { merged.push(Entry { key: update.key, value }) }
   }
 
   merged + kept.into_list()

@@ -4,9 +4,9 @@ with Fs, Disk, FileInfo, FileControl = FakeDisk.new()
 
 fn empty_tree() -> Tree { Tree.new(io.open_to_write("tree"), none) }
 
-fn Tree.changed(self, changes: [Change]) -> Tree {
+fn Tree.updated(self, updates: [Update]) -> Tree {
   var out = Writer.new(io.open_to_write("tree"), @file.size())
-  root = @write_changed(changes, edit out)
+  root = @write_updated(updates, edit out)
   Tree.new(io.open("tree"), root)
 }
 
@@ -31,13 +31,13 @@ type Batches = List<Batch> where it.size <= 8
 test "a tree agrees with a plain list" (batches: Batches, from: Slot, length: Slot) {
   var tree = empty_tree(), model = List<u8?>.filled(40, none)
   for batch in batches {
-    var changes = List<Change>()
+    var updates = List<Update>()
     for slot in min(batch.from, batch.to)..=max(batch.from, batch.to) by batch.stride {
-      changes.push(Change { key: long_key(slot), value: batch.value.map(byte => [byte]) })
+      updates.push(Update { key: long_key(slot), value: batch.value.map(byte => [byte]) })
       model[slot] = batch.value
     }
 
-    tree = tree.changed(changes)
+    tree = tree.updated(updates)
   }
 
   var expected = List<(List<u8>, List<u8>)>()
@@ -52,15 +52,15 @@ test "a tree agrees with a plain list" (batches: Batches, from: Slot, length: Sl
   expect tree.count(long_key(from), long_key(from + length)) == expected.size
 }
 
-fn numbered(count: Size) -> List<Change> {
-  List.filled_by(count, n => Change { key: u32(n).be_bytes(), value: copy "{n}".bytes })
+fn numbered(count: Size) -> List<Update> {
+  List.filled_by(count, n => Update { key: u32(n).be_bytes(), value: copy "{n}".bytes })
 }
 
 test "one change to a large tree writes one path, and leaves the old tree as it was" {
-  var before = empty_tree().changed(numbered(50_000))
+  var before = empty_tree().updated(numbered(50_000))
   size = before.file.size()
   key = u32(777).be_bytes()
-  var after = before.changed([Change { key, value: none }])
+  var after = before.updated([Update { key, value: none }])
   expect after.file.size() - size < 4 * node_bytes
   expect before.get(key) == copy "777".bytes
   expect after.get(key) is none
@@ -68,7 +68,7 @@ test "one change to a large tree writes one path, and leaves the old tree as it 
 }
 
 test "a changed byte is reported" (position: u16) {
-  root = empty_tree().changed(numbered(1000)).root
+  root = empty_tree().updated(numbered(1000)).root
   var contents = io.read("tree")
   contents[Int(position) % contents.size] ^= 1
   io.save("tree", contents)
@@ -77,12 +77,12 @@ test "a changed byte is reported" (position: u16) {
 
 test "a copy has every entry, and no waste, however many pieces it's written in" {
   count = each(0, 1, 1000, 3 * flush_bytes / 1000)
-  changes = List.filled_by(count, n => Change {
+  updates = List.filled_by(count, n => Update {
     key: u32(n).be_bytes(),
     value: List.filled(1000, u8(n % 256)),
   })
 
-  original = empty_tree().changed(changes)
+  original = empty_tree().updated(updates)
   var out = Writer.new(io.open_to_write("copy"), 0)
   root = original.write_copy(edit out)
   var copied = Tree.new(io.open("copy"), root)

@@ -5,7 +5,7 @@ import ./model { photo_count }
 import ./narrowing { add_clue, withdraw_clue }
 import ./store
 import ./stories { Event, Guess, Story }
-import ./tree { Change }
+import ./tree { Update }
 
 with Fs, Disk, FileInfo, FileControl = FakeDisk.new()
 
@@ -38,9 +38,9 @@ fn saved_album() -> Album {
   take story.album
 }
 
-// Saves these changes, and returns what `verify` then finds wrong.
-fn damage_after(changes: [Change]) -> Text? {
-  store.transact(store.open("album"), _ => copy changes)
+// Saves these updates, and returns what `verify` then finds wrong.
+fn damage_after(updates: [Update]) -> Text? {
+  store.transact(store.open("album"), _ => copy updates)
   var album = Album.open(store.snapshot("album"))
   _ = verify(edit album) catch Damaged(damage) { return damage.detail }
   none
@@ -48,7 +48,7 @@ fn damage_after(changes: [Change]) -> Text? {
 
 type Edit = add | remove | narrow_earliest | narrow_latest | widen | link | unlink
 
-fn changes_for(chosen: Edit) -> List<Change> {
+fn updates_for(chosen: Edit) -> List<Update> {
   var album = saved_album()
   match chosen {
     :add => _ = album.add_photo("new")
@@ -60,11 +60,11 @@ fn changes_for(chosen: Edit) -> List<Change> {
     :unlink => _ = withdraw_clue(edit album, 2)
   }
 
-  album.changes()
+  album.updates()
 }
 
 fn damage_if_unsaved(chosen: Edit, section: Section) -> Text? {
-  damage_after(changes_for(chosen).filter(change => section_of(change) != section))
+  damage_after(updates_for(chosen).filter(update => section_of(update) != section))
 }
 
 const bad_names = "the index of names doesn't match the photos"
@@ -72,7 +72,7 @@ const bad_trial: Str? = "the trial years break a link"
 const bad_lists = "the photos' lists of clues don't match the clues"
 
 test "each of these edits passes if all of it is saved" {
-  expect damage_after(changes_for(each(Edit.all))) is none
+  expect damage_after(updates_for(each(Edit.all))) is none
 }
 
 test "a name that's missing or left over is reported" {
@@ -80,11 +80,11 @@ test "a name that's missing or left over is reported" {
 }
 
 test "two names that lead to each other's photos are reported" {
-  changes = Story.new().album.changes()
-  at = changes.find_where(change => section_of(change) == :names)
+  updates = Story.new().album.updates()
+  at = updates.find_where(update => section_of(update) == :names)
     else panic("the photos have names")
-  var swapped = copy changes
-  (swapped[at].value, swapped[at + 1].value) = (changes[at + 1].value, changes[at].value)
+  var swapped = copy updates
+  (swapped[at].value, swapped[at + 1].value) = (updates[at + 1].value, updates[at].value)
   expect damage_after(swapped) == bad_names
 }
 
@@ -96,20 +96,20 @@ test "an index entry that's missing, left over or out of date at either end is r
 
 test "a photo that's in an index at both its old place and its new one is reported" {
   (section, end) = each((Section.by_earliest, "earliest"), (Section.by_latest, "latest"))
-  changes = changes_for(:widen).filter(it => not (section_of(it) == section and it.value is none))
-  expect damage_after(changes) == "the index of {end} years doesn't match the photos"
+  updates = updates_for(:widen).filter(it => not (section_of(it) == section and it.value is none))
+  expect damage_after(updates) == "the index of {end} years doesn't match the photos"
 }
 
 test "an index entry that has the right range under the wrong year is reported" {
   section = each(Section.by_earliest, :by_latest)
-  var changes = changes_for(:narrow_latest)
-  for edit change in changes {
+  var updates = updates_for(:narrow_latest)
+  for edit update in updates {
     // The year ends at the key's ninth byte.
-    if section_of(change) == section and change.value is not none { change.key[8] += 1 }
+    if section_of(update) == section and update.value is not none { update.key[8] += 1 }
   }
 
-  changes.sort_by(change => change.key[..])
-  expect damage_after(changes) == "an index entry is out of place"
+  updates.sort_by(update => update.key[..])
+  expect damage_after(updates) == "an index entry is out of place"
 }
 
 test "a clue that its photos don't list, or that's listed but isn't there, is reported" {
@@ -119,7 +119,7 @@ test "a clue that its photos don't list, or that's listed but isn't there, is re
 test "a clue about a photo that isn't there is reported" {
   var album = saved_album()
   _ = add_clue(edit album, album.add_photo("new"), Span { low: 1950 }, calendar, "")
-  expect damage_after(album.changes().filter(change => section_of(change) == :clues)) == bad_lists
+  expect damage_after(album.updates().filter(update => section_of(update) == :clues)) == bad_lists
 }
 
 test "a number that would be given out again is reported" {
@@ -132,7 +132,7 @@ test "a source that isn't a name is reported" {
   (source, damage) = each(("", bad_source), (" ", bad_source), ("a\nb", bad_source), ("Tom", none))
   var album = saved_album()
   _ = add_clue(edit album, 4, Span { low: 1950 }, calendar, "", source)
-  expect damage_after(album.changes()) == damage
+  expect damage_after(album.updates()) == damage
 }
 
 test "trial years that break a link are reported, even where the ranges don't depend on them" {
@@ -140,5 +140,5 @@ test "trial years that break a link are reported, even where the ranges don't de
   _ = add_clue(edit album, 4, Span { low: 2, high: 5 }, 1, "")
   (gap, damage) = each((1, bad_trial), (2, none), (5, none), (6, bad_trial))
   album.set_trial_year(4, album.photo(1).trial_year + gap)
-  expect damage_after(album.changes()) == damage
+  expect damage_after(album.updates()) == damage
 }

@@ -90,9 +90,9 @@ test "a match isn't called certain from an index entry that's out of date" {
   _ = story.apply(:save)
   _ = story.apply(:withdraw(0))
 
-  changes =
-    story.album.changes().filter(change => section_of(change) is not :by_earliest | :by_latest)
-  store.transact(store.open("album"), _ => copy changes)
+  updates =
+    story.album.updates().filter(update => section_of(update) is not :by_earliest | :by_latest)
+  store.transact(store.open("album"), _ => copy updates)
   var album = Album.open(store.snapshot("album"))
   view = Viewpoint.new(edit album, calendar)
   expect view.find(edit album, Span.exactly(1950), :certain_only) fails Damaged {

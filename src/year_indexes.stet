@@ -3,7 +3,7 @@ import bytes
 import ./clues { PhotoId }
 import ./encoding { decode, index_key, index_start }
 import ./spans { End, Span }
-import ./tree { Change, Damaged, Tree }
+import ./tree { Update, Damaged, Tree }
 
 // The entries of one end's index whose positions are from `first` to `last`.
 pub data Window { end: End, first: Int, last: Int }
@@ -38,15 +38,15 @@ pub fn Window.each_saved<E>(self, stored: Tree, visit: fn(PhotoId, Span) fails E
 }
 
 // Moves a photo's entries in both indexes. A range is none if the photo doesn't exist at that time.
-pub fn reindex(edit changes: List<Change>, id: PhotoId, was: Span?, now: Span?) {
+pub fn reindex(edit updates: List<Update>, id: PhotoId, was: Span?, now: Span?) {
   if now == was { return }
   for end in End.all {
     if was is some(range) and now?.position(end) != range.position(end) {
-      changes.push(Change { key: index_key(end, range, id), value: none })
+      updates.push(Update { key: index_key(end, range, id), value: none })
     }
 
     if now is some(range) {
-      changes.push(Change { key: index_key(end, range, id), value: bytes.encode(range) })
+      updates.push(Update { key: index_key(end, range, id), value: bytes.encode(range) })
     }
   }
 }
