@@ -6,10 +6,10 @@ import bytes { Bytes }
 import io
 import ./clues { Clue, ClueId, Gist, PhotoId, SourceKey, calendar, has_number, source_key }
 import ./contents { Contents, Depth, Saved, contents_of }
-import ./credits { Credits }
 import ./encoding { clue_key, counters_key, decode, name_key, photo_key }
 import ./refusals { Refusal }
 import ./repeats { Repeats }
+import ./source_index { SourceIndex }
 import ./spans { End, Span, Years }
 import ./tree { Update, Damaged, Tree }
 import ./year_indexes { Window }
@@ -55,8 +55,9 @@ pub type Album {
   edited_photos: Map<PhotoId, Span?> = Map(),  // Each one's saved range, or none if it's new.
   edited_clues: Set<ClueId> = Set(),
   edited_names: Map<List<u8>, PhotoId?> = Map(),
-  credits: Credits = Credits.new(),  // It has the edited clues, and the rest once they're read.
-  has_read_credits: Bool = false,
+  // It has the edited clues, and the rest once they're read.
+  source_index: SourceIndex = SourceIndex.new(),  // It always has the edited clues.
+  has_indexed_sources: Bool = false,              // It has the saved ones too.
   repeats: Repeats = Repeats.new(),
   saved: ProofOnly<Contents>,
   pub readonly contents: ProofOnly<Contents>,
@@ -80,16 +81,16 @@ pub type Album {
         and (@edited_clues.has(id) or @contents.web.clues.get(id) == @saved.web.clues.get(id))
     }
   }
-  // The credits are exact, for the clues that they cover.
+  // The index of sources is exact, for the clues that it covers.
   claim if @reads_agree {
     every source: SourceKey {
       every id: ClueId {
-        @credits.has(source, id)
-          == (@contents.web.is_from(id, source) and (@has_read_credits or @edited_clues.has(id)))
+        @source_index.has(source, id)
+          == (@contents.web.is_from(id, source) and (@has_indexed_sources or @edited_clues.has(id)))
       }
     }
   }
-  // So are the repeats.
+  // So is the index of repeats.
   claim if @reads_agree {
     every gist: Gist {
       every id: ClueId {

@@ -174,7 +174,7 @@ fn Album.drop_clue(edit self, id: ClueId, clue: Clue) {
   claim @reads_agree == old @reads_agree
   claim identical(@contents, was.with_clues(was.web.clues.without(id), was.web.last_clue))
 
-  @credits.remove(id, clue)
+  @source_index.remove(id, clue)
   @repeats.remove(id, clue)
   _ = @clues.swap_remove(id)
   _ = @edited_clues.add(id)
@@ -189,11 +189,11 @@ fn Album.put_clue(edit self, id: ClueId, clue: Clue, replaced: Clue? = none) {
   claim identical(@contents, was.with_clues(was.web.clues.with_entry(id, clue), was.web.last_clue))
 
   if replaced is some(earlier) {
-    @credits.remove(id, earlier)
+    @source_index.remove(id, earlier)
     @repeats.remove(id, earlier)
   }
 
-  @credits.add(id, clue)
+  @source_index.add(id, clue)
   @repeats.add(id, clue)
   @clues[id] = clue
   _ = @edited_clues.add(id)

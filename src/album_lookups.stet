@@ -16,15 +16,15 @@ pub fn Album.clues_from(edit self, source: Str) -> List<Clue> {
   claim if succeeds and @reads_agree { web.has_source(source) }
   claim if fails Refusal and @reads_agree { not web.has_source(source) }
 
-  if not @has_read_credits { @read_credits() }
-  ids = @credits.clues_from(source_key(source))
+  if not @has_indexed_sources { @index_sources() }
+  ids = @source_index.clues_from(source_key(source))
   if ids.is_empty() { fail Refusal.no_such_source(source) }
   @clues_numbered(ids)
 }
 
-fn Album.read_credits(edit self) {
+fn Album.index_sources(edit self) {
   claim @is_unedited(old self)
-  claim if succeeds { @has_read_credits }
+  claim if succeeds { @has_indexed_sources }
 
   all = @saved_clues()
   @reads_agree = proof_only(
@@ -36,8 +36,8 @@ fn Album.read_credits(edit self) {
     invariant if @reads_agree {
       every source: SourceKey {
         every id: ClueId {
-          @credits.has(source, id)
-            == ((old @credits).has(source, id)
+          @source_index.has(source, id)
+            == ((old @source_index).has(source, id)
               or (not @edited_clues.has(id)
                 and has_number(all[..at], id)
                 and @saved.web.is_from(id, source)))
@@ -45,10 +45,10 @@ fn Album.read_credits(edit self) {
       }
     }
 
-    if not @edited_clues.has(clue.id) { @credits.add(clue.id, clue) }
+    if not @edited_clues.has(clue.id) { @source_index.add(clue.id, clue) }
   }
 
-  @has_read_credits = true
+  @has_indexed_sources = true
 }
 
 // Going through this many clues is cheaper than keeping an index of them.

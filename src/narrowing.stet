@@ -424,6 +424,7 @@ fn clear_bounds_resting_on(edit album: Album, withdrawn: [Clue], end: End) -> Li
       and are_cleared(album.contents.bounds(end), was.bounds(end), result)
   }
 
+  // A suspect is a photo, and a clue that can no longer support that photo's bound.
   var cleared = List<PhotoId>(), suspects = List<(PhotoId, ClueId)>()
   for at, clue in withdrawn {
     invariant every done in withdrawn[..at] {
@@ -434,7 +435,7 @@ fn clear_bounds_resting_on(edit album: Album, withdrawn: [Clue], end: End) -> Li
     suspects.push((clue.anchor, clue.id))
   }
 
-  while suspects.pop() is some((photo, source)) {
+  while suspects.pop() is some((photo, clue_id)) {
     invariant if album.reads_agree {
       old album.reads_agree and album.contents.is_same_but_for(end, was)
     }
@@ -452,7 +453,7 @@ fn clear_bounds_resting_on(edit album: Album, withdrawn: [Clue], end: End) -> Li
       }
     }
 
-    if photo == calendar or album.photo(photo).bound(end)?.clue != source { continue }
+    if photo == calendar or album.photo(photo).bound(end)?.clue != clue_id { continue }
     album.set_bound(photo, end, none)
     cleared.push(photo)
     about = album.clues_about(photo)
