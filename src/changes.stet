@@ -53,15 +53,15 @@ fn apply_one(edit album: Album, change: Change, default_source: Text?) -> Text {
         return "added {name}\n"
       }
 
-      "added {name}\n" + add_clue(edit album, photo, typed.span, calendar, origin, default_source)
+      "added {name}\n" + enter_clue(edit album, photo, typed.span, calendar, origin, default_source)
     }
     :date(name, years, origin) =>
-      add_clue(edit album, album.find(name), years.span, calendar, origin, default_source)
+      enter_clue(edit album, album.find(name), years.span, calendar, origin, default_source)
     :link(name, years, side, other, origin) => {
       (first, second) = (album.find(name), album.find(other))
       if first == second { fail Refusal.link_to_itself }
       span = if side is :after { years.span } else { years.span.negated() }
-      add_clue(edit album, first, span, second, origin, default_source)
+      enter_clue(edit album, first, span, second, origin, default_source)
     }
     :withdraw(number) => {
       clue = narrowing.withdraw_clue(edit album, ClueId(number))
@@ -82,7 +82,7 @@ fn apply_one(edit album: Album, change: Change, default_source: Text?) -> Text {
   }
 }
 
-fn add_clue(
+fn enter_clue(
   edit album: Album,
   photo: PhotoId,
   span: Span,
@@ -93,20 +93,22 @@ fn add_clue(
   proved require album.is_sound()
   claim if succeeds { album.is_sound() }
 
-  outcome = narrowing.enter_clue(
-    edit album,
+  typed = Clue {
+    id: album.next_clue_id(),
     photo,
-    span,
     anchor,
-    origin.note else "",
-    origin.source else default_source,
-  ) catch Conflict(conflict) {
+    span,
+    note: origin.note else "",
+    source: origin.source else default_source,
+  }
+
+  outcome = narrowing.enter_clue(edit album, typed) catch Conflict(conflict) {
     fail Refusal.contradiction(wording.explain(edit album, conflict))
   }
 
   match outcome {
-    :added(clue) => "{wording.clue(edit album, clue)}\n"
-    :repeat_of(clue) => "already have {wording.clue(edit album, clue)}\n"
+    :added => "{wording.clue(edit album, typed)}\n"
+    :repeat_of(original) => "already have {wording.clue(edit album, original)}\n"
   }
 }
 

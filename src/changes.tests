@@ -3,7 +3,7 @@ import ./album { few_clues }
 import ./commands { Origin, Side, Typed }
 import ./model { Model }
 import ./store
-import ./stories { Story, Witness }
+import ./stories { Story, Witness, add_new_clue }
 
 with Fs, Disk, FileInfo, FileControl = FakeDisk.new()
 
@@ -66,7 +66,7 @@ fn expect_entry(edit story: Story, typing: Typing) {
 // Gives a photo enough clues to be indexed. They aren't the story's, so no step chooses them.
 fn crowd(edit album: Album, photo: PhotoId) {
   for _ in 0..few_clues {
-    _ = narrowing.add_clue(edit album, photo, Span {}, calendar, "filler")
+    _ = add_new_clue(edit album, photo, Span {}, calendar, "filler")
   }
 }
 

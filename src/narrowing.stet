@@ -12,7 +12,7 @@ import ./contents { Bounds, Contents, Web, fits, trial_year }
 import ./datings
 import ./refusals { Refusal }
 import ./search { Search, chain_by_ranges }
-import ./spans { End, Span, Years }
+import ./spans { End, Years }
 
 // `chain` leads from the clue's anchor to its photo, and stops short of the clue at `end`.
 pub type Conflict { pub readonly clue: Clue, pub readonly chain: List<Clue>, pub readonly end: End }
@@ -23,103 +23,71 @@ fn Conflict.new(clue: Clue, take chain: List<Clue>, end: End) -> Conflict {
   Conflict { clue, chain, end }
 }
 
-pub type Outcome = added(Clue) | repeat_of(Clue)
+pub type Outcome = added | repeat_of(Clue)
 
 // Like `add_clue`, unless the album already has that clue.
-pub fn enter_clue(
-  edit album: Album,
-  photo: PhotoId,
-  span: Span,
-  anchor: PhotoId,
-  note: Str,
-  source: Text?,
-) -> Outcome {
-  require photo != anchor, photo != calendar
+pub fn enter_clue(edit album: Album, typed: Clue) -> Outcome {
+  require typed.id == album.next_clue_id(), typed.photo != typed.anchor, typed.photo != calendar
   spec was = old album.contents
-  spec entered = Clue { id: 0, photo, anchor, span, note, source }
   proved require album.is_sound()
   claim if album.reads_agree { old album.reads_agree }
   claim if succeeds { album.is_sound() }
 
   // A repeat changes nothing, and is answered with the lowest-numbered clue that it repeats.
   claim if succeeds and result is :repeat_of(original) and album.reads_agree {
-    album.is_unedited(old album) and was.web.is_original(original, entered)
+    album.is_unedited(old album) and was.web.is_original(original, typed)
   }
 
   // Nothing is lost by that: every dating that the album allows obeys what was typed.
   claim if succeeds and result is :repeat_of(_) and album.reads_agree {
-    was.web.always_has(anchor, photo, span)
+    was.web.always_has(typed.anchor, typed.photo, typed.span)
   }
 
   // Only a clue that repeats none is added or refused. One that's added then stands as it was
   // typed, so entering it again is a repeat.
-  claim if succeeds and result is :added(added) and album.reads_agree {
-    was.web.is_original(none, entered)
-      and added == Clue { ..entered, id: added.id }
-      and not was.web.clues.has(added.id)
-      and identical(album.contents.web.clues, was.web.clues.with_entry(added.id, added))
+  claim if succeeds and result is :added and album.reads_agree {
+    was.web.is_original(none, typed)
+      and not was.web.clues.has(typed.id)
+      and identical(album.contents.web.clues, was.web.clues.with_entry(typed.id, typed))
   }
 
   claim if fails Conflict(_) and album.reads_agree {
-    album.is_unedited(old album) and was.web.is_original(none, entered)
+    album.is_unedited(old album) and was.web.is_original(none, typed)
   }
 
-  typed = Clue { id: album.next_clue_id(), photo, anchor, span, note, source }
   if album.find_original(typed) is some(original) { return :repeat_of(original) }
-  :added(add_clue(edit album, photo, span, anchor, note, source))
+  add_clue(edit album, typed)
+  :added
 }
 
-// Adds the clue that `photo` is `span` years after `anchor`, or fails with a Conflict and changes
-// nothing.
-pub fn add_clue(
-  edit album: Album,
-  photo: PhotoId,
-  span: Span,
-  anchor: PhotoId,
-  note: Str,
-  source: Text? = none,
-) -> Clue {
-  require photo != anchor, photo != calendar
+// Adds a clue that has the next number, or fails with a Conflict and changes nothing.
+pub fn add_clue(edit album: Album, clue: Clue) {
+  require clue.id == album.next_clue_id(), clue.photo != clue.anchor, clue.photo != calendar
   spec was = old album.contents
   proved require album.is_sound()
   claim if album.reads_agree { old album.reads_agree }
 
   // Just that clue is added, and every range is exactly what the clues then allow.
   claim if succeeds { album.is_sound() }
-  claim if succeeds {
-    result.photo == photo
-      and result.span == span
-      and result.anchor == anchor
-      and result.note == note
-      and result.source == source
-  }
-
   claim if succeeds and album.reads_agree {
-    not was.web.clues.has(result.id)
-      and identical(album.contents.web.clues, was.web.clues.with_entry(result.id, result))
+    not was.web.clues.has(clue.id)
+      and identical(album.contents.web.clues, was.web.clues.with_entry(clue.id, clue))
   }
 
   // No contradiction gets in.
-  claim if succeeds and album.reads_agree { was.web.admits(result) }
+  claim if succeeds and album.reads_agree { was.web.admits(clue) }
 
   // A refusal changes nothing, and is of a clue that no dating obeys along with those that stand.
   // Its chain is made of those.
-  claim if fails Conflict(conflict) {
-    album.is_unedited(old album)
-      and conflict.clue.photo == photo
-      and conflict.clue.span == span
-      and conflict.clue.anchor == anchor
-  }
+  claim if fails Conflict(conflict) { album.is_unedited(old album) and conflict.clue == clue }
 
   claim if fails Conflict(conflict) and album.reads_agree {
     was.web.all_stand(conflict.chain) and not was.web.admits(conflict.clue)
   }
 
-  clue = Clue { id: album.next_clue_id(), photo, anchor, span, note, source }
-
   // A chain that conflicts with it either passes through the calendar, or is made of links alone.
   check_against_ranges(edit album, clue)
-  if anchor != calendar { fit_trial_years(edit album, clue) }
+  if clue.anchor != calendar { fit_trial_years(edit album, clue) }
   spec fitted = album.contents
   proof if album.reads_agree { datings.is_admitted(fitted, clue) }
 
@@ -130,7 +98,6 @@ pub fn add_clue(
   prove if album.reads_agree { are_tight_before(was.latest, album.contents.web, clue) }
   narrow(edit album, clue, :earliest)
   narrow(edit album, clue, :latest)
-  clue
 }
 
 fn narrow(edit album: Album, added: Clue, end: End) {

@@ -1,8 +1,9 @@
 import system { FakeDisk }
 import ./model { Model, photo_count }
 import ./shoebox { Layout, Shoebox }
+import ./spans { Span }
 import ./store
-import ./stories { Event, Story, Witness }
+import ./stories { Event, Story, Witness, add_new_clue }
 import ./verification
 
 with Fs, Disk, FileInfo, FileControl = FakeDisk.new()
@@ -87,7 +88,7 @@ test "after many withdrawals, the ranges are those of an album that never had th
   var never_had = Album.open(store.snapshot("album"))  // Nothing has been saved there.
   for n in 1..=shoebox.photos { _ = never_had.add_photo("p{n}") }
   for clue in story.standing {
-    _ = add_clue(edit never_had, clue.photo, clue.span, clue.anchor, "")
+    _ = add_new_clue(edit never_had, clue.photo, clue.span, clue.anchor)
   }
 
   for n in 1..=shoebox.photos {
@@ -117,20 +118,20 @@ test "after a retraction from a long history, each range is what the other clues
 test "links can contradict each other with no date among them" {
   var album = Story.new().album
   later = Span { low: 1 }
-  first = add_clue(edit album, 2, later, 1, "")
-  second = add_clue(edit album, 3, later, 2, "")
-  expect add_clue(edit album, 1, later, 3, "") fails Conflict { chain: [a, b], .. }
+  first = add_new_clue(edit album, 2, later, 1)
+  second = add_new_clue(edit album, 3, later, 2)
+  expect add_new_clue(edit album, 1, later, 3) fails Conflict { chain: [a, b], .. }
     and [a, b] == [second, first]
 }
 
 test "photos in a ring don't hold each other's bounds up once their date is withdrawn" {
   var album = Story.new().album
   for (photo, anchor) in [(2, 1), (3, 2), (1, 3)] {
-    _ = add_clue(edit album, PhotoId(photo), Span.exactly(0), PhotoId(anchor), "")
+    _ = add_new_clue(edit album, PhotoId(photo), Span.exactly(0), PhotoId(anchor))
   }
 
-  exact = add_clue(edit album, 1, Span.exactly(1950), calendar, "")
-  loose = add_clue(edit album, 3, Span { low: 1940 }, calendar, "")
+  exact = add_new_clue(edit album, 1, Span.exactly(1950), calendar)
+  loose = add_new_clue(edit album, 3, Span { low: 1940 }, calendar)
   _ = withdraw_clue(edit album, exact.id)
   expect album.range(2) == Span { low: 1940 }
   _ = withdraw_clue(edit album, loose.id)

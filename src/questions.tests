@@ -6,7 +6,7 @@ import ./commands { Command }
 import ./model { Model }
 import ./shoebox { Layout }
 import ./store
-import ./stories { Story, Witness }
+import ./stories { Story, Witness, add_new_clue }
 
 with Fs, Disk, FileInfo, FileControl = FakeDisk.new()
 
@@ -151,7 +151,7 @@ test "an answer without some sources is that of an album that never had their cl
     var album = Album.open(stored)
     for n in 1..=shoebox.photos { _ = album.add_photo("p{n}") }
     for clue in story.standing {
-      _ = narrowing.add_clue(edit album, clue.photo, clue.span, clue.anchor, "")
+      _ = add_new_clue(edit album, clue.photo, clue.span, clue.anchor)
     }
 
     album.updates()

@@ -42,6 +42,20 @@ pub type Event =
   | retract(Witness)
   | save
 
+// Adds the clue that `photo` is `span` years after `anchor`, and returns it with its number.
+pub fn add_new_clue(
+  edit album: Album,
+  photo: PhotoId,
+  span: Span,
+  anchor: PhotoId,
+  note: Text = "",
+  source: Text? = none,
+) -> Clue {
+  clue = Clue { id: album.next_clue_id(), photo, anchor, span, note, source }
+  narrowing.add_clue(edit album, clue)
+  clue
+}
+
 // `standing` is the clues that the album should have.
 pub type Story { pub album: Album, pub standing: List<Clue> = [] }
 
@@ -92,7 +106,7 @@ pub fn Story.apply(edit self, event: Event) -> Conflict? {
 pub fn Story.enter(edit self, photo: PhotoId, span: Span, anchor: PhotoId) -> Conflict? {
   // The witnesses take turns, and then comes a clue with no source.
   source = Witness.all.get(Int(@album.next_clue_id()) % 5).map(witness => witness.source())
-  clue = narrowing.add_clue(edit @album, photo, span, anchor, "", source) catch Conflict(conflict) {
+  clue = add_new_clue(edit @album, photo, span, anchor, source: source) catch Conflict(conflict) {
     return conflict
   }
 

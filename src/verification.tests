@@ -2,9 +2,9 @@ import system { FakeDisk }
 import ./album { Bound }
 import ./encoding { Section, section_of }
 import ./model { photo_count }
-import ./narrowing { add_clue, withdraw_clue }
+import ./narrowing { withdraw_clue }
 import ./store
-import ./stories { Event, Guess, Story }
+import ./stories { Event, Guess, Story, add_new_clue }
 import ./tree { Update }
 
 with Fs, Disk, FileInfo, FileControl = FakeDisk.new()
@@ -32,8 +32,8 @@ test "a range that the clues don't give is reported" {
 // Photo 1 is from 1950 to 1955 by clue 1, and clue 2 links photos 2 and 3, which have no dates.
 fn saved_album() -> Album {
   var story = Story.new()
-  _ = add_clue(edit story.album, 1, Span { low: 1950, high: 1955 }, calendar, "")
-  _ = add_clue(edit story.album, 3, Span { low: 0 }, 2, "")
+  _ = add_new_clue(edit story.album, 1, Span { low: 1950, high: 1955 }, calendar)
+  _ = add_new_clue(edit story.album, 3, Span { low: 0 }, 2)
   _ = story.apply(:save)
   take story.album
 }
@@ -53,10 +53,10 @@ fn updates_for(chosen: Edit) -> List<Update> {
   match chosen {
     :add => _ = album.add_photo("new")
     :remove => album.remove_photo(4)
-    :narrow_earliest => _ = add_clue(edit album, 1, Span { low: 1952 }, calendar, "")
-    :narrow_latest => _ = add_clue(edit album, 1, Span { high: 1953 }, calendar, "")
+    :narrow_earliest => _ = add_new_clue(edit album, 1, Span { low: 1952 }, calendar)
+    :narrow_latest => _ = add_new_clue(edit album, 1, Span { high: 1953 }, calendar)
     :widen => _ = withdraw_clue(edit album, 1)
-    :link => _ = add_clue(edit album, 4, Span { low: 0 }, 2, "")
+    :link => _ = add_new_clue(edit album, 4, Span { low: 0 }, 2)
     :unlink => _ = withdraw_clue(edit album, 2)
   }
 
@@ -118,7 +118,7 @@ test "a clue that its photos don't list, or that's listed but isn't there, is re
 
 test "a clue about a photo that isn't there is reported" {
   var album = saved_album()
-  _ = add_clue(edit album, album.add_photo("new"), Span { low: 1950 }, calendar, "")
+  _ = add_new_clue(edit album, album.add_photo("new"), Span { low: 1950 }, calendar)
   expect damage_after(album.updates().filter(update => section_of(update) == :clues)) == bad_lists
 }
 
@@ -131,13 +131,13 @@ test "a source that isn't a name is reported" {
   bad_source: Str? = "the source of clue 3 isn't a name"
   (source, damage) = each(("", bad_source), (" ", bad_source), ("a\nb", bad_source), ("Tom", none))
   var album = saved_album()
-  _ = add_clue(edit album, 4, Span { low: 1950 }, calendar, "", source)
+  _ = add_new_clue(edit album, 4, Span { low: 1950 }, calendar, source: source)
   expect damage_after(album.updates()) == damage
 }
 
 test "trial years that break a link are reported, even where the ranges don't depend on them" {
   var album = saved_album()
-  _ = add_clue(edit album, 4, Span { low: 2, high: 5 }, 1, "")
+  _ = add_new_clue(edit album, 4, Span { low: 2, high: 5 }, 1)
   (gap, damage) = each((1, bad_trial), (2, none), (5, none), (6, bad_trial))
   album.set_trial_year(4, album.photo(1).trial_year + gap)
   expect damage_after(album.updates()) == damage
