@@ -3,7 +3,7 @@ import ./album { few_clues }
 import ./commands { Origin, Side, Typed }
 import ./model { Model }
 import ./store
-import ./stories { Story, Witness, add_new_clue }
+import ./stories { Revision, Story, Witness, add_new_clue }
 
 with Fs, Disk, FileInfo, FileControl = FakeDisk.new()
 
@@ -16,13 +16,7 @@ const years: List<Span> = [Span { low: 0 }, Span { high: 0 }, Span { low: -1, hi
 // It's a date if both pictures are the same.
 data Typing { photo: Picture, other: Picture, span: u8, side: Side, has_note: Bool, by: Witness? }
 
-type Step =
-  | enter(Typing)
-  | again(choice: u8)
-  | withdraw(choice: u8)
-  | credit(choice: u8, Witness)
-  | retract(Witness)
-  | save
+type Step = enter(Typing) | again(choice: u8) | revise(Revision)
 
 fn Typing.change(self) -> Change {
   typed = Typed { span: years[Int(@span) % years.size] }
@@ -76,7 +70,7 @@ test "after any history, just the repeats of standing clues are noticed" (
 ) {
   var story = Story.new(3), typings = List<Typing>()
   for n in 1..=crowded_photos { crowd(edit story.album, PhotoId(n)) }
-  for step in steps + [:save] {
+  for step in steps + [:revise(:save)] {
     match step {
       :enter(typing) => {
         expect_entry(edit story, typing)
@@ -85,10 +79,7 @@ test "after any history, just the repeats of standing clues are noticed" (
       :again(choice) => if not typings.is_empty() {
         expect_entry(edit story, typings[Int(choice) % typings.size])
       }
-      :withdraw(choice) => _ = story.apply(:withdraw(choice))
-      :credit(choice, witness) => _ = story.apply(:credit(choice, witness))
-      :retract(witness) => _ = story.apply(:retract(witness))
-      :save => _ = story.apply(:save)
+      :revise(revision) => _ = story.apply(revision)
     }
   }
 

@@ -2,21 +2,27 @@ import system { FakeDisk }
 import ./model { Model, photo_count }
 import ./shoebox { Layout, Shoebox }
 import ./spans { Span }
-import ./store
 import ./stories { Event, Story, Witness, add_new_clue }
 import ./verification
 
 with Fs, Disk, FileInfo, FileControl = FakeDisk.new()
 
+// Compares every range with the model's, and returns the model.
+fn expect_exact_ranges(edit story: Story, photos: Size) -> Model {
+  allowed = Model(story.standing, photos)
+  expect allowed.is_consistent()
+  for n in 1..=photos {
+    expect story.album.range(PhotoId(n)) == allowed.years_from(0, n)
+  }
+
+  allowed
+}
+
 test "after every event, each range is what the standing clues allow" (events: List<Event>) {
   var story = Story.new()
   for event in events {
     _ = story.apply(event)
-    allowed = Model(story.standing)
-    expect allowed.is_consistent()
-    for n in 1..=photo_count {
-      expect story.album.range(PhotoId(n)) == allowed.years_from(0, n)
-    }
+    _ = expect_exact_ranges(edit story, photo_count)
   }
 }
 
@@ -59,10 +65,7 @@ fn follow_long_history(layout: Layout, seed: u32) -> Int {
       expect verification.verify(edit story.album).clues == story.standing.size
     }
 
-    allowed = Model(story.standing, shoebox.photos)
-    for n in 1..=shoebox.photos {
-      expect story.album.range(PhotoId(n)) == allowed.years_from(0, n)
-    }
+    allowed = expect_exact_ranges(edit story, shoebox.photos)
   }
 
   refusals
@@ -85,12 +88,7 @@ test "after many withdrawals, the ranges are those of an album that never had th
   seed: u32,
 ) {
   var story = Story.long(layout, seed, 150)
-  var never_had = Album.open(store.snapshot("album"))  // Nothing has been saved there.
-  for n in 1..=shoebox.photos { _ = never_had.add_photo("p{n}") }
-  for clue in story.standing {
-    _ = add_new_clue(edit never_had, clue.photo, clue.span, clue.anchor)
-  }
-
+  var never_had = story.retell("never")
   for n in 1..=shoebox.photos {
     expect story.album.range(PhotoId(n)) == never_had.range(PhotoId(n))
   }
@@ -105,10 +103,7 @@ test "after a retraction from a long history, each range is what the other clues
   var story = Story.long(layout, seed, 150)
   if is_saved { _ = story.apply(:save) }
   _ = story.apply(:retract(witness))
-  allowed = Model(story.standing, shoebox.photos)
-  for n in 1..=shoebox.photos {
-    expect story.album.range(PhotoId(n)) == allowed.years_from(0, n)
-  }
+  _ = expect_exact_ranges(edit story, shoebox.photos)
 
   _ = story.apply(:save)
   expect story.album.saved_clues() == story.standing

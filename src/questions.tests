@@ -6,7 +6,7 @@ import ./commands { Command }
 import ./model { Model }
 import ./shoebox { Layout }
 import ./store
-import ./stories { Story, Witness, add_new_clue }
+import ./stories { Story, Witness }
 
 with Fs, Disk, FileInfo, FileControl = FakeDisk.new()
 
@@ -146,17 +146,7 @@ test "an answer without some sources is that of an album that never had their cl
 ) {
   var story = saved_story(layout, seed, length)
   without = story.doubt(doubted)
-  store.create("never")
-  store.transact(store.open("never"), (take stored) => {
-    var album = Album.open(stored)
-    for n in 1..=shoebox.photos { _ = album.add_photo("p{n}") }
-    for clue in story.standing {
-      _ = add_new_clue(edit album, clue.photo, clue.span, clue.anchor)
-    }
-
-    album.updates()
-  })
-
+  _ = story.retell("never")
   expect reply("album", "list {without}") == reply("never", "list")
   for search in ["during {1890 + other}..{1900 + other}", "before p{other}", "after p{other}"] {
     for options in ["--plan --no-clues", "--plan --no-clues --certain"] {

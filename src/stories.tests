@@ -7,6 +7,7 @@ import ./refusals { Refusal }
 import ./shoebox { Layout, Shoebox }
 import ./spans { Span }
 import ./store
+import ./tree { Update }
 
 // Numbers this small often tie, touch and conflict.
 type Gap = Int where -4 <= it <= 4
@@ -42,6 +43,9 @@ pub type Event =
   | retract(Witness)
   | save
 
+// Any event that adds no clue.
+pub type Revision = Event where it is not :enter(_)
+
 // Adds the clue that `photo` is `span` years after `anchor`, and returns it with its number.
 pub fn add_new_clue(
   edit album: Album,
@@ -56,14 +60,34 @@ pub fn add_new_clue(
   clue
 }
 
+pub fn save_and_reopen(folder: Path, updates: [Update]) -> Album {
+  store.transact(store.open(folder), _ => copy updates)
+  Album.open(store.snapshot(folder))
+}
+
+// Starts an album in a new folder. Its photos are named p1, p2 and so on, and aren't saved yet.
+fn album_of_photos(folder: Path, photos: Size) -> Album {
+  store.create(folder)
+  var album = Album.open(store.snapshot(folder))
+  for n in 1..=photos { _ = album.add_photo("p{n}") }
+  album
+}
+
 // `standing` is the clues that the album should have.
-pub type Story { pub album: Album, pub standing: List<Clue> = [] }
+pub type Story { pub album: Album, photos: Size, pub standing: List<Clue> = [] }
 
 pub fn Story.new(photos: Size = photo_count) -> Story {
-  store.create("album")
-  var album = Album.open(store.snapshot("album"))
-  for n in 1..=photos { _ = album.add_photo("p{n}") }
-  Story { album }
+  Story { album: album_of_photos("album", photos), photos }
+}
+
+// Saves, in a new folder, an album that has only ever had the standing clues.
+pub fn Story.retell(self, folder: Path) -> Album {
+  var album = album_of_photos(folder, @photos)
+  for clue in @standing {
+    _ = add_new_clue(edit album, clue.photo, clue.span, clue.anchor)
+  }
+
+  save_and_reopen(folder, album.updates())
 }
 
 // Returns the conflict, if the event is a clue that's refused.
@@ -92,11 +116,7 @@ pub fn Story.apply(edit self, event: Event) -> Conflict? {
         expect narrowing.retract(edit @album, [witness.source()]) == theirs
       }
     }
-    :save => {
-      updates = @album.updates()
-      store.transact(store.open("album"), _ => copy updates)
-      @album = Album.open(store.snapshot("album"))
-    }
+    :save => @album = save_and_reopen("album", @album.updates())
   }
 
   none

@@ -3,8 +3,7 @@ import ./album { Bound }
 import ./encoding { Section, section_of }
 import ./model { photo_count }
 import ./narrowing { withdraw_clue }
-import ./store
-import ./stories { Event, Guess, Story, add_new_clue }
+import ./stories { Event, Guess, Story, add_new_clue, save_and_reopen }
 import ./tree { Update }
 
 with Fs, Disk, FileInfo, FileControl = FakeDisk.new()
@@ -40,8 +39,7 @@ fn saved_album() -> Album {
 
 // Saves these updates, and returns what `verify` then finds wrong.
 fn damage_after(updates: [Update]) -> Text? {
-  store.transact(store.open("album"), _ => copy updates)
-  var album = Album.open(store.snapshot("album"))
+  var album = save_and_reopen("album", updates)
   _ = verify(edit album) catch Damaged(damage) { return damage.detail }
   none
 }

@@ -2,8 +2,7 @@ import system { FakeDisk }
 import ./encoding { section_of }
 import ./model { Model, photo_count }
 import ./shoebox { Layout }
-import ./store
-import ./stories { Event, Guess, Story }
+import ./stories { Event, Guess, Story, save_and_reopen }
 
 with Fs, Disk, FileInfo, FileControl = FakeDisk.new()
 
@@ -92,8 +91,7 @@ test "a match isn't called certain from an index entry that's out of date" {
 
   updates =
     story.album.updates().filter(update => section_of(update) is not :by_earliest | :by_latest)
-  store.transact(store.open("album"), _ => copy updates)
-  var album = Album.open(store.snapshot("album"))
+  var album = save_and_reopen("album", updates)
   view = Viewpoint.new(edit album, calendar)
   expect view.find(edit album, Span.exactly(1950), :certain_only) fails Damaged {
     detail: "an index entry doesn't match its photo",
