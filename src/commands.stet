@@ -44,9 +44,8 @@ pub type Command =
 
 pub Command is cli.Cli
 
-// These cases have to be typed just as Command's are. That second copy is for speed: a batch's
-// lines are read straight into this, since reading one takes time in proportion to the size of the
-// type.
+// These cases repeat Command's, for speed. Reading a line takes time in proportion to the size of
+// the type, and a batch would take twice as long if its lines were read as Commands.
 pub type Change =
   | add(name: Name, years: Typed?, Origin)
   | date(name: Name, years: Typed, Origin)
