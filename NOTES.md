@@ -7,9 +7,9 @@
 3. A clue is refused as contradictory only if no dating could satisfy it, and then always. The
    refusal names a chain of clues that it really conflicts with, and changes nothing. The clue isn't
    stored, so it doesn't come back when that chain is taken away.
-4. Taking clues away gives exactly the ranges and matches that there would be had they never been
-   entered. `withdraw` takes away one clue. `retract` takes away all of a source's clues and no others,
-   and `--without` does the same for one answer.
+4. Taking clues away gives exactly the ranges and answers that there would be had they never been
+   entered, so nothing stays certain on their word. `withdraw` takes away one clue. `retract` takes away
+   all of a source's clues and no others, and `--without` does the same for one answer.
 5. The clues given with an answer are enough, by themselves, to give that answer.
 6. A date search reads the index that rules out more, and finds the same photos as reading every one
    would.
