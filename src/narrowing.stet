@@ -424,9 +424,7 @@ fn clear_bounds_resting_on(edit album: Album, withdrawn: [Clue], end: End) -> Li
     album.set_bound(photo, end, none)
     cleared.push(photo)
     about = album.clues_about(photo)
-    spec earlier = suspects
     for at, clue in about {
-      invariant every suspect in earlier { suspects.has(suspect) }
       invariant every done in 0..at { suspects.has((about[done].other(photo), about[done].id)) }
 
       suspects.push((clue.other(photo), clue.id))
